@@ -1,0 +1,147 @@
+// Reads the ingredient lines of a Meal-Master recipe.
+//
+//     1234567 90 234567890123456789012345678901
+//       1 1/2 lb Onions; peeled and                  2 ts Salt
+//                -finely chopped                     1    Bay leaf
+//
+// The quantity is in columns 1 to 7, the unit in 9 and 10, and the text starts in 12. A second
+// list may start in column 42, and is read after the first.
+import ./fraction { Fraction }
+import ./problems { Place, Problem }
+import ./units { Measure, Unit }
+
+const second_list_start = 41
+const tab_width = 8
+
+// `bare` has no unit, and `per_serving` has the unit x.
+pub type Quantity = unmeasured | bare(Fraction) | per_serving(Fraction) | measured(Measure)
+
+// `section` is the heading that the ingredient is under, or is empty.
+pub data Ingredient { place: Place, section: Text, quantity: Quantity, text: Text }
+pub data Line { place: Place, text: Text }
+
+// One list's share of a line, cut at the column boundaries.
+data Columns { quantity: Text, unit: Text, text: Text }
+
+fn expand_tabs(line: Str) -> List<Char> {
+  var chars = List<Char>()
+  for char in line.chars {
+    if char == '\t' {
+      chars.grow_by(tab_width - chars.size % tab_width, ' ')
+    } else {
+      chars.push(char)
+    }
+  }
+
+  chars
+}
+
+// Returns the trimmed text from one position to another. The line may end before either.
+fn between(chars: [Char], start: Size, end: Size) -> Text {
+  var text = ""
+  for char in chars[min(start, chars.size)..min(end, chars.size)] { text.push_char(char) }
+  text.trim()
+}
+
+fn is_blank_at(chars: [Char], at: Size) -> Bool { at >= chars.size or chars[at].is_space() }
+
+// Returns none unless the gaps, the unit and the text are where they belong.
+fn cut_columns(chars: [Char]) -> Columns? {
+  if not is_blank_at(chars, 7) or not is_blank_at(chars, 10) { return none }
+  (unit, text) = (between(chars, 8, 10), between(chars, 11, chars.size))
+  if text.is_empty() or (unit is not "" | "x" and Unit.named(unit) is none) { return none }
+  Columns { quantity: between(chars, 0, 7), unit, text }
+}
+
+fn read_entry(chars: [Char], place: Place, section: Str) -> Ingredient? {
+  columns = try cut_columns(chars)
+  amount = if columns.quantity.is_empty() {
+    fraction.of(0)
+  } else {
+    try fraction.parse(columns.quantity)
+  }
+
+  // Some programs write 0 where there's no quantity.
+  quantity: Quantity = if amount.is_zero() {
+    :unmeasured
+  } else {
+    match columns.unit {
+      "" => :bare(amount)
+      "x" => :per_serving(amount)
+      else => :measured(Measure { amount, unit: try Unit.named(columns.unit) })
+    }
+  }
+
+  Ingredient { place, section, quantity, text: columns.text }
+}
+
+// Returns a line's parts in the first list and in the second. In a recipe with one list, a long
+// text may run on past column 42.
+fn split_lists(line: Str) -> (List<Char>, List<Char>) {
+  chars = expand_tabs(line)
+  if chars.size > second_list_start and is_blank_at(chars, second_list_start - 1) {
+    second = chars[second_list_start..]
+    is_entry = starts_with_quantity(second) or between(second, 0, 11).is_empty()
+    if is_entry or is_blank_at(chars, second_list_start - 2) {
+      return (chars[..second_list_start], second)
+    }
+  }
+
+  (chars, [])
+}
+
+fn starts_with_quantity(chars: [Char]) -> Bool {
+  cut_columns(chars) is some(columns) and fraction.parse(columns.quantity) is not none
+}
+
+// Says whether the line has a quantity, a unit and a text in the right columns.
+pub fn is_measured(line: Str) -> Bool {
+  (first, second) = split_lists(line)
+  starts_with_quantity(first) or starts_with_quantity(second)
+}
+
+// Says whether the line seems meant as an ingredient, even if it isn't a valid one. The number of
+// a step, as in "1. Boil" or "2) Stir", doesn't count.
+pub fn resembles_ingredient(line: Str) -> Bool {
+  text = line.trim()
+  rest = text[text.skip(0, ascii_set("0123456789"))..]
+  is_step = rest.bytes is ['.' | ')' | ':', ..] and rest.bytes is not ['.', '0'..='9', ..]
+  (rest.size < text.size and not is_step) or cut_columns(expand_tabs(line)) is not none
+}
+
+// Reads lines that have no blank line between them, and adds their ingredients to `found`.
+pub fn read_block(
+  lines: [Line],
+  section: Str,
+  edit found: List<Ingredient>,
+  edit mistakes: List<Problem>,
+) {
+  halves = lines.map(line => split_lists(line.text))
+  for is_second in [false, true] {
+    for at, (first, second) in halves {
+      chars = if is_second { second } else { first }
+      if chars.all(char => char.is_space()) { continue }
+      add_entry(chars, lines[at].place, section, edit found) catch problem {
+        mistakes.push(problem)
+      }
+    }
+  }
+}
+
+fn add_entry(chars: [Char], place: Place, section: Str, edit found: List<Ingredient>) {
+  entry = read_entry(chars, place, section) else fail place.problem(
+    "can't read \"{between(chars, 0, chars.size)}\": an ingredient has one number in columns "
+      + "1-7, a known unit in 9-10 and a name from 12"
+  )
+
+  if entry.quantity is :unmeasured and entry.text.strip_prefix("-") is some(rest) {
+    if found.last()?.section != section {
+      fail place.problem("this continued line has no ingredient before it")
+    }
+
+    edit previous = found[found.size - 1]
+    previous.text = "{previous.text} {rest.trim()}".trim()
+  } else {
+    found.push(entry)
+  }
+}

@@ -1,0 +1,67 @@
+fn read_lines(texts: [Str]) -> (List<Ingredient>, List<Problem>) {
+  var lines = List<Line>(), found = List<Ingredient>(), mistakes = List<Problem>()
+  for at, text in texts {
+    lines.push(Line { place: Place { file: "a", line: at + 1 }, text })
+  }
+
+  read_block(lines, "", edit found, edit mistakes)
+  (found, mistakes)
+}
+
+fn entries(texts: [Str]) -> List<(Quantity, Text)> {
+  (found, mistakes) = read_lines(texts)
+  expect mistakes == []
+  found.map(entry => (entry.quantity, entry.text))
+}
+
+fn measured(text: Str) -> Quantity { :measured(Measure.parse(text) else panic("it's a measure")) }
+
+test "reads each kind of quantity" {
+  expect entries(["  1 1/2 lb Onions"]) == [(measured("1.5 lb"), "Onions")]
+  expect entries(["0.25    T  Crème"]) == [(measured("1/4 tb"), "Crème")]
+  expect entries(["2\tc  Milk"]) == [(measured("2 c"), "Milk")]
+  expect entries(["      3    Eggs"]) == [(:bare(fraction.of(3)), "Eggs")]
+  expect entries(["      2 x  Rolls"]) == [(:per_serving(fraction.of(2)), "Rolls")]
+  expect entries([each("           Salt", "        pn Salt", "      0    Salt")])
+    == [(:unmeasured, "Salt")]
+}
+
+test "a dash continues the ingredient before it" {
+  expect entries(["      1 c  Strong white", "           -flour;", "           - sifted"])
+    == [(measured("1 c"), "Strong white flour; sifted")]
+  expect read_lines(["           -flour"]).1.map(problem => problem.text())
+    == ["a:1: this continued line has no ingredient before it"]
+}
+
+test "the second list follows the first, and may continue it" {
+  found = entries([
+    "      1 c  Crème fraîche                            -chopped",
+    "      2    Onions;                             1 ts Salt",
+    "                                                    Pepper",
+  ])
+
+  expect found.map(entry => entry.1) == ["Crème fraîche", "Onions; chopped", "Salt", "Pepper"]
+}
+
+test "a long text isn't taken for a second list, and doesn't hide one" {
+  expect entries(["      1 kg Beef; trimmed and cut across 2 inch strips"])
+    == [(measured("1 kg"), "Beef; trimmed and cut across 2 inch strips")]
+  expect entries(["      1 kg Beef; trimmed and cut up fine       1 ts Salt"]).size == 2
+  expect entries(["      1 kg Beef; trimmed and cut up fine            Salt"]).size == 2
+}
+
+test "a line that doesn't fit the columns is reported" {
+  (_, mistakes) = read_lines([
+    each(
+      "1 c Flour",
+      "       1 c  Flour",
+      "    1-2 c  Flour",
+      "      1 zz Flour",
+      "      1 c",
+      "    1/0 c  Flour",
+      "      1 c  Flour                               1 zz Salt",
+    ),
+  ])
+
+  expect mistakes.map(problem => problem.place.line) == [1]
+}
