@@ -1,0 +1,155 @@
+// Reads files of recipes in Meal-Master's format. Text between recipes is ignored.
+import ./fraction
+import ./ingredients { Ingredient, Line }
+import ./problems { Place, Problem }
+import ./units { Measure, Unit }
+
+pub type Yield = Measure where not it.amount.is_zero()
+
+// A recipe carries its own mistakes, since in an old collection they only matter once the menu
+// calls for it. One that has no yield has a mistake that says so.
+pub data Recipe {
+  place: Place,
+  title: Text = "",
+  makes: Yield? = none,
+  ingredients: List<Ingredient> = [],
+  directions: List<Text> = [],
+  mistakes: List<Problem> = [],
+}
+
+fn is_rule(text: Str) -> Bool { text.starts_with("MMMMM") or text.starts_with("-----") }
+
+fn is_start(text: Str) -> Bool { is_rule(text) and text.lower_ascii().contains("meal-master") }
+
+// In a recipe that starts with MMMMM, five dashes only separate its parts.
+fn is_end(text: Str, start: Str) -> Bool {
+  text == "MMMMM" or (text == "-----" and start.starts_with("-"))
+}
+
+// Returns the name in a line such as MMMMM-----SAUCE-----.
+fn heading(text: Str) -> Str? {
+  line = text.trim()
+  if is_rule(line) and line.ends_with("-") {
+    line.trim_prefix("MMMMM").trim_chars("-").trim()
+  } else {
+    none
+  }
+}
+
+pub fn read_file(file: Str, text: Str) -> List<Recipe> {
+  var recipes = List<Recipe>(), open = List<Line>()
+  for index, raw in text.lines() {
+    // DOS ends a file with Ctrl-Z.
+    line = Line {
+      place: Place { file, line: index + 1 },
+      text: raw.trim_chars("\u{1a}").trim_end(),
+    }
+
+    if is_start(line.text) {
+      if not open.is_empty() { recipes.push(read_unfinished(open)) }
+      open = [line]
+    } else if open.first() is some(start) {
+      if is_end(line.text, start.text) {
+        recipes.push(read_recipe(open))
+        open.clear()
+      } else {
+        open.push(line)
+      }
+    }
+  }
+
+  if not open.is_empty() { recipes.push(read_unfinished(open)) }
+  recipes
+}
+
+fn read_unfinished(lines: [Line]) -> Recipe {
+  require not lines.is_empty()
+
+  var recipe = read_recipe(lines)
+  recipe.mistakes.push(recipe.place.problem("this recipe has no end line, so it may be cut short"))
+  recipe
+}
+
+// `lines` has the recipe's start line, but not its end line.
+fn read_recipe(lines: [Line]) -> Recipe {
+  require not lines.is_empty()
+
+  var recipe = Recipe { place: lines[0].place }, at = 1
+  while at < lines.size and (lines[at].text.is_empty() or recipe.read_field(lines[at])) { at += 1 }
+  if recipe.makes is none {
+    recipe.mistakes.push(
+      recipe.place.problem("this recipe needs one yield, such as \"Yield: 8 servings\"")
+    )
+  }
+
+  recipe.read_body(lines[at..])
+  if recipe.ingredients.is_empty() {
+    recipe.mistakes.push(recipe.place.problem("this recipe has no ingredients"))
+  }
+
+  recipe
+}
+
+// Reads a line such as "Title: Soup", or returns false if it isn't one.
+fn Recipe.read_field(edit self, line: Line) -> Bool {
+  (name, some(value)) = line.text.cut(':') else return false
+  match name.trim().lower_ascii() {
+    "title" => @title = value.trim()
+    "yield" | "servings" => @makes = parse_yield(value)
+    "categories" => {}
+    else => return false
+  }
+
+  true
+}
+
+// A number alone is of servings. A word that isn't a unit, as in "12 rolls", counts pieces.
+fn parse_yield(text: Str) -> Yield? {
+  (amount, rest) = try units.split_amount(text)
+  word = rest.words().first() else return Yield.of(Measure { amount, unit: :serving })
+
+  // These rule out 4-6, 1,5, 2½ and 1 lb 8 oz, whose first number isn't the whole yield.
+  if rest.words().get(1) is some(next) and next[0].is_digit() { return none }
+  if not word[0].is_letter() or word.lower_ascii() is "to" | "or" | "x" { return none }
+  Yield.of(Measure { amount, unit: Unit.named(word.trim_chars(ascii_set(".,;"))) else :piece })
+}
+
+fn Recipe.read_body(edit self, lines: [Line]) {
+  var section = "", is_in_directions = false, at = 0
+  while at < lines.size {
+    if heading(lines[at].text) is some(name) {
+      (section, is_in_directions) = (name, false)
+      at += 1
+    } else if lines[at].text.is_empty() {
+      at += 1
+    } else {
+      block = first_block(lines[at..])
+      if is_ingredient_block(block, is_in_directions) {
+        ingredients.read_block(block, section, edit @ingredients, edit @mistakes)
+        is_in_directions = false
+      } else {
+        if not @directions.is_empty() { @directions.push("") }
+
+        // A heading over ingredients doesn't cover the directions that come after them.
+        is_headed = not is_in_directions and @ingredients.last()?.section != section
+        if is_headed and not section.is_empty() { @directions.push("{section}:") }
+        for line in block { @directions.push(line.text.trim()) }
+        is_in_directions = true
+      }
+
+      at += block.size
+    }
+  }
+}
+
+fn first_block(lines: [Line]) -> [Line] {
+  end = lines.find_where(line => line.text.is_empty() or heading(line.text) is not none)
+  lines[..end else lines.size]
+}
+
+// The format doesn't mark where directions begin. An ingredient that's taken for a direction would
+// never be ordered, so a doubtful block is read as ingredients, and what doesn't fit is reported.
+fn is_ingredient_block(block: [Line], is_in_directions: Bool) -> Bool {
+  block.any(line => ingredients.is_measured(line.text))
+    or (not is_in_directions and ingredients.resembles_ingredient(block[0].text))
+}

@@ -1,0 +1,91 @@
+const pie = """
+  Mail headers are ignored.
+  MMMMM----- Recipe via Meal-Master (tm) v8.05
+
+        Title: Fish Pie
+   Categories: Main dish
+        Yield: 6 servings
+
+        1 kg Cod
+
+  MMMMM--------------------------TOPPING-------------------------------
+        2 lb Potatoes; peeled and
+             -boiled
+
+    1. Poach the fish for
+    10 minutes.
+
+    2. Bake.
+
+  MMMMM
+  """
+
+fn recipe_of(text: Str) -> Recipe {
+  [recipe] = read_file("a", text) else panic("the test has one recipe")
+  recipe
+}
+
+fn with_body(body: Str) -> Recipe {
+  recipe_of("----- Meal-Master\nTitle: A\nServings: 4\n\n{body}\n-----\n")
+}
+
+fn mistake_lines(recipe: Recipe) -> List<Int> {
+  recipe.mistakes.filter_map(problem => problem.place.line)
+}
+
+test "reads a recipe, with Unix or DOS line endings" {
+  recipe = recipe_of(each(pie, pie.replace("\n", "\r\n") + "\u{1a}"))
+  expect recipe.title == "Fish Pie" and recipe.mistakes == []
+  expect recipe.makes == Measure { amount: fraction.of(6), unit: :serving }
+  expect recipe.ingredients.map(entry => (entry.section, entry.text))
+    == [("", "Cod"), ("TOPPING", "Potatoes; peeled and boiled")]
+  expect recipe.directions == ["1. Poach the fish for", "10 minutes.", "", "2. Bake."]
+}
+
+test "reads yields" {
+  expect parse_yield(each("4", " 4 Servings", "4 portions")) == Measure.parse("4 servings")
+  expect parse_yield(each("1 1/2 quarts", "1.5 qt. of stock")) == Measure.parse("3/2 qt")
+  expect parse_yield("12 rolls") == Measure.parse("12 ea")
+  expect parse_yield("2 dozen rolls") == Measure.parse("2 dozen")
+  expect parse_yield(
+    each("", "0", "some", "4-6", "4 to 6 servings", "1,5 l", "2½ cups", "1 lb 8 oz")
+  ) is none
+}
+
+test "ingredients after some directions are still found" {
+  recipe = with_body("      1 c  Milk\n\n  Warm it.\n\n      2    Eggs\n\n  Beat them.")
+  expect recipe.ingredients.map(entry => entry.text) == ["Milk", "Eggs"]
+  expect recipe.mistakes == []
+}
+
+test "directions keep a heading of their own" {
+  expect with_body("      1 c  Milk\n-----TO SERVE-----\n  Pour.").directions
+    == ["TO SERVE:", "Pour."]
+}
+
+test "a misplaced ingredient isn't taken for a direction" {
+  expect mistake_lines(with_body("      1 c  Milk\n2 Eggs")) == [6]
+  line = each("2 Eggs", "500g Flour", "1.5 kg Flour", "    1-2    Eggs", "      ½ c  Cream")
+  expect mistake_lines(with_body("      1 c  Milk\n\n{line}")) == [7]
+}
+
+test "a line doesn't continue across a heading" {
+  expect mistake_lines(with_body("      1 c  Milk\n-----TOP-----\n           -warm")) == [7]
+}
+
+test "a recipe needs a yield, an ingredient and an end" {
+  expect mistake_lines(recipe_of(pie.replace("6 servings", "0"))) == [2]
+  expect mistake_lines(with_body("  Boil it.")) == [1]
+  cut_short = pie.trim_suffix("MMMMM")
+  expect read_file("a", cut_short + pie + "\n" + cut_short).map(recipe => recipe.mistakes.size)
+    == [1, 0, 1]
+}
+
+test "damaged text is read without a panic" (position: u16, new_byte: u8?) {
+  var input = copy pie.bytes
+  index = Int(position) % input.size
+  if new_byte is some(byte) { input[index] = byte } else { input.truncate(index) }
+  for recipe in read_file("a", Text.from_latin1(input)) {
+    expect recipe.makes is not none or not recipe.mistakes.is_empty()
+  }
+}
