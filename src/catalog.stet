@@ -1,0 +1,116 @@
+// The catalog says how each food is supplied, how long it keeps and how its units convert.
+import unicode
+import ./fraction { Positive }
+import ./problems { Place, Problem }
+import ./tables { Row, Source }
+import ./units { Conversions, Measure, PieceSize, Unit }
+
+pub type Days = Int where it >= 1
+
+// `keeps` counts from the day of the boat, and is none for what keeps forever.
+pub data Case { amount: Positive, unit: Unit, keeps: Days? }
+
+// What's on tap is never ordered. What's made has a recipe, and is only listed for its conversions
+// or other names.
+pub type Supply = bought(Case) | on_tap | made
+
+pub data Item { place: Place, name: Text, supply: Supply, conversions: Conversions }
+pub type ItemId = index of Catalog.items
+pub type Catalog { pub readonly items: List<Item> = [], ids: Map<Text, ItemId> = Map() }
+
+// Names match whatever their case and spacing.
+pub fn name_key(name: Str) -> Text { unicode.name_key(name.words().list().join(" ")) }
+
+pub fn Catalog.find(self, name: Str) -> ItemId? { @ids.get(name_key(name)) }
+
+pub fn read_catalog(source: Source, edit mistakes: List<Problem>) -> Catalog {
+  var catalog = Catalog {}
+  tables.each_row(
+    source,
+    ["ingredient", "case", "keeps"],
+    ["density", "pieces", "also"],
+    edit mistakes,
+    row => catalog.add(row),
+  )
+
+  catalog
+}
+
+fn Catalog.add(edit self, row: Row) {
+  name = row.name("ingredient")
+  conversions = Conversions { density: read_density(row), pieces: read_pieces(row) }
+  @items.push(Item { place: row.place, name, supply: read_supply(row), conversions })
+  id = ItemId.at(@items, @items.size - 1)
+  for spelling in [name] + entries(row.cell("also")) {
+    earlier = @ids.get_or_insert(name_key(spelling), id)
+    if earlier != id {
+      fail row.place.problem("\"{spelling}\" is already listed at {@items[earlier].place.text()}")
+    }
+  }
+}
+
+fn entries(cell: Str) -> List<Str> {
+  cell.split(';').map(entry => entry.trim()).filter(entry => not entry.is_empty())
+}
+
+fn read_supply(row: Row) -> Supply {
+  match row.cell("case").lower_ascii() {
+    "tap" => :on_tap
+    "made" => :made
+    else => {
+      size = Measure.parse(row.cell("case"))
+        else fail row.invalid("case", "a size such as 12 kg, or \"tap\" or \"made\"")
+      amount = Positive.of(size.amount) else fail row.invalid("case", "more than zero")
+      :bought(Case { amount, unit: size.unit, keeps: read_keeps(row) })
+    }
+  }
+}
+
+fn read_keeps(row: Row) -> Days? {
+  if row.cell("keeps").equals_no_case_ascii("forever") { return none }
+  if row.cell("keeps").to_int() is some(days) and days >= 1 { return days }
+  fail row.invalid("keeps", "a number of days from 1 up, or \"forever\"")
+}
+
+fn read_density(row: Row) -> Positive? {
+  if row.cell("density").is_empty() { return none }
+  parse_density(row.cell("density"))
+    else fail row.invalid("density", "a weight per volume, such as 1.03 g/ml or 125 g/cup")
+}
+
+fn parse_density(text: Str) -> Positive? {
+  (before, after) = text.cut_last('/')
+  (weight, per) = (try Measure.parse(before), try Unit.named((try after).trim()))
+  if weight.unit.dimension is not :weight or per.dimension is not :volume { return none }
+  Positive.of(weight.amount.times(weight.unit.base_size()).over(per.base_size()))
+}
+
+fn read_pieces(row: Row) -> Map<Unit, PieceSize> {
+  var pieces = Map<Unit, PieceSize>()
+  for entry in entries(row.cell("pieces")) {
+    (unit, size) =
+      parse_piece(entry) else fail row.invalid("pieces", "a list such as ea = 150 g; can = 400 ml")
+    if pieces.has(unit) {
+      fail row.place.problem("pieces has two sizes for \"{unit.label}\"")
+    }
+
+    pieces[unit] = size
+  }
+
+  // A conversion looks up one size, and doesn't follow it to a second.
+  for unit, size in pieces {
+    if pieces.any((other, _) => other.dimension == size.dimension) {
+      fail row.place.problem("pieces gives \"{unit.label}\" in a unit that has its own size there")
+    }
+  }
+
+  pieces
+}
+
+fn parse_piece(entry: Str) -> (Unit, PieceSize)? {
+  (name, contents) = entry.cut('=')
+  (unit, size) = (try Unit.named(name.trim()), try Measure.parse(try contents))
+  if not unit.is_piece() or unit.dimension == size.unit.dimension { return none }
+  base_size = try Positive.of(size.amount.times(size.unit.base_size()))
+  (unit, PieceSize { base_size, dimension: size.unit.dimension })
+}
