@@ -1,6 +1,6 @@
 // The catalog says how each food is supplied, how long it keeps and how its units convert.
 import unicode
-import ./fraction { Positive }
+import ./fraction { Fraction, Positive }
 import ./problems { Place, Problem }
 import ./tables { Row, Source }
 import ./units { Conversions, Measure, PieceSize, Unit }
@@ -22,6 +22,26 @@ pub type Catalog { pub readonly items: List<Item> = [], ids: Map<Text, ItemId> =
 pub fn name_key(name: Str) -> Text { unicode.name_key(name.words().list().join(" ")) }
 
 pub fn Catalog.find(self, name: Str) -> ItemId? { @ids.get(name_key(name)) }
+
+// Converts a measure of the named food, or fails with what the catalog would have to say.
+pub fn convert(
+  place: Place,
+  name: Str,
+  conversions: Conversions,
+  measure: Measure,
+  to: Unit,
+) -> Fraction {
+  conversions.convert(measure, to) catch mismatch {
+    missing = match mismatch {
+      :no_density => "a density"
+      :no_piece_size => "a size under pieces"
+    }
+
+    fail place.problem(
+      "can't convert \"{name}\" from {measure.unit.label} to {to.label} without {missing} in the catalog"
+    )
+  }
+}
 
 pub fn read_catalog(source: Source, edit mistakes: List<Problem>) -> Catalog {
   var catalog = Catalog {}

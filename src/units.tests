@@ -1,6 +1,4 @@
-fn measure(text: Str) -> Measure {
-  Measure.parse(text) else panic("the test's measure is valid")
-}
+import ./helpers { measure }
 
 fn Conversions.equates(self, left: Str, right: Str) -> Bool {
   @convert(measure(left), measure(right).unit) == measure(right).amount
