@@ -1,6 +1,7 @@
 import time { Date }
 import ./catalog { Catalog }
 import ./problems { Problem }
+import ./schedule { Dish }
 import ./tables { Source }
 import ./units { Measure }
 
@@ -19,4 +20,23 @@ pub fn catalog_of(rows: Str) -> Catalog {
   foods = catalog.read_catalog(Source { name: "catalog", text }, edit mistakes)
   expect mistakes == []
   foods
+}
+
+// Writes a recipe from entries such as "1 1/2|c|Flour".
+pub fn recipe_text(title: Str, makes: Str, entries: [Str]) -> Text {
+  var text = "MMMMM----- Meal-Master\n\nTitle: {title}\nYield: {makes}\n\n"
+  for entry in entries {
+    [quantity, unit, name] = entry.split('|').list() else panic("an entry has three parts")
+    text.add("{quantity.pad_start(7)} {unit.pad_end(2)} {name}\n")
+  }
+
+  text + "MMMMM\n"
+}
+
+pub fn menu_of(rows: Str) -> List<Dish> {
+  var mistakes = List<Problem>()
+  text = "date,meal,recipe,per_head\n{rows}"
+  menu = schedule.read_menu(Source { name: "menu", text }, edit mistakes)
+  expect mistakes == []
+  menu
 }
