@@ -1,0 +1,126 @@
+// Accounts for one food: which lot each meal's share comes from. Amounts are whole numbers of
+// some unit that the caller chooses.
+import big { Nat }
+import time { Date }
+
+pub data Need { date: Date, amount: Nat }
+
+// `arrives` is none for what's already in stores, and `use_by` is none for what keeps forever.
+pub data Lot { arrives: Date?, use_by: Date?, amount: Nat }
+
+// `need` and `lot` are positions in the ledger's lists.
+pub data Draw { need: Size, lot: Size, amount: Nat }
+
+pub type Ledger {
+  pub readonly needs: List<Need>,
+  pub readonly lots: List<Lot>,
+  pub readonly draws: List<Draw>,
+
+  // What each need still lacks, and what's left of each lot.
+  pub readonly unmet: List<Nat>,
+  pub readonly left: List<Nat>,
+}
+  claim @unmet.size == @needs.size and @left.size == @lots.size
+  claim every draw in @draws { draw.need < @needs.size and draw.lot < @lots.size }
+
+  // No meal relies on food that arrives on its day or after, or that expires before it.
+  claim every draw in @draws { is_safe(@lots[draw.lot], @needs[draw.need].date) }
+
+  // A need's draws add up to it, apart from what's recorded as unmet.
+  claim every at in 0..@needs.size {
+    drawn_for(@draws, at) + @unmet[at].value() == @needs[at].amount.value()
+  }
+
+  // No food is counted twice: a lot's draws and what's left of it add up to the lot.
+  claim every at in 0..@lots.size {
+    drawn_from(@draws, at) + @left[at].value() == @lots[at].amount.value()
+  }
+
+pub spec fn is_safe(lot: Lot, meal: Date) -> Bool {
+  (if lot.arrives is some(arrival) { arrival < meal } else { true })
+    and (if lot.use_by is some(expiry) { meal <= expiry } else { true })
+}
+
+pub spec fn drawn_for(draws: [Draw], need: Int) -> Int {
+  draws.sum(draw => if draw.need == need { draw.amount.value() } else { 0 })
+}
+
+pub spec fn drawn_from(draws: [Draw], lot: Int) -> Int {
+  draws.sum(draw => if draw.lot == lot { draw.amount.value() } else { 0 })
+}
+
+// Boats have no times, so cargo isn't relied on until the day after it arrives.
+pub fn Lot.is_good_on(self, date: Date) -> Bool {
+  if @arrives is some(arrival) and date <= arrival { return false }
+  if @use_by is some(expiry) and expiry < date { return false }
+  true
+}
+
+pub fn Ledger.new(needs: [Need], stores: [Lot]) -> Ledger {
+  claim result.needs == needs and result.lots == stores
+
+  Ledger {
+    needs: copy needs,
+    lots: copy stores,
+    draws: [],
+    unmet: needs.map(need => need.amount),
+    left: stores.map(lot => lot.amount),
+  }
+}
+
+pub fn Ledger.receive(edit self, lot: Lot) {
+  claim @needs == old @needs and @lots == old @lots + [lot]
+
+  @lots.push(lot)
+  @left.push(lot.amount)
+}
+
+// Returns how much is left that could be used on this date.
+pub fn Ledger.available_on(self, date: Date) -> Nat {
+  var total = Nat.zero()
+  for at, lot in @lots {
+    if not @left[at].is_zero() and lot.is_good_on(date) { total = total.add(@left[at]) }
+  }
+
+  total
+}
+
+// Meets as much of a need as it can, starting with the food that expires first.
+pub fn Ledger.feed(edit self, need: Size) {
+  require need < @needs.size
+  claim @needs == old @needs and @lots == old @lots
+
+  while not @unmet[need].is_zero() {
+    lot = @first_to_expire(@needs[need].date) else return
+    @draw(need, lot)
+  }
+}
+
+fn Ledger.first_to_expire(self, date: Date) -> Size? {
+  claim if result is some(at) { at < @lots.size and is_safe(@lots[at], date) }
+
+  var best: Size? = none
+  for at, lot in @lots {
+    if @left[at].is_zero() or not lot.is_good_on(date) { continue }
+    if best is some(other) and not lot.expires_before(@lots[other]) { continue }
+    best = at
+  }
+
+  best
+}
+
+fn Lot.expires_before(self, other: Lot) -> Bool {
+  own = @use_by else return false
+  theirs = other.use_by else return true
+  own < theirs
+}
+
+fn Ledger.draw(edit self, need: Size, lot: Size) {
+  proved require need < @needs.size and lot < @lots.size and is_safe(@lots[lot], @needs[need].date)
+  claim @needs == old @needs and @lots == old @lots
+
+  amount = copy if @unmet[need].compare(@left[lot]) < 0 { @unmet[need] } else { @left[lot] }
+  @unmet[need] = @unmet[need].checked_sub(amount) else panic("the amount is the lesser of the two")
+  @left[lot] = @left[lot].checked_sub(amount) else panic("the amount is the lesser of the two")
+  @draws.push(Draw { need, lot, amount })
+}
