@@ -1,5 +1,6 @@
 import time { Date }
 import ./catalog { Catalog }
+import ./plan
 import ./problems { Problem }
 import ./schedule { Dish }
 import ./tables { Source }
@@ -39,4 +40,23 @@ pub fn menu_of(rows: Str) -> List<Dish> {
   menu = schedule.read_menu(Source { name: "menu", text }, edit mistakes)
   expect mistakes == []
   menu
+}
+
+// Each argument but the recipes is a table's rows, with no header.
+pub fn sources_of(
+  recipe_file: Str,
+  foods: Str,
+  menu: Str,
+  crew: Str,
+  stores: Str,
+  boats: Str,
+) -> plan.Sources {
+  plan.Sources {
+    recipes: [Source { name: "recipes", text: recipe_file }],
+    catalog: Source { name: "catalog", text: "ingredient,case,keeps,density\n{foods}" },
+    menu: Source { name: "menu", text: "date,meal,recipe\n{menu}" },
+    crew: Source { name: "crew", text: "date,heads\n{crew}" },
+    stores: Source { name: "stores", text: "ingredient,amount,use_by\n{stores}" },
+    boats: Source { name: "boats", text: "date,boat\n{boats}" },
+  }
 }
