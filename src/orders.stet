@@ -1,0 +1,71 @@
+// Writes each boat's order, and the summary of them all.
+import big { Nat }
+import csv
+import unicode
+import ./amounts
+import ./catalog { name_key }
+import ./plan { Order, Plan }
+import ./units { Measure }
+
+// Without this, Excel garbles accented letters.
+const byte_order_mark = "\u{feff}"
+
+// `use_by` tells the supplier how long the plan counts on the food to keep.
+pub fn order_form(plan: Plan, order: Order) -> Text {
+  var form = csv.Writer.for_people(',')
+  form.write_row(["date", "boat", "ingredient", "cases", "case", "use_by"])
+  for line in order.lines {
+    form.write_row([
+      "{order.boat.date}",
+      order.boat.name,
+      plan.foods.items[line.item].name,
+      "{line.cases}",
+      amounts.as_given(Measure { amount: line.case.amount, unit: line.case.unit }),
+      if line.use_by is some(date) { "{date}" } else { "forever" },
+    ])
+  }
+
+  "{byte_order_mark}{form.take_text()}"
+}
+
+pub fn summary(plan: Plan) -> Text {
+  var text = "Planned {plan.services.size.with_noun("meal", "meals")}.\n"
+  if not plan.orders.is_empty() {
+    rows: List<List<Text>> = [["Date", "Boat", "Foods", "Cases"]]
+    text.add(
+      "\n" + unicode.format_table(rows + plan.orders.map(order_row), [:left, :left, :right, :right])
+    )
+  }
+
+  unmeasured = unmeasured_rows(plan)
+  if not unmeasured.is_empty() {
+    text.add("\nThese have no quantity, so nothing was ordered for them. Check them by hand.\n")
+    text.add(unicode.format_table(unmeasured, []))
+  }
+
+  text
+}
+
+fn order_row(order: Order) -> List<Text> {
+  var cases = Nat.zero()
+  for line in order.lines { cases = cases.add(line.cases) }
+  ["{order.boat.date}", order.boat.name, "{order.lines.size}", "{cases}"]
+}
+
+// Returns each ingredient that has no quantity, with the recipes that it's in.
+fn unmeasured_rows(plan: Plan) -> List<List<Text>> {
+  var found = List<(Text, Text)>()
+  for formula in plan.book.formulas {
+    for part in formula.parts {
+      if part.measure is none { found.push((part.ingredient.text, formula.recipe.title)) }
+    }
+  }
+
+  found.group_by(((text, _)) => name_key(text)).map((_, mentions) => {
+    row: List<Text> = [
+      mentions[0].0,
+      "in {Set.of(mentions.map(((_, title)) => title)).keys().join(", ")}",
+    ]
+    row
+  })
+}
