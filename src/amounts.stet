@@ -14,7 +14,8 @@ fn ladder(unit: Unit) -> List<Unit> {
     :millilitre | :cubic_cm | :centilitre | :decilitre | :litre => [:millilitre, :litre]
     :ounce | :pound => [:ounce, :pound]
     :dozen => [:piece]
-    _ if unit.dimension is :volume => [:teaspoon, :tablespoon, :cup, :quart, :gallon]
+    :gallon => [:cup, :quart, :gallon]
+    _ if unit.dimension is :volume => [:teaspoon, :tablespoon, :cup, :quart]
     else => []
   }
 }

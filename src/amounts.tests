@@ -6,7 +6,9 @@ test "amounts are restated in a handy unit" {
     ("5 ts", "1 2/3 tbsp"),
     ("1/2 ts", "1/2 tsp"),
     ("3 pn", "3 pinches"),
-    ("40 c", "2 1/2 gal"),
+    ("21 c", "5 1/4 qt"),
+    ("5/2 ga", "2 1/2 gal"),
+    ("1/2 ga", "2 qt"),
     ("20 oz", "1 1/4 lb"),
     ("68500 g", "68.5 kg"),
     ("0.035 kg", "35 g"),
