@@ -124,7 +124,7 @@ fn Recipe.read_body(edit self, lines: [Line]) {
       at += 1
     } else {
       block = first_block(lines[at..])
-      if is_ingredient_block(block, is_in_directions) {
+      if is_ingredient_block(block) {
         ingredients.read_block(block, section, edit @ingredients, edit @mistakes)
         is_in_directions = false
       } else {
@@ -149,7 +149,9 @@ fn first_block(lines: [Line]) -> [Line] {
 
 // The format doesn't mark where directions begin. An ingredient that's taken for a direction would
 // never be ordered, so a doubtful block is read as ingredients, and what doesn't fit is reported.
-fn is_ingredient_block(block: [Line], is_in_directions: Bool) -> Bool {
-  block.any(line => ingredients.is_measured(line.text))
-    or (not is_in_directions and ingredients.resembles_ingredient(block[0].text))
+fn is_ingredient_block(block: [Line]) -> Bool {
+  // A label such as "For the sauce:" may come first.
+  opening = block.first_where(line => not line.text.ends_with(":")) else block[0]
+  ingredients.resembles_ingredient(opening.text)
+    or block.any(line => ingredients.is_measured(line.text))
 }

@@ -67,6 +67,8 @@ test "a misplaced ingredient isn't taken for a direction" {
   expect mistake_lines(with_body("      1 c  Milk\n2 Eggs")) == [6]
   line = each("2 Eggs", "500g Flour", "1.5 kg Flour", "    1-2    Eggs", "      ½ c  Cream")
   expect mistake_lines(with_body("      1 c  Milk\n\n{line}")) == [7]
+  expect mistake_lines(with_body("      1 c  Milk\n\n  Warm it.\n\n{line}")) == [9]
+  expect mistake_lines(with_body("      1 c  Milk\n\nFor the top:\n{line}")) == [7, 8]
 }
 
 test "a line doesn't continue across a heading" {
