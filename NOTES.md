@@ -14,3 +14,27 @@
 5. No ingredient of a dish goes missing, whether it's on a continued line or in a nested recipe. A line that can't be understood is reported.
 6. No boat carries a case that the meals could do without.
 7. The output folder holds one whole plan, and a run never destroys my other files.
+
+## Other rules
+Recipes
+- A recipe's mistakes, or a title that's used twice, only matter if the menu needs that recipe.
+- A paragraph is ingredients if a line of it has a quantity in the columns, or if it opens like an ingredient. So a direction can't open with a number, unless it's a step such as "1." or "2)".
+- An ingredient's name may be followed by a note, after a comma, a semicolon or a bracket. The longest known name wins, so "Pepper, green" is plain Pepper unless the catalog has it. Case and spacing don't matter.
+- A name that the catalog has a case for, or has on tap, is that food even if a recipe has the same title.
+- An ingredient with no quantity, or with 0, is "as needed". It isn't ordered, and the summary lists it. A nested recipe has to have a quantity, and a range such as 1-2 is refused.
+- A nested recipe with a number and no unit means that many batches, unless its yield counts pieces, as "12 rolls" does. Then it means that many pieces.
+- A yield with no unit is in servings. A dish whose yield isn't in servings needs an amount under per_head, or a size for a serving in the catalog.
+- Every file in recipes/ is read unless its name starts with a dot. A file that isn't UTF-8 is read as Latin-1, and tabs stop at every eighth column.
+
+Units
+- A pinch is 1/16 tsp, a dash is 1/8 tsp and a drop is 0.05 ml. An ounce is always a weight.
+- Small, medium and large each count as one ordinary piece, unless the catalog gives them sizes.
+- Sheets restate amounts in a handy unit, and mark a rounded one with ~. Orders never use those roundings.
+
+Planning
+- Nested recipes are made fresh for each meal, once for all its dishes, so stores can't list them. Part batches and part eggs aren't rounded.
+- Each day on the menu needs a head count, which may be 0. Two rows for one dish at a meal add up.
+- Stores are what's on hand when the menu starts. Each row has to be in the catalog, with a case.
+- A date has at most one boat. Boats have no limit on space, and one with nothing to carry gets an empty order.
+- Earlier boats carry as little as they can. That isn't always the fewest cases over the whole menu, which might mean holding stores back for later.
+- The output folder can't be a link or the current folder, and the folder above it has to exist.
