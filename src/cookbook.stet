@@ -108,7 +108,15 @@ fn Linker.link_parts(edit self, id: FormulaId) {
 // Returns none if the ingredient is a recipe that has mistakes.
 fn Linker.link_part(edit self, ingredient: Ingredient, makes: Yield) -> Part? {
   place = ingredient.place
-  match @meaning_of(ingredient.text) {
+  (meaning, note) = @meaning_of(ingredient.text)
+  if ingredients.hides_ingredient(note) {
+    fail place.problem(
+      "\"{ingredient.text}\" seems to hold another ingredient: give each its own line, or start a "
+        + "second list in column 42"
+    )
+  }
+
+  match meaning {
     some(:recipe(title)) => {
       id = try @formula_for(title, place)
       nested = @book.formulas[id]
@@ -131,23 +139,23 @@ fn Linker.link_part(edit self, ingredient: Ingredient, makes: Yield) -> Part? {
   }
 }
 
-// A note may follow the name, as in "Pepper, black; ground", so the longest known name wins.
-fn Linker.meaning_of(self, text: Str) -> Meaning? {
+// A note may follow the name, as in "Pepper, black; ground", so the longest known name wins. Also
+// returns the text that isn't part of a known name.
+fn Linker.meaning_of(self, text: Str) -> (Meaning?, Str) {
   for end in reverse 1..=text.size {
     if end < text.size and text[end] is not ',' | ';' | '(' { continue }
-    name = text[..end].trim()
-    if @foods.find(name) is some(id) {
-      return if @foods.items[id].supply is :made {
-        :recipe(@foods.items[id].name)
-      } else {
-        :food(id)
-      }
-    }
-
-    if not name.is_empty() and @by_title.has(name_key(name)) { return :recipe(name) }
+    if @named(text[..end].trim()) is some(meaning) { return (meaning, text[end..]) }
   }
 
-  none
+  (none, text)
+}
+
+fn Linker.named(self, name: Str) -> Meaning? {
+  if @foods.find(name) is some(id) {
+    return if @foods.items[id].supply is :made { :recipe(@foods.items[id].name) } else { :food(id) }
+  }
+
+  if not name.is_empty() and @by_title.has(name_key(name)) { :recipe(name) } else { none }
 }
 
 // Returns how much one batch takes. `nested` is the ingredient's own yield, if it's a recipe.

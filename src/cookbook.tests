@@ -82,3 +82,27 @@ test "a dish whose yield isn't in servings needs an amount per head" {
   expect link_texts(pies).1[0].starts_with("menu:2: can't convert \"Dish\" from serving to ea")
   expect link_texts(pies, "1/8 ea").0.courses[0].batches_per_head == fraction.of(1, 16)
 }
+
+test "a note can't hide another ingredient" {
+  entry = each(
+    "1|c|Rice; washed      1 g  Pepper",
+    "1|c|Rice; washed  .5 g pepper",
+    "1|c|Rice; washed  ½ g pepper",
+    "1|c|Rice; washed\u{a0}\u{a0}1 g pepper",
+    "1|c|Rice; washed 1 g  pepper",
+    "1|c|Rice; washed 1 kg Pepper",
+    "1|c|Rice; washed 2    Eggs",
+    "1|c|Rice (washed)         Salt",
+    "1||Sauce, hot      1 g  Pepper",
+    "||Salt      1 g  Pepper",
+    "||1 g  Pepper",
+  )
+
+  expect need_of(entry, sauce("1 l")).contains("seems to hold another ingredient")
+}
+
+test "a note may have numbers, and a name may have gaps" {
+  note = each("; plus 2 tb for the tin", " (1 lb bag)", ";  washed.  Drain it", ", 2 large Scoops")
+  expect need_of("2|c|Rice{note}") == "2/5 of Rice"
+  expect need_of("1||Pepper,      green") == "1/5 of Pepper, green"
+}

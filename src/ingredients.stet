@@ -6,12 +6,16 @@
 //
 // The quantity is in columns 1 to 7, the unit in 9 and 10, and the text starts in 12. A second
 // list may start in column 42, and is read after the first.
+import unicode
 import ./fraction { Fraction }
 import ./problems { Place, Problem }
 import ./units { Measure, Unit }
 
 const second_list_start = 41
 const tab_width = 8
+
+// This is the gap in "2    Eggs". Narrower ones turn up between the words of a note.
+const column_gap = "    "
 
 // `bare` has no unit, and `per_serving` has the unit x.
 pub type Quantity = unmeasured | bare(Fraction) | per_serving(Fraction) | measured(Measure)
@@ -23,13 +27,14 @@ pub data Line { place: Place, text: Text }
 // One list's share of a line, cut at the column boundaries.
 data Columns { quantity: Text, unit: Text, text: Text }
 
+// Every kind of blank, such as a no-break space, becomes a plain one.
 fn expand_tabs(line: Str) -> List<Char> {
   var chars = List<Char>()
   for char in line.chars {
     if char == '\t' {
       chars.grow_by(tab_width - chars.size % tab_width, ' ')
     } else {
-      chars.push(char)
+      chars.push(if char.is_space() { ' ' } else { char })
     }
   }
 
@@ -94,6 +99,42 @@ fn starts_with_quantity(chars: [Char]) -> Bool {
   cut_columns(chars) is some(columns) and fraction.parse(columns.quantity) is not none
 }
 
+// Says whether a text that wasn't split runs on into an entry in the second list's columns.
+fn overruns_second_list(chars: [Char]) -> Bool {
+  chars.size > second_list_start
+    and cut_columns(chars[second_list_start..]) is some(columns)
+    and ends_with_digit(columns.quantity)
+}
+
+fn ends_with_digit(text: Str) -> Bool { text.bytes is [.., '0'..='9'] }
+
+fn is_capitalized(text: Str) -> Bool { text.chars.first() is some(char) and unicode.is_upper(char) }
+
+// A number may be written 2, .5, ,5 or ½.
+fn opens_with_number(text: Str) -> Bool {
+  text.trim_start().bytes is ['0'..='9', ..] | ['.' | ',', '0'..='9', ..]
+    or text.trim_start().chars.first() is some('¼'..='¾' | '⅐'..='⅞')
+}
+
+// Says whether a note seems to hold another ingredient, as it does when a second list is out of its
+// columns. Nothing in a note is ordered, so a doubtful one has to be reported.
+pub fn hides_ingredient(note: Str) -> Bool {
+  if note.contains(column_gap) { return true }
+  if note.split_text("  ")[1..].any(rest => opens_with_number(rest)) { return true }
+
+  // With no gap before it, "1 c  sugar" or "1 ts Salt" is an entry, but "2 tb for the tin" isn't.
+  words = note.split(' ').list()
+  for at in 2..words.size {
+    (number, unit, name) = (words[at - 2], words[at - 1], words[at])
+    is_code = unit == "x" or (unit.size <= 2 and Unit.named(unit) is not none)
+    if ends_with_digit(number) and is_code and (name.is_empty() or is_capitalized(name)) {
+      return true
+    }
+  }
+
+  false
+}
+
 // Says whether the line has a quantity, a unit and a text in the right columns.
 pub fn is_measured(line: Str) -> Bool {
   (first, second) = split_lists(line)
@@ -133,6 +174,12 @@ fn add_entry(chars: [Char], place: Place, section: Str, edit found: List<Ingredi
     "can't read \"{between(chars, 0, chars.size)}\": an ingredient has one number in columns "
       + "1-7, a known unit in 9-10 and a name from 12"
   )
+
+  if overruns_second_list(chars) {
+    fail place.problem(
+      "\"{entry.text}\" runs into the second list: the first list's text has to end by column 40"
+    )
+  }
 
   if entry.quantity is :unmeasured and entry.text.strip_prefix("-") is some(rest) {
     if found.last()?.section != section {

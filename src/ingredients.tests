@@ -65,3 +65,15 @@ test "a line that doesn't fit the columns is reported" {
 
   expect mistakes.map(problem => problem.place.line) == [1]
 }
+
+test "a text that runs into an entry of the second list is reported" {
+  (_, mistakes) = read_lines([
+    each(
+      "      1 c  Butter; soft and cut into bits      1 c  Sugar",
+      "      1 c  Butter; soft and cut into tiny bits 1 ts salt",
+      "           -and then cut into very small dice1/2 ts salt",
+    ),
+  ])
+
+  expect mistakes.size == 1 and mistakes[0].message.contains("runs into the second list")
+}

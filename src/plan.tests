@@ -91,3 +91,50 @@ test "each meal's milk is in date, adds up, and was ordered or in stores" (
 
   for lot, litres in taken { expect not held[lot].is_less_than(litres) }
 }
+
+// Plans a recipe with these lines for one, and lists its cases and what has no quantity. Returns
+// none if a mistake is reported.
+fn accounted_for(lines: Str) -> List<Text>? {
+  sources = sources_of(
+    "MMMMM----- Meal-Master\nTitle: Cake\nYield: 1\n\n{lines}\nMMMMM\n",
+    "Butter,1 c,9,\nSugar,1 ts,9,\nEggs,1 ea,9,",
+    "{day(2)},Tea,Cake",
+    "{day(2)},1",
+    "",
+    "{day(1)},Skua",
+  )
+
+  plan = make(sources) catch refusal {
+    expect refusal is :mistakes([_, ..])
+    return none
+  }
+
+  plan.orders[0].lines.map(line => "{line.cases} {plan.foods.items[line.item].name}")
+    + plan.book.formulas[0].parts
+      .filter(part => part.measure is none)
+      .map(part => part.ingredient.text)
+}
+
+test "a second list that's out of its columns is reported" {
+  expect accounted_for("      1 c  Butter; soft      1 c  Sugar") is none
+  expect accounted_for("      1 c  Butter; soft and cut into bits      1 c  Sugar") is none
+}
+
+test "wherever a second list starts, it's either read or reported" {
+  (entry, wanted) = each(
+    ("      1 c  Sugar", "48 Sugar"),
+    ("  1 1/2 ts Sugar", "2 Sugar"),
+    ("      2    Eggs", "2 Eggs"),
+    ("           Salt", "Salt"),
+  )
+
+  (above, first) = each(("", "      1 c  Butter; "), ("      1 c  Butter;\n", "           -"))
+  for width in 1..=32 {
+    text = first + "cut into bits, softened a little".first_bytes(width).trim_end()
+    for start in text.size..=56 {
+      found = accounted_for(above + text.pad_end(start) + entry)
+      if start == 41 and text.size <= 40 { expect found is not none }
+      if found is some(foods) { expect foods == ["1 Butter", wanted] }
+    }
+  }
+}
