@@ -141,13 +141,37 @@ pub fn is_measured(line: Str) -> Bool {
   starts_with_quantity(first) or starts_with_quantity(second)
 }
 
-// Says whether the line seems meant as an ingredient, even if it isn't a valid one. The number of
-// a step, as in "1. Boil" or "2) Stir", doesn't count.
-pub fn resembles_ingredient(line: Str) -> Bool {
-  text = line.trim()
+// Removes the number of a step, as in "1. Boil" or "2) Stir".
+fn without_step(line: Str) -> Str {
+  text = unicode.trim(line)
   rest = text[text.skip(0, ascii_set("0123456789"))..]
-  is_step = rest.bytes is ['.' | ')' | ':', ..] and rest.bytes is not ['.', '0'..='9', ..]
-  (rest.size < text.size and not is_step) or cut_columns(expand_tabs(line)) is not none
+  is_step = rest.size < text.size and rest.bytes is ['.' | ')' | ':', ..]
+  if is_step and not opens_with_number(rest) { rest[1..] } else { text }
+}
+
+// Says whether a paragraph's first line seems meant as an ingredient, even if it isn't a valid one.
+pub fn resembles_ingredient(line: Str) -> Bool {
+  is_step = without_step(line).size < unicode.trim(line).size
+  (opens_with_number(unicode.trim(line)) and not is_step)
+    or cut_columns(expand_tabs(line)) is not none
+}
+
+// Says whether a line among directions seems meant as an ingredient. One that opens with a number,
+// after any bullet or step, has to be part of a sentence and not name a food, as "2 Eggs" does.
+pub fn is_stray_entry(line: Str, is_in_sentence: Bool) -> Bool {
+  (_, text) = unicode.split_prefix_where(without_step(line), char => {
+    char.is_space() or char is '-' | '–' | '*' | '•' | '·' | '>' | '~' | '('
+  })
+
+  if not opens_with_number(without_step(text)) { return false }
+  name = unicode.words(text).first_where(word => {
+    not opens_with_number(word) and Unit.named(word.trim_suffix(".")) is none
+  })
+
+  // The F in "350 F" isn't a name.
+  is_named =
+    name is some(word) and is_capitalized(word) and word.trim_chars(ascii_set(".,;")).size > 1
+  is_named or not is_in_sentence
 }
 
 // Reads lines that have no blank line between them, and adds their ingredients to `found`.

@@ -138,3 +138,19 @@ test "wherever a second list starts, it's either read or reported" {
     }
   }
 }
+
+test "wherever a line starts, it's either read or reported" {
+  (entry, wanted) = each(
+    (".5 c Sugar", "24 Sugar"),
+    ("1 c  Sugar", "48 Sugar"),
+    ("1 1/2 ts Sugar", "2 Sugar"),
+    ("2    Eggs", "2 Eggs"),
+  )
+
+  above = each("", "\n", "\n  Melt it.\n\n", "\n  Melt it.\n", "\nTopping\n", "-----TOP-----\n")
+  below = each("", "\n  Mix it.")
+  for indent in 0..=56 {
+    found = accounted_for("      1 c  Butter; soft\n{above}{" ".repeat(indent)}{entry}{below}")
+    if found is some(foods) { expect foods == ["1 Butter", wanted] }
+  }
+}

@@ -154,4 +154,20 @@ fn is_ingredient_block(block: [Line]) -> Bool {
   opening = block.first_where(line => not line.text.ends_with(":")) else block[0]
   ingredients.resembles_ingredient(opening.text)
     or block.any(line => ingredients.is_measured(line.text))
+    or has_stray_entry(block)
 }
+
+fn has_stray_entry(block: [Line]) -> Bool {
+  last_stop = block.find_last_where(line => ends_sentence(line.text)) else -1
+  for at, line in block {
+    is_wrapped = at > 0
+      and at < last_stop
+      and not ends_sentence(block[at - 1].text)
+      and not block[at - 1].text.ends_with(":")
+    if ingredients.is_stray_entry(line.text, is_wrapped or ends_sentence(line.text)) { return true }
+  }
+
+  false
+}
+
+fn ends_sentence(text: Str) -> Bool { text.trim_suffix(")").bytes is [.., '.' | '!' | '?'] }

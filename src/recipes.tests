@@ -71,6 +71,48 @@ test "a misplaced ingredient isn't taken for a direction" {
   expect mistake_lines(with_body("      1 c  Milk\n\nFor the top:\n{line}")) == [7, 8]
 }
 
+test "a paragraph that opens with any kind of number is reported" {
+  line = each(
+    "  .5 c Sugar",
+    ",5 l milk",
+    "½ c sugar",
+    "⅓ c sugar",
+    "\u{a0}2 eggs",
+    "- 1 c sugar",
+    "• 2 Eggs.",
+    "(1 c sugar)",
+    "1. 2 eggs",
+  )
+
+  expect mistake_lines(with_body("      1 c  Milk\n\n{line}")) == [7]
+}
+
+test "a misplaced ingredient inside a paragraph is reported" {
+  paragraph = each(
+    "Topping\n1 c sugar",
+    "Topping\n1 c Sugar\nMix it.",
+    "Warm it.\n2 eggs\nBeat them.",
+    "Warm it, and add:\n2 eggs\nBeat them.",
+    "  Salt\n  .5 c Sugar",
+  )
+
+  expect mistake_lines(with_body("      1 c  Milk\n\n{paragraph}")).has(8)
+}
+
+test "a sentence may wrap or be listed before a number" {
+  paragraph = each(
+    "Beat in\n2 tb butter, and then\nthe rest.",
+    "Bake at\n350 F for an hour, or at\n200 C for less.",
+    "Serve hot.\n6 servings.",
+    "1. Boil\n2) Stir\n(3) Serve",
+    "* 2 small eggs will do.",
+    "...and serve",
+  )
+
+  recipe = with_body("      1 c  Milk\n\n{paragraph}")
+  expect recipe.mistakes == [] and recipe.directions.join("\n") == paragraph
+}
+
 test "a line doesn't continue across a heading" {
   expect mistake_lines(with_body("      1 c  Milk\n-----TOP-----\n           -warm")) == [7]
 }
