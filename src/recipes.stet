@@ -1,4 +1,5 @@
-// Reads files of recipes in Meal-Master's format. Text between recipes is ignored.
+// Reads files of recipes in Meal-Master's format. Text between recipes is ignored, unless it
+// seems to be the rest of the one before.
 import ./fraction
 import ./ingredients { Ingredient, Line }
 import ./problems { Place, Problem }
@@ -37,7 +38,7 @@ fn heading(text: Str) -> Str? {
 }
 
 pub fn read_file(file: Str, text: Str) -> List<Recipe> {
-  var recipes = List<Recipe>(), open = List<Line>()
+  var recipes = List<Recipe>(), open = List<Line>(), may_be_rest = false
   for index, raw in text.lines() {
     // DOS ends a file with Ctrl-Z.
     line = Line {
@@ -52,9 +53,16 @@ pub fn read_file(file: Str, text: Str) -> List<Recipe> {
       if is_end(line.text, start.text) {
         recipes.push(read_recipe(open))
         open.clear()
+        may_be_rest = true
       } else {
         open.push(line)
       }
+    } else if line.text.trim().lower_ascii().starts_with("title:") {
+      // This is some other recipe, whose start line is missing.
+      may_be_rest = false
+    } else if may_be_rest and ingredients.is_measured(line.text) {
+      edit previous = recipes[recipes.size - 1]
+      previous.mistakes.push(line.place.problem("this ingredient is after its recipe's end line"))
     }
   }
 

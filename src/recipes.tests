@@ -125,6 +125,12 @@ test "a recipe needs a yield, an ingredient and an end" {
     == [1, 0, 1]
 }
 
+test "an end line that comes too soon doesn't lose the ingredients after it" {
+  expect mistake_lines(with_body("      1 c  Milk\n-----\n      2    Eggs")) == [7]
+  expect mistake_lines(recipe_of(pie + "\nPosted by Ann\n2 March 1994")) == []
+  expect mistake_lines(recipe_of(pie + "\n      Title: Soup\n      2    Eggs")) == []
+}
+
 test "damaged text is read without a panic" (position: u16, new_byte: u8?) {
   var input = copy pie.bytes
   index = Int(position) % input.size
