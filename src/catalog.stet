@@ -31,6 +31,8 @@ pub fn convert(
   measure: Measure,
   to: Unit,
 ) -> Fraction {
+  claim if succeeds { conversions.is_same_amount(measure, result, to) }
+
   conversions.convert(measure, to) catch mismatch {
     missing = match mismatch {
       :no_density => "a density"
@@ -93,6 +95,9 @@ fn read_keeps(row: Row) -> Days? {
 }
 
 fn read_density(row: Row) -> Positive? {
+  // No density is made up for a food that has none, and none that's given is dropped.
+  claim if succeeds { (result is none) == row.cell("density").is_empty() }
+
   if row.cell("density").is_empty() { return none }
   parse_density(row.cell("density"))
     else fail row.invalid("density", "a weight per volume, such as 1.03 g/ml or 125 g/cup")

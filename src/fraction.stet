@@ -13,6 +13,10 @@ pub spec fn Fraction.equals(self, numerator: Int, denominator: Int) -> Bool {
   @top() * denominator == numerator * @bottom()
 }
 
+pub spec fn Fraction.is_product(self, a: Fraction, b: Fraction) -> Bool {
+  @equals(a.top() * b.top(), a.bottom() * b.bottom())
+}
+
 pub spec fn Fraction.top(self) -> Int { @numerator.value() }
 pub spec fn Fraction.bottom(self) -> Int { @denominator.value() }
 
@@ -76,6 +80,12 @@ pub fn Fraction.over(self, divisor: Positive) -> Fraction {
   claim result.equals(@top() * divisor.bottom(), @bottom() * divisor.top())
 
   Fraction(@numerator.mul(divisor.denominator), @denominator.mul(divisor.numerator))
+}
+
+// Scaling a fraction scales any other way of writing it.
+pub proof fn scales(from: Fraction, top: Int, bottom: Int, to: Fraction, up: Int, down: Int) {
+  require from.equals(top, bottom), to.equals(from.top() * up, from.bottom() * down)
+  claim to.equals(top * up, bottom * down)
 }
 
 // Reads 2, 0.5, .5, 3/2 or 1 1/2.

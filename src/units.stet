@@ -112,7 +112,24 @@ pub type Mismatch = no_density | no_piece_size
 
 // Small, medium, large and dozen go by the size of an ordinary piece, unless they have their own.
 fn Conversions.size_of(self, unit: Unit) -> PieceSize {
-  claim if unit.dimension is :weight | :volume { result.dimension == unit.dimension }
+  spec own = @pieces.get(unit)
+  spec ordinary = @pieces.get(:piece)
+  spec standard = unit.base_size()
+
+  // Nothing that the cook says of a food changes the size of a weight or a volume.
+  claim if unit.dimension is :weight | :volume {
+    result.dimension == unit.dimension and result.base_size == standard
+  }
+
+  claim if unit.dimension is not :weight | :volume {
+    if own is some(size) {
+      result == size
+    } else if unit.dimension is :count and ordinary is some(size) {
+      result.dimension == size.dimension and result.base_size.is_product(size.base_size, standard)
+    } else {
+      result.dimension == unit.dimension and result.base_size == standard
+    }
+  }
 
   if unit.is_piece() and @pieces.get(unit) is some(size) { return size }
   if unit.dimension is :count and @pieces.get(:piece) is some(size) {
@@ -122,10 +139,35 @@ fn Conversions.size_of(self, unit: Unit) -> PieceSize {
   PieceSize { base_size: unit.base_size(), dimension: unit.dimension }
 }
 
+// Says whether two measures are exactly the same amount of this food: the same grams, millilitres
+// or pieces, where a volume that's compared with a weight counts as what it weighs.
+pub spec fn Conversions.is_same_amount(
+  self,
+  measure: Measure,
+  amount: Fraction,
+  unit: Unit,
+) -> Bool {
+  (one, other) = (@size_of(measure.unit), @size_of(unit))
+
+  // Each side is over the same denominator.
+  left = measure.amount.top() * one.base_size.top() * amount.bottom() * other.base_size.bottom()
+  right = amount.top() * other.base_size.top() * measure.amount.bottom() * one.base_size.bottom()
+  if one.dimension == other.dimension { return left == right }
+  density = @density else return false
+  match (one.dimension, other.dimension) {
+    (:volume, :weight) => left * density.top() == right * density.bottom()
+    (:weight, :volume) => left * density.bottom() == right * density.top()
+    else => false
+  }
+}
+
 // Returns how many of the unit `to` make the measure.
 pub fn Conversions.convert(self, measure: Measure, to: Unit) -> Fraction {
   spec dimensions = (measure.unit.dimension, to.dimension)
   spec sized = (@size_of(measure.unit).dimension, @size_of(to).dimension)
+
+  // Nothing is gained, lost or rounded.
+  claim if succeeds { @is_same_amount(measure, result, to) }
 
   // Weight and volume are never converted without a density, not even by way of a can or a slice.
   claim if @density is none and dimensions is (:weight, :volume) | (:volume, :weight) {
@@ -134,16 +176,30 @@ pub fn Conversions.convert(self, measure: Measure, to: Unit) -> Fraction {
 
   claim if @density is none and sized.0 != sized.1 { fails }
 
-  // Nothing else stops a conversion between weights and volumes.
+  // Nothing else stops a conversion between weights and volumes, or within one dimension.
   claim if dimensions is (:weight, :weight) | (:volume, :volume) { succeeds }
+  claim if sized.0 == sized.1 { succeeds }
   claim if @density is not none and sized is (:weight | :volume, :weight | :volume) { succeeds }
 
   (source, target) = (@size_of(measure.unit), @size_of(to))
   amount = measure.amount.times(source.base_size).over(target.base_size)
+  spec left = measure.amount.top() * source.base_size.top() * target.base_size.bottom()
+  spec right = measure.amount.bottom() * source.base_size.bottom() * target.base_size.top()
+  prove amount.equals(left, right)
   if source.dimension == target.dimension { return amount }
   match (source.dimension, target.dimension) {
-    (:volume, :weight) => amount.times(@density else fail Mismatch.no_density)
-    (:weight, :volume) => amount.over(@density else fail Mismatch.no_density)
+    (:volume, :weight) => {
+      density = @density else fail Mismatch.no_density
+      weight = amount.times(density)
+      proof fraction.scales(amount, left, right, weight, density.top(), density.bottom())
+      weight
+    }
+    (:weight, :volume) => {
+      density = @density else fail Mismatch.no_density
+      volume = amount.over(density)
+      proof fraction.scales(amount, left, right, volume, density.bottom(), density.top())
+      volume
+    }
     else => fail Mismatch.no_piece_size
   }
 }
