@@ -1,14 +1,17 @@
 // Turns the cook's files into a plan, or into the reasons that there can't be one.
+part proofs/plan
+
 import big { Nat }
 import time { Date }
 import ./amounts
 import ./catalog { Case, Catalog, ItemId, name_key }
 import ./cookbook { Cookbook }
+import ./ledger { Draw }
 import ./meals { Meal }
 import ./problems { Problem }
 import ./provisions { Provision, Want }
 import ./recipes
-import ./rules { are_in_date, follow_catalog }
+import ./rules { are_in_date, follow_catalog, grains, is_fed, is_measured_out, is_whole, pulled }
 import ./schedule { Boat, Stock }
 import ./tables { Source }
 import ./units { Measure }
@@ -37,6 +40,9 @@ pub type Plan {
 }
   // No meal takes out food that arrives on its day or after, or that expires before it.
   claim are_in_date(@services)
+
+  // What a meal takes out of each food adds up to exactly what it needs, so nothing is unmet.
+  claim every item: ItemId { is_fed(@services, item) }
 
   // An order is for the catalog's cases, which keep for as long as it says from that boat's date.
   claim follow_catalog(@orders, @foods)
@@ -86,8 +92,21 @@ fn Plan.new(
   var draft = Draft { services: [], orders: boats.map(boat => Order { boat }) }
   for meal in take scaled { draft.services.push(Service { meal }) }
   wanted = wants_by_food(draft.services)
-  for id in wanted.keys().sorted_by(id => name_key(foods.items[id].name)) {
+  ids = wanted.keys().sorted_by(id => name_key(foods.items[id].name))
+  spec blank = draft
+  for at, id in ids {
+    invariant have_same_meals(draft.services, blank.services)
+      and have_same_boats(draft.orders, blank.orders)
     invariant are_in_date(draft.services) and follow_catalog(draft.orders, foods)
+    invariant every item: ItemId {
+      if not ids[..at].has(item) { draft.is_without(item) }
+    }
+
+    invariant every item in ids[..at] {
+      if draft.shortages.is_empty() { is_fed(draft.services, item) }
+    }
+
+    prove not ids[..at].has(id)
 
     draft.provide(id, foods, wanted[id], stores)
   }
@@ -98,29 +117,31 @@ fn Plan.new(
     )
   }
 
+  prove every item: ItemId {
+    if not wanted.has(item) { is_fed(draft.services, item) }
+  } by {
+    unneeded_is_fed(draft, item)
+  }
+
   Plan { foods, book, services: draft.services, orders: draft.orders }
 }
 
-spec fn are_dated(wants: [Want], services: [Service]) -> Bool {
-  every want in wants {
-    want.meal < services.size and want.date == services[want.meal].meal.date
-  }
-}
-
-spec fn have_same_meals(now: [Service], was: [Service]) -> Bool {
-  now.size == was.size and every at, service in now { identical(service.meal, was[at].meal) }
-}
-
-spec fn have_same_boats(now: [Order], was: [Order]) -> Bool {
-  now.size == was.size and every at, order in now { order.boat == was[at].boat }
-}
-
 fn wants_by_food(services: [Service]) -> Map<ItemId, List<Want>> {
-  claim every _, wants in result { are_dated(wants, services) }
+  claim every item: ItemId { are_wants_of(result.get(item) else [], services, item) }
 
   var wanted = Map<ItemId, List<Want>>()
   for at, service in services {
+    invariant every item: ItemId { are_wants_of(wanted.get(item) else [], services[..at], item) }
+
     for id, amount in service.meal.needs {
+      invariant every item: ItemId {
+        are_wants_of(
+          wanted.get(item) else [],
+          services[..if _rest.has(item) { at } else { at + 1 }],
+          item,
+        )
+      }
+
       wanted.get_or_insert(id, []).push(Want { meal: at, date: service.meal.date, amount })
     }
   }
@@ -130,7 +151,18 @@ fn wants_by_food(services: [Service]) -> Map<ItemId, List<Want>> {
 
 // Adds one food's pulls, order lines and shortages.
 fn Draft.provide(edit self, item: ItemId, foods: Catalog, wants: [Want], stores: [Stock]) {
-  proved require are_dated(wants, @services)
+  proved require are_wants_of(wants, @services, item) and @is_without(item)
+  claim every other: ItemId {
+    if other != item and (old self).is_without(other) { @is_without(other) }
+  }
+
+  claim every other: ItemId {
+    if other != item and is_fed(old @services, other) { is_fed(@services, other) }
+  } by {
+    others_stay_fed(@services, old @services, item, other)
+  }
+
+  claim if @shortages.is_empty() { (old @shortages).is_empty() and is_fed(@services, item) }
   claim have_same_meals(@services, old @services) and have_same_boats(@orders, old @orders)
   claim if are_in_date(old @services) { are_in_date(@services) }
   claim if follow_catalog(old @orders, foods) { follow_catalog(@orders, foods) }
@@ -141,15 +173,42 @@ fn Draft.provide(edit self, item: ItemId, foods: Catalog, wants: [Want], stores:
     provisions.provide(wants, stores.filter(stock => stock.item == item), boat_dates, case)
   record_pulls(edit @services, item, case, wants, provision)
   record_lines(edit @orders, item, case, provision)
+  spec books = provision.supply.ledger
+  spec per_unit = provision.grains_per_unit.value()
+  prove every at, want in wants {
+    drawn_for_meal(books.draws, wants, want.meal) == ledger.drawn_for(books.draws, at)
+  }
+
+  prove every at, service in @services {
+    if not service.meal.needs.has(item) { drawn_for_meal(books.draws, wants, at) == 0 }
+  }
+
+  prove every service in old @services { pulled(service, item, per_unit) == 0 }
+  prove if books.unmet.all(unmet => unmet.is_zero()) { is_measured_out(@services, item, per_unit) }
+  @shortages.append(shortages_of(foods.items[item].name, case, wants, provision, boat_dates))
+}
+
+fn shortages_of(
+  food: Str,
+  case: Case,
+  wants: [Want],
+  provision: Provision,
+  boat_dates: [Date],
+) -> List<Shortage> {
+  claim result.size == provision.supply.ledger.unmet.count(unmet => not unmet.is_zero())
+
+  var shortages = List<Shortage>()
   for at, unmet in provision.supply.ledger.unmet {
     if unmet.is_zero() { continue }
-    @shortages.push(Shortage {
+    shortages.push(Shortage {
       meal: wants[at].meal,
-      food: foods.items[item].name,
+      food,
       missing: Measure { amount: provision.in_units(unmet), unit: case.unit },
       last_boat: boat_dates.last_where(date => date < wants[at].date),
     })
   }
+
+  shortages
 }
 
 fn record_pulls(
@@ -160,16 +219,31 @@ fn record_pulls(
   provision: Provision,
 ) {
   spec needs = provision.supply.ledger.needs
+  spec per_unit = provision.grains_per_unit.value()
   proved require are_dated(wants, services)
   proved require needs.size == wants.size
     and every at, want in wants { needs[at].date == want.date }
-  claim have_same_meals(services, old services)
+  claim only_gained(services, old services, item)
   claim if are_in_date(old services) { are_in_date(services) }
+  claim if is_whole(old services, item, per_unit) { is_whole(services, item, per_unit) }
+  claim every at, service in services {
+    pulled(service, item, per_unit)
+      == pulled((old services)[at], item, per_unit)
+        + drawn_for_meal(provision.supply.ledger.draws, wants, at)
+  }
 
   ledger = provision.supply.ledger
-  for draw in ledger.draws {
+  for done, draw in ledger.draws {
+    invariant only_gained(services, old services, item)
+    invariant every at, service in services {
+      pulled(service, item, per_unit)
+        == pulled((old services)[at], item, per_unit)
+          + drawn_for_meal(ledger.draws[..done], wants, at)
+    }
+
     lot = ledger.lots[draw.lot]
     measure = Measure { amount: provision.in_units(draw.amount), unit: case.unit }
+    prove grains(measure.amount, per_unit) == draw.amount.value()
     services[wants[draw.need].meal].pulls.push(Pull {
       item,
       measure,

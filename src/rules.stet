@@ -1,5 +1,10 @@
 // What the claims on a Plan mean. None of this runs.
-import ./catalog { Catalog }
+//
+// To add up fractions, a rule counts a food in grains, with `per_unit` of them in its case's unit.
+// Any grain will do that every pull of that food is a whole number of.
+import big { Nat }
+import ./catalog { Catalog, ItemId }
+import ./fraction { Fraction }
 import ./plan { Order, Service }
 
 pub spec fn are_in_date(services: [Service]) -> Bool {
@@ -20,4 +25,42 @@ pub spec fn follow_catalog(orders: [Order], foods: Catalog) -> Bool {
           == (if line.case.keeps is some(days) { order.boat.date.plus_days(days) } else { none })
     }
   }
+}
+
+// This rounds down.
+pub spec fn grains(amount: Fraction, per_unit: Int) -> Int {
+  amount.top() * per_unit / amount.bottom()
+}
+
+pub spec fn is_whole(services: [Service], item: ItemId, per_unit: Int) -> Bool {
+  per_unit > 0 and every service in services {
+    every pull in service.pulls {
+      if pull.item == item {
+        pull.measure.amount.equals(grains(pull.measure.amount, per_unit), per_unit)
+      }
+    }
+  }
+}
+
+pub spec fn pulled(service: Service, item: ItemId, per_unit: Int) -> Int {
+  service.pulls.sum(pull => if pull.item == item {
+    grains(pull.measure.amount, per_unit)
+  } else {
+    0
+  })
+}
+
+pub spec fn is_measured_out(services: [Service], item: ItemId, per_unit: Int) -> Bool {
+  is_whole(services, item, per_unit) and every service in services {
+    total = pulled(service, item, per_unit)
+    if service.meal.needs.get(item) is some(need) {
+      need.equals(total, per_unit)
+    } else {
+      total == 0
+    }
+  }
+}
+
+pub spec fn is_fed(services: [Service], item: ItemId) -> Bool {
+  any per_unit: Nat { is_measured_out(services, item, per_unit.value()) }
 }
