@@ -8,6 +8,9 @@ pub data Need { date: Date, amount: Nat }
 // `arrives` is none for what's already in stores, and `use_by` is none for what keeps forever.
 pub data Lot { arrives: Date?, use_by: Date?, amount: Nat }
 
+// A lot's arrival and use-by dates, which are all that a sheet says of it.
+pub type Label = (Date?, Date?)
+
 // `need` and `lot` are positions in the ledger's lists.
 pub data Draw { need: Size, lot: Size, amount: Nat }
 
@@ -47,6 +50,33 @@ pub spec fn drawn_for(draws: [Draw], need: Int) -> Int {
 
 pub spec fn drawn_from(draws: [Draw], lot: Int) -> Int {
   draws.sum(draw => if draw.lot == lot { draw.amount.value() } else { 0 })
+}
+
+pub spec fn Lot.label(self) -> Label { (@arrives, @use_by) }
+
+pub spec fn held_as(lots: [Lot], label: Label) -> Int {
+  lots.sum(lot => if lot.label() == label { lot.amount.value() } else { 0 })
+}
+
+pub spec fn drawn_as(draws: [Draw], lots: [Lot], label: Label) -> Int {
+  draws.sum(draw => if draw.lot < lots.size and lots[draw.lot].label() == label {
+    draw.amount.value()
+  } else {
+    0
+  })
+}
+
+// Lots with the same label aren't overdrawn between them.
+pub proof fn Ledger.not_overdrawn(self, count: Int, label: Label) {
+  require 0 <= count <= @lots.size
+  claim drawn_as(@draws, @lots[..count], label) <= held_as(@lots[..count], label)
+
+  if count > 0 {
+    @not_overdrawn(count - 1, label)
+    last = if @lots[count - 1].label() == label { drawn_from(@draws, count - 1) } else { 0 }
+    prove drawn_as(@draws, @lots[..count], label)
+      == drawn_as(@draws, @lots[..count - 1], label) + last
+  }
 }
 
 // Boats have no times, so cargo isn't relied on until the day after it arrives.

@@ -6,12 +6,15 @@ import time { Date }
 import ./amounts
 import ./catalog { Case, Catalog, ItemId, name_key }
 import ./cookbook { Cookbook }
-import ./ledger { Draw }
+import ./ledger { Draw, Label, Lot, drawn_as, held_as }
 import ./meals { Meal }
 import ./problems { Problem }
 import ./provisions { Provision, Want }
 import ./recipes
-import ./rules { are_in_date, follow_catalog, grains, is_fed, is_measured_out, is_whole, pulled }
+import ./rules {
+  are_in_date, carried, follow_catalog, grains, is_covered, is_fed, is_measured_out, is_whole,
+  is_within_supply, pulled, shipped, stocked, taken, taken_by,
+}
 import ./schedule { Boat, Stock }
 import ./tables { Source }
 import ./units { Measure }
@@ -35,6 +38,7 @@ pub data Service { meal: Meal, pulls: List<Pull> = [] }
 pub type Plan {
   pub readonly foods: Catalog,
   pub readonly book: Cookbook,
+  pub readonly stores: List<Stock>,
   pub readonly services: List<Service>,
   pub readonly orders: List<Order>,
 }
@@ -43,6 +47,10 @@ pub type Plan {
 
   // What a meal takes out of each food adds up to exactly what it needs, so nothing is unmet.
   claim every item: ItemId { is_fed(@services, item) }
+
+  // No food is counted twice: the meals take no more from a boat than is on its order, and no more
+  // from the stores than they hold, with just the use-by dates that the sheets give.
+  claim every item: ItemId { is_covered(@services, @orders, @stores, item) }
 
   // An order is for the catalog's cases, which keep for as long as it says from that boat's date.
   claim follow_catalog(@orders, @foods)
@@ -81,13 +89,15 @@ fn Plan.new(
   stores: [Stock],
   boats: [Boat],
 ) -> Plan {
-  // The plan is for all of these meals and boats.
+  // The plan is for all of these meals, stores and boats.
   claim if succeeds {
     result.services.size == (old scaled).size
       and every at, service in result.services { identical(service.meal, (old scaled)[at]) }
   }
 
-  claim if succeeds { result.orders.map(order => order.boat) == boats }
+  claim if succeeds {
+    result.stores == stores and result.orders.map(order => order.boat) == boats
+  }
 
   var draft = Draft { services: [], orders: boats.map(boat => Order { boat }) }
   for meal in take scaled { draft.services.push(Service { meal }) }
@@ -106,6 +116,8 @@ fn Plan.new(
       if draft.shortages.is_empty() { is_fed(draft.services, item) }
     }
 
+    invariant every item in ids[..at] { is_covered(draft.services, draft.orders, stores, item) }
+
     prove not ids[..at].has(id)
 
     draft.provide(id, foods, wanted[id], stores)
@@ -123,7 +135,13 @@ fn Plan.new(
     unneeded_is_fed(draft, item)
   }
 
-  Plan { foods, book, services: draft.services, orders: draft.orders }
+  prove every item: ItemId {
+    if not wanted.has(item) { is_covered(draft.services, draft.orders, stores, item) }
+  } by {
+    unused_is_covered(draft, stores, item)
+  }
+
+  Plan { foods, book, stores: copy stores, services: draft.services, orders: draft.orders }
 }
 
 fn wants_by_food(services: [Service]) -> Map<ItemId, List<Want>> {
@@ -162,6 +180,15 @@ fn Draft.provide(edit self, item: ItemId, foods: Catalog, wants: [Want], stores:
     others_stay_fed(@services, old @services, item, other)
   }
 
+  claim every other: ItemId {
+    if other != item and is_covered(old @services, old @orders, stores, other) {
+      is_covered(@services, @orders, stores, other)
+    }
+  } by {
+    others_stay_covered(self, old self, stores, item, other)
+  }
+
+  claim is_covered(@services, @orders, stores, item)
   claim if @shortages.is_empty() { (old @shortages).is_empty() and is_fed(@services, item) }
   claim have_same_meals(@services, old @services) and have_same_boats(@orders, old @orders)
   claim if are_in_date(old @services) { are_in_date(@services) }
@@ -185,6 +212,51 @@ fn Draft.provide(edit self, item: ItemId, foods: Catalog, wants: [Want], stores:
 
   prove every service in old @services { pulled(service, item, per_unit) == 0 }
   prove if books.unmet.all(unmet => unmet.is_zero()) { is_measured_out(@services, item, per_unit) }
+  prove every label: Label { taken(old @services, item, label, per_unit) == 0 } by {
+    none_taken(old self, item, label, per_unit)
+  }
+
+  prove every label: Label {
+    drawn_as(books.draws, books.lots, label) <= held_as(books.lots, label)
+  } by {
+    books.not_overdrawn(books.lots.size, label)
+  }
+
+  spec own = stores.filter(stock => stock.item == item)
+  prove every label: Label {
+    held_as(books.lots[..own.size], label) == stocked(stores, item, label, per_unit)
+  } by {
+    holds_stores(books.lots[..own.size], stores, item, label, per_unit)
+  }
+
+  prove every label: Label {
+    held_as(books.lots[own.size..], label) == shipped(@orders, item, label, per_unit)
+  } by {
+    prove every at, order in @orders {
+      carried(order, item, label, per_unit) == held_as([books.lots[own.size + at]], label)
+    } by {
+      carries_cargo(
+        order,
+        (old @orders)[at],
+        OrderLine {
+          item,
+          cases: provision.supply.cases[at],
+          case,
+          use_by: books.lots[own.size + at].use_by,
+        },
+        books.lots[own.size + at],
+        label,
+        per_unit,
+      )
+    }
+  }
+
+  prove every label: Label {
+    held_as(books.lots, label)
+      == held_as(books.lots[..own.size], label) + held_as(books.lots[own.size..], label)
+  }
+
+  prove is_within_supply(@services, @orders, stores, item, per_unit)
   @shortages.append(shortages_of(foods.items[item].name, case, wants, provision, boat_dates))
 }
 
@@ -232,8 +304,20 @@ fn record_pulls(
         + drawn_for_meal(provision.supply.ledger.draws, wants, at)
   }
 
+  claim every label: Label {
+    taken(services, item, label, per_unit)
+      == taken(old services, item, label, per_unit)
+        + drawn_as(provision.supply.ledger.draws, provision.supply.ledger.lots, label)
+  }
+
   ledger = provision.supply.ledger
   for done, draw in ledger.draws {
+    invariant every label: Label {
+      taken(services, item, label, per_unit)
+        == taken(old services, item, label, per_unit)
+          + drawn_as(ledger.draws[..done], ledger.lots, label)
+    }
+
     invariant only_gained(services, old services, item)
     invariant every at, service in services {
       pulled(service, item, per_unit)

@@ -29,8 +29,13 @@ pub fn provide(wants: [Want], stores: [Stock], boats: [Date], case: Case) -> Pro
 
   claim books.lots.size == stores.size + boats.size and result.supply.cases.size == boats.size
   claim every at, stock in stores {
-    books.lots[at].use_by == stock.use_by
+    books.lots[at].arrives is none
+      and books.lots[at].use_by == stock.use_by
       and stock.amount.equals(books.lots[at].amount.value(), result.grains_per_unit.value())
+  }
+
+  claim any size: Nat {
+    case.amount.equals(size.value(), result.grains_per_unit.value())
   }
 
   // The rest of its food is each boat's whole cases, which keep for as long as the catalog says.

@@ -5,7 +5,9 @@
 import big { Nat }
 import ./catalog { Catalog, ItemId }
 import ./fraction { Fraction }
+import ./ledger { Label }
 import ./plan { Order, Service }
+import ./schedule { Stock }
 
 pub spec fn are_in_date(services: [Service]) -> Bool {
   every service in services {
@@ -63,4 +65,63 @@ pub spec fn is_measured_out(services: [Service], item: ItemId, per_unit: Int) ->
 
 pub spec fn is_fed(services: [Service], item: ItemId) -> Bool {
   any per_unit: Nat { is_measured_out(services, item, per_unit.value()) }
+}
+
+pub spec fn taken_by(service: Service, item: ItemId, label: Label, per_unit: Int) -> Int {
+  service.pulls.sum(pull => if pull.item == item and (pull.arrives, pull.use_by) == label {
+    grains(pull.measure.amount, per_unit)
+  } else {
+    0
+  })
+}
+
+// What all the meals take out of this food that has these dates.
+pub spec fn taken(services: [Service], item: ItemId, label: Label, per_unit: Int) -> Int {
+  services.sum(service => taken_by(service, item, label, per_unit))
+}
+
+pub spec fn stocked(stores: [Stock], item: ItemId, label: Label, per_unit: Int) -> Int {
+  stores.sum(stock => if stock.item == item and label.0 is none and label.1 == stock.use_by {
+    grains(stock.amount, per_unit)
+  } else {
+    0
+  })
+}
+
+pub spec fn carried(order: Order, item: ItemId, label: Label, per_unit: Int) -> Int {
+  order.lines.sum(
+    line => if line.item == item and label.0 == order.boat.date and label.1 == line.use_by {
+      line.cases.value() * grains(line.case.amount, per_unit)
+    } else {
+      0
+    }
+  )
+}
+
+pub spec fn shipped(orders: [Order], item: ItemId, label: Label, per_unit: Int) -> Int {
+  orders.sum(order => carried(order, item, label, per_unit))
+}
+
+pub spec fn is_within_supply(
+  services: [Service],
+  orders: [Order],
+  stores: [Stock],
+  item: ItemId,
+  per_unit: Int,
+) -> Bool {
+  is_whole(services, item, per_unit) and every label: Label {
+    taken(services, item, label, per_unit)
+      <= stocked(stores, item, label, per_unit) + shipped(orders, item, label, per_unit)
+  }
+}
+
+pub spec fn is_covered(
+  services: [Service],
+  orders: [Order],
+  stores: [Stock],
+  item: ItemId,
+) -> Bool {
+  any per_unit: Nat {
+    is_within_supply(services, orders, stores, item, per_unit.value())
+  }
 }

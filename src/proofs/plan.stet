@@ -22,9 +22,12 @@ spec fn are_wants_of(wants: [Want], services: [Service], item: ItemId) -> Bool {
 }
 
 spec fn Draft.is_without(self, item: ItemId) -> Bool {
-  every service in @services {
+  (every service in @services {
     every pull in service.pulls { pull.item != item }
-  }
+  })
+    and every order in @orders {
+      every line in order.lines { line.item != item }
+    }
 }
 
 // Says whether the only change is that pulls of this food were added.
@@ -74,4 +77,133 @@ spec fn have_same_meals(now: [Service], was: [Service]) -> Bool {
 
 spec fn have_same_boats(now: [Order], was: [Order]) -> Bool {
   now.size == was.size and every at, order in now { order.boat == was[at].boat }
+}
+
+spec fn only_gained_lines(now: [Order], was: [Order], item: ItemId) -> Bool {
+  have_same_boats(now, was) and every at, order in now {
+    was[at].lines.is_prefix_of(order.lines)
+      and every added in was[at].lines.size..order.lines.size { order.lines[added].item == item }
+  }
+}
+
+proof fn none_taken(draft: Draft, item: ItemId, label: Label, per_unit: Int) {
+  require draft.is_without(item)
+  claim taken(draft.services, item, label, per_unit) == 0
+  claim every order in draft.orders { carried(order, item, label, per_unit) == 0 }
+
+  prove every service in draft.services { taken_by(service, item, label, per_unit) == 0 }
+}
+
+proof fn unused_is_covered(draft: Draft, stores: [Stock], item: ItemId) {
+  require draft.is_without(item)
+  claim is_covered(draft.services, draft.orders, stores, item)
+
+  one = Nat.from_u64(1).value()
+  prove every label: Label {
+    taken(draft.services, item, label, one) == 0 and shipped(draft.orders, item, label, one) == 0
+  } by {
+    none_taken(draft, item, label, one)
+  }
+
+  prove every label: Label { stocked(stores, item, label, one) >= 0 }
+  prove is_within_supply(draft.services, draft.orders, stores, item, one)
+}
+
+proof fn others_stay_covered(now: Draft, was: Draft, stores: [Stock], item: ItemId, other: ItemId) {
+  require only_gained(now.services, was.services, item),
+    only_gained_lines(now.orders, was.orders, item)
+  require other != item, is_covered(was.services, was.orders, stores, other)
+  claim is_covered(now.services, now.orders, stores, other)
+
+  prove every per_unit: Nat {
+    if is_within_supply(was.services, was.orders, stores, other, per_unit.value()) {
+      is_within_supply(now.services, now.orders, stores, other, per_unit.value())
+    }
+  } by {
+    prove every label: Label {
+      taken(now.services, other, label, per_unit.value())
+          == taken(was.services, other, label, per_unit.value())
+        and shipped(now.orders, other, label, per_unit.value())
+          == shipped(was.orders, other, label, per_unit.value())
+    } by {
+      same_taken(now.services, was.services, item, other, label, per_unit.value())
+      same_shipped(now.orders, was.orders, item, other, label, per_unit.value())
+    }
+  }
+}
+
+proof fn same_taken(
+  now: [Service],
+  was: [Service],
+  item: ItemId,
+  other: ItemId,
+  label: Label,
+  per_unit: Int,
+) {
+  require only_gained(now, was, item), other != item
+  claim taken(now, other, label, per_unit) == taken(was, other, label, per_unit)
+
+  prove every at in 0..now.size {
+    taken_by(now[at], other, label, per_unit) == taken_by(was[at], other, label, per_unit)
+  }
+}
+
+proof fn same_shipped(
+  now: [Order],
+  was: [Order],
+  item: ItemId,
+  other: ItemId,
+  label: Label,
+  per_unit: Int,
+) {
+  require only_gained_lines(now, was, item), other != item
+  claim shipped(now, other, label, per_unit) == shipped(was, other, label, per_unit)
+
+  prove every at in 0..now.size {
+    carried(now[at], other, label, per_unit) == carried(was[at], other, label, per_unit)
+  } by {
+    same_carried(now[at], was[at], other, label, per_unit)
+  }
+}
+
+proof fn same_carried(now: Order, was: Order, other: ItemId, label: Label, per_unit: Int) {
+  require now.boat == was.boat, was.lines.is_prefix_of(now.lines)
+  require every added in was.lines.size..now.lines.size { now.lines[added].item != other }
+  claim carried(now, other, label, per_unit) == carried(was, other, label, per_unit)
+
+  prove now.lines == was.lines + now.lines[was.lines.size..]
+}
+
+proof fn holds_stores(lots: [Lot], stores: [Stock], item: ItemId, label: Label, per_unit: Int) {
+  spec own = stores.filter(stock => stock.item == item)
+
+  require lots.size == own.size,
+    every at, stock in own {
+      lots[at].arrives is none
+        and lots[at].use_by == stock.use_by
+        and stock.amount.equals(lots[at].amount.value(), per_unit)
+    }
+
+  claim held_as(lots, label) == stocked(stores, item, label, per_unit)
+
+  prove every at, stock in own { grains(stock.amount, per_unit) == lots[at].amount.value() }
+  prove held_as(lots, label) == stocked(own, item, label, per_unit)
+}
+
+proof fn carries_cargo(
+  now: Order,
+  was: Order,
+  line: OrderLine,
+  cargo: Lot,
+  label: Label,
+  per_unit: Int,
+) {
+  require every earlier in was.lines { earlier.item != line.item }
+  require now.lines == if line.cases.is_zero() { was.lines } else { was.lines + [line] }
+  require cargo.arrives == now.boat.date, cargo.use_by == line.use_by
+  require line.case.amount.equals(grains(line.case.amount, per_unit), per_unit)
+  require line.case.amount.equals(cargo.amount.value(), line.cases.value() * per_unit)
+  claim carried(now, line.item, label, per_unit) == held_as([cargo], label)
+
+  prove cargo.amount.value() == line.cases.value() * grains(line.case.amount, per_unit)
 }
