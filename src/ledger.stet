@@ -79,6 +79,45 @@ pub proof fn Ledger.not_overdrawn(self, count: Int, label: Label) {
   }
 }
 
+// What's left that could be used on this date.
+pub spec fn Ledger.usable(self, date: Date) -> Int { usable_of(@lots, @left, date) }
+
+spec fn usable_of(lots: [Lot], left: [Nat], date: Date) -> Int {
+  range_list(0, min(lots.size, left.size))
+    .sum(at => if is_safe(lots[at], date) { left[at].value() } else { 0 })
+}
+
+proof fn one_lot_differs(lots: [Lot], now: [Nat], was: [Nat], lot: Int, date: Date) {
+  require now.size == lots.size,
+    was.size == lots.size,
+    0 <= lot < lots.size,
+    is_safe(lots[lot], date)
+  require every at in 0..lots.size { at == lot or now[at] == was[at] }
+  claim usable_of(lots, now, date) - now[lot].value()
+    == usable_of(lots, was, date) - was[lot].value()
+
+  sum_differs_at(
+    range_list(0, lots.size),
+    lot,
+    at => if is_safe(lots[at], date) { now[at].value() } else { 0 },
+    at => if is_safe(lots[at], date) { was[at].value() } else { 0 },
+  )
+}
+
+// Says whether every lot that's good for this need is also good on this date.
+pub spec fn Ledger.only_uses_food_of(self, need: Int, date: Date) -> Bool {
+  0 <= need < @needs.size and every lot in @lots {
+    if is_safe(lot, @needs[need].date) { is_safe(lot, date) }
+  }
+}
+
+// Says whether the only change is that food was drawn.
+pub spec fn Ledger.was_drawn_from(self, was: Ledger) -> Bool {
+  @needs == was.needs
+    and @lots == was.lots
+    and (every at in 0..@lots.size { @left[at].value() <= was.left[at].value() })
+}
+
 // Boats have no times, so cargo isn't relied on until the day after it arrives.
 pub fn Lot.is_good_on(self, date: Date) -> Bool {
   if @arrives is some(arrival) and date <= arrival { return false }
@@ -100,6 +139,7 @@ pub fn Ledger.new(needs: [Need], stores: [Lot]) -> Ledger {
 
 pub fn Ledger.receive(edit self, lot: Lot) {
   claim @needs == old @needs and @lots == old @lots + [lot]
+  claim @unmet == old @unmet and @left == old @left + [lot.amount]
 
   @lots.push(lot)
   @left.push(lot.amount)
@@ -107,6 +147,8 @@ pub fn Ledger.receive(edit self, lot: Lot) {
 
 // Returns how much is left that could be used on this date.
 pub fn Ledger.available_on(self, date: Date) -> Nat {
+  claim result.value() == @usable(date)
+
   var total = Nat.zero()
   for at, lot in @lots {
     if not @left[at].is_zero() and lot.is_good_on(date) { total = total.add(@left[at]) }
@@ -118,7 +160,18 @@ pub fn Ledger.available_on(self, date: Date) -> Nat {
 // Meets as much of a need as it can, starting with the food that expires first.
 pub fn Ledger.feed(edit self, need: Size) {
   require need < @needs.size
-  claim @needs == old @needs and @lots == old @lots
+  claim @was_drawn_from(old self)
+  claim every other in 0..@needs.size { other == need or @unmet[other] == (old @unmet)[other] }
+  claim every date: Date {
+    if @only_uses_food_of(need, date) {
+      @usable(date) - @unmet[need].value() == (old self).usable(date) - (old @unmet)[need].value()
+    }
+  }
+
+  // A need only goes unmet once all the food that's good for it is gone.
+  claim @unmet[need].is_zero() or every at, lot in @lots {
+    if is_safe(lot, @needs[need].date) { @left[at].is_zero() }
+  }
 
   while not @unmet[need].is_zero() {
     lot = @first_to_expire(@needs[need].date) else return
@@ -128,6 +181,11 @@ pub fn Ledger.feed(edit self, need: Size) {
 
 fn Ledger.first_to_expire(self, date: Date) -> Size? {
   claim if result is some(at) { at < @lots.size and is_safe(@lots[at], date) }
+  claim if result is none {
+    every at, lot in @lots {
+      if is_safe(lot, date) { @left[at].is_zero() }
+    }
+  }
 
   var best: Size? = none
   for at, lot in @lots {
@@ -147,10 +205,23 @@ fn Lot.expires_before(self, other: Lot) -> Bool {
 
 fn Ledger.draw(edit self, need: Size, lot: Size) {
   proved require need < @needs.size and lot < @lots.size and is_safe(@lots[lot], @needs[need].date)
-  claim @needs == old @needs and @lots == old @lots
+  claim @was_drawn_from(old self)
+  claim every other in 0..@needs.size { other == need or @unmet[other] == (old @unmet)[other] }
+  claim every date: Date {
+    if is_safe(@lots[lot], date) {
+      @usable(date) - @unmet[need].value() == (old self).usable(date) - (old @unmet)[need].value()
+    }
+  }
 
   amount = copy if @unmet[need].compare(@left[lot]) < 0 { @unmet[need] } else { @left[lot] }
   @unmet[need] = @unmet[need].checked_sub(amount) else panic("the amount is the lesser of the two")
   @left[lot] = @left[lot].checked_sub(amount) else panic("the amount is the lesser of the two")
   @draws.push(Draw { need, lot, amount })
+  prove every date: Date {
+    if is_safe(@lots[lot], date) {
+      @usable(date) - @left[lot].value() == (old self).usable(date) - (old @left)[lot].value()
+    }
+  } by {
+    one_lot_differs(@lots, @left, old @left, lot, date)
+  }
 }

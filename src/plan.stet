@@ -89,6 +89,9 @@ fn Plan.new(
   stores: [Stock],
   boats: [Boat],
 ) -> Plan {
+  proved require scaled.map(meal => meal.date).is_sorted()
+    and boats.map(boat => boat.date).is_sorted()
+
   // The plan is for all of these meals, stores and boats.
   claim if succeeds {
     result.services.size == (old scaled).size
@@ -104,6 +107,7 @@ fn Plan.new(
   wanted = wants_by_food(draft.services)
   ids = wanted.keys().sorted_by(id => name_key(foods.items[id].name))
   spec blank = draft
+  prove blank.is_by_date()
   for at, id in ids {
     invariant have_same_meals(draft.services, blank.services)
       and have_same_boats(draft.orders, blank.orders)
@@ -169,7 +173,7 @@ fn wants_by_food(services: [Service]) -> Map<ItemId, List<Want>> {
 
 // Adds one food's pulls, order lines and shortages.
 fn Draft.provide(edit self, item: ItemId, foods: Catalog, wants: [Want], stores: [Stock]) {
-  proved require are_wants_of(wants, @services, item) and @is_without(item)
+  proved require are_wants_of(wants, @services, item) and @is_without(item) and @is_by_date()
   claim every other: ItemId {
     if other != item and (old self).is_without(other) { @is_without(other) }
   }

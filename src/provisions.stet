@@ -20,6 +20,8 @@ pub data Provision { grains_per_unit: Nat, supply: Supply } where not grains_per
 pub fn provide(wants: [Want], stores: [Stock], boats: [Date], case: Case) -> Provision {
   spec books = result.supply.ledger
 
+  proved require wants.map(want => want.date).is_sorted() and boats.is_sorted()
+
   // The ledger has each meal's amount and each store's exactly, with their dates.
   claim books.needs.size == wants.size
   claim every at, want in wants {
@@ -47,6 +49,12 @@ pub fn provide(wants: [Want], stores: [Stock], boats: [Date], case: Case) -> Pro
         cargo.amount.value(),
         result.supply.cases[at].value() * result.grains_per_unit.value(),
       )
+  }
+
+  // Less than a case is left of each boat's cargo.
+  claim every at in 0..boats.size {
+    books.left[stores.size + at].value() * case.amount.bottom()
+      < case.amount.top() * result.grains_per_unit.value()
   }
 
   amounts = wants.map(want => want.amount) + stores.map(stock => stock.amount) + [case.amount]

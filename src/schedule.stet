@@ -48,6 +48,8 @@ fn read_per_head(row: Row) -> Measure {
 
 // Returns the boats in order of date.
 pub fn read_boats(source: Source, edit mistakes: List<Problem>) -> List<Boat> {
+  claim result.map(boat => boat.date).is_sorted()
+
   var boats = List<Boat>(), dates = Set<Date>()
   tables.each_row(source, ["date", "boat"], [], edit mistakes, row => {
     date = row.date("date")

@@ -27,6 +27,9 @@ spec fn is_cargo(lot: Lot, request: Request, boat: Date, cases: Nat) -> Bool {
 }
 
 pub fn order(request: Request) -> Supply {
+  proved require request.needs.map(need => need.date).is_sorted() and request.boats.is_sorted()
+  proved require every lot in request.stores { lot.arrives is none }
+
   // The ledger is for these meals, and holds nothing but the stores and the cases that are ordered.
   claim result.ledger.needs == request.needs
   claim result.cases.size == request.boats.size
@@ -36,11 +39,23 @@ pub fn order(request: Request) -> Supply {
     is_cargo(result.ledger.lots[request.stores.size + at], request, boat, result.cases[at])
   }
 
+  // Every case is opened: less than one is left of each boat's cargo.
+  claim every at in 0..request.boats.size {
+    result.ledger.left[request.stores.size + at].value() < request.case.value()
+  }
+
   var ledger = Ledger(request.needs, request.stores), cases = List<Nat>()
   var needs_by_boat = List.filled(request.boats.size, List<Size>())
 
   // Meals that no boat can reach get the first call on the stores, since the others can order more.
   for at, need in request.needs {
+    invariant ledger.needs == request.needs and ledger.lots == request.stores
+    invariant needs_by_boat.size == request.boats.size
+    invariant every boat, needs in needs_by_boat {
+      are_reached(request.needs, needs, request.boats[boat], request.use_by(request.boats[boat]))
+        and every earlier in needs { earlier < at }
+    }
+
     if request.boat_for(need.date) is some(boat) {
       needs_by_boat[boat].push(at)
     } else {
@@ -49,18 +64,102 @@ pub fn order(request: Request) -> Supply {
   }
 
   for at, boat in request.boats {
-    count = cases_for(shortfall(ledger, needs_by_boat[at]), request.case)
-    ledger.receive(Lot {
-      arrives: boat,
-      use_by: request.use_by(boat),
-      amount: count.mul(request.case),
-    })
+    invariant ledger.needs == request.needs and cases.size == at
+    invariant ledger.lots.size == request.stores.size + at
+      and ledger.lots[..request.stores.size] == request.stores
+    invariant every earlier in 0..at {
+      is_cargo(
+        ledger.lots[request.stores.size + earlier],
+        request,
+        request.boats[earlier],
+        cases[earlier],
+      ) and ledger.left[request.stores.size + earlier].value() < request.case.value()
+    }
 
-    cases.push(count)
-    for need in needs_by_boat[at] { ledger.feed(need) }
+    cases.push(deliver(edit ledger, needs_by_boat[at], boat, request.use_by(boat), request.case))
   }
 
   Supply { cases, ledger }
+}
+
+// Says whether these are positions of needs, in order, that a boat's cargo is good for.
+spec fn are_reached(all: [Need], needs: [Size], boat: Date, use_by: Date?) -> Bool {
+  (every at in needs {
+    at < all.size
+      and boat < all[at].date
+      and (if use_by is some(expiry) { all[at].date <= expiry } else { true })
+  })
+    and every later in 0..needs.size {
+      every earlier in 0..later {
+        needs[earlier] < needs[later] and all[needs[earlier]].date <= all[needs[later]].date
+      }
+    }
+}
+
+spec fn lacking(ledger: Ledger, needs: [Size]) -> Int {
+  needs.sum(at => if at < ledger.unmet.size { ledger.unmet[at].value() } else { 0 })
+}
+
+// Receives the cases that a boat's meals need, feeds those meals, and returns the count of cases.
+fn deliver(edit ledger: Ledger, needs: [Size], boat: Date, use_by: Date?, case: Nat) -> Nat {
+  spec last = (old ledger).lots.size
+  require not case.is_zero()
+  proved require are_reached(ledger.needs, needs, boat, use_by)
+  proved require every lot in ledger.lots {
+    if lot.arrives is some(arrival) { arrival <= boat }
+  }
+
+  claim ledger.needs == (old ledger).needs
+    and ledger.lots.size == last + 1
+    and ledger.lots[..last] == (old ledger).lots
+  claim ledger.lots[last].arrives == boat and ledger.lots[last].use_by == use_by
+  claim ledger.lots[last].amount.value() == result.value() * case.value()
+  claim every at in 0..last { ledger.left[at].value() <= (old ledger).left[at].value() }
+  claim ledger.left[last].value() < case.value()
+
+  gap = shortfall(ledger, needs)
+  count = cases_for(gap, case)
+  ledger.receive(Lot { arrives: boat, use_by, amount: count.mul(case) })
+  spec full = ledger
+  prove every at in needs {
+    full.usable(full.needs[at].date)
+      == (old ledger).usable(full.needs[at].date) + count.value() * case.value()
+  }
+
+  prove every first in 0..needs.size {
+    lacking(full, needs[first..]) == lacking(old ledger, needs[first..])
+  }
+
+  for done, need in needs {
+    invariant ledger.was_drawn_from(full)
+    invariant every later in done..needs.size {
+      ledger.unmet[needs[later]] == full.unmet[needs[later]]
+    }
+
+    // Until the cargo runs out, each meal is fed from food that the meals before it could use.
+    invariant ledger.left[last].is_zero() or every first in 0..done {
+      date = full.needs[needs[first]].date
+      ledger.usable(date) + lacking(full, needs[first..done]) <= full.usable(date)
+    }
+
+    prove ledger.usable(full.needs[need].date) <= full.usable(full.needs[need].date)
+    prove every first in 0..=done {
+      ledger.only_uses_food_of(need, full.needs[needs[first]].date)
+    }
+
+    prove every first in 0..=done {
+      lacking(full, needs[first..done + 1])
+        == lacking(full, needs[first..done]) + full.unmet[need].value()
+    }
+
+    ledger.feed(need)
+  }
+
+  prove every at in needs {
+    ledger.left[last].value() <= ledger.usable(full.needs[at].date)
+  }
+
+  count
 }
 
 // Returns none if the cargo keeps forever, or until after the calendar ends.
@@ -75,10 +174,22 @@ fn Request.boat_for(self, date: Date) -> Size? {
 // Returns how much more these needs take than the ledger can give them. All its lots have arrived
 // by then, so the needs from any one onward can only share what's still good on that one's date.
 fn shortfall(ledger: Ledger, needs: [Size]) -> Nat {
+  proved require every at in needs { at < ledger.needs.size }
+  claim result.is_zero() or any first in 0..needs.size {
+    result.value()
+      == lacking(ledger, needs[first..]) - ledger.usable(ledger.needs[needs[first]].date)
+  }
+
   var onward = Nat.zero(), worst = Nat.zero()
-  for at in reverse needs {
+  for done, at in reverse needs {
+    invariant onward.value() == lacking(ledger, needs[done..])
+    invariant worst.is_zero() or any first in done..needs.size {
+      worst.value()
+        == lacking(ledger, needs[first..]) - ledger.usable(ledger.needs[needs[first]].date)
+    }
+
     need = ledger.needs[at]
-    onward = onward.add(need.amount)
+    onward = onward.add(ledger.unmet[at])
     if onward.checked_sub(ledger.available_on(need.date)) is some(gap) and gap.compare(worst) > 0 {
       worst = gap
     }

@@ -21,6 +21,15 @@ spec fn are_wants_of(wants: [Want], services: [Service], item: ItemId) -> Bool {
     }
 }
 
+spec fn Draft.is_by_date(self) -> Bool {
+  (every later in 0..@services.size {
+    every earlier in 0..later { @services[earlier].meal.date <= @services[later].meal.date }
+  })
+    and every later in 0..@orders.size {
+      every earlier in 0..later { @orders[earlier].boat.date <= @orders[later].boat.date }
+    }
+}
+
 spec fn Draft.is_without(self, item: ItemId) -> Bool {
   (every service in @services {
     every pull in service.pulls { pull.item != item }
