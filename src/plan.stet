@@ -204,63 +204,8 @@ fn Draft.provide(edit self, item: ItemId, foods: Catalog, wants: [Want], stores:
     provisions.provide(wants, stores.filter(stock => stock.item == item), boat_dates, case)
   record_pulls(edit @services, item, case, wants, provision)
   record_lines(edit @orders, item, case, provision)
-  spec books = provision.supply.ledger
-  spec per_unit = provision.grains_per_unit.value()
-  prove every at, want in wants {
-    drawn_for_meal(books.draws, wants, want.meal) == ledger.drawn_for(books.draws, at)
-  }
-
-  prove every at, service in @services {
-    if not service.meal.needs.has(item) { drawn_for_meal(books.draws, wants, at) == 0 }
-  }
-
-  prove every service in old @services { pulled(service, item, per_unit) == 0 }
-  prove if books.unmet.all(unmet => unmet.is_zero()) { is_measured_out(@services, item, per_unit) }
-  prove every label: Label { taken(old @services, item, label, per_unit) == 0 } by {
-    none_taken(old self, item, label, per_unit)
-  }
-
-  prove every label: Label {
-    drawn_as(books.draws, books.lots, label) <= held_as(books.lots, label)
-  } by {
-    books.not_overdrawn(books.lots.size, label)
-  }
-
-  spec own = stores.filter(stock => stock.item == item)
-  prove every label: Label {
-    held_as(books.lots[..own.size], label) == stocked(stores, item, label, per_unit)
-  } by {
-    holds_stores(books.lots[..own.size], stores, item, label, per_unit)
-  }
-
-  prove every label: Label {
-    held_as(books.lots[own.size..], label) == shipped(@orders, item, label, per_unit)
-  } by {
-    prove every at, order in @orders {
-      carried(order, item, label, per_unit) == held_as([books.lots[own.size + at]], label)
-    } by {
-      carries_cargo(
-        order,
-        (old @orders)[at],
-        OrderLine {
-          item,
-          cases: provision.supply.cases[at],
-          case,
-          use_by: books.lots[own.size + at].use_by,
-        },
-        books.lots[own.size + at],
-        label,
-        per_unit,
-      )
-    }
-  }
-
-  prove every label: Label {
-    held_as(books.lots, label)
-      == held_as(books.lots[..own.size], label) + held_as(books.lots[own.size..], label)
-  }
-
-  prove is_within_supply(@services, @orders, stores, item, per_unit)
+  proof feeds(self, old self, item, wants, provision)
+  proof covers(self, old self, stores, item, case, wants, provision)
   @shortages.append(shortages_of(foods.items[item].name, case, wants, provision, boat_dates))
 }
 
@@ -294,65 +239,28 @@ fn record_pulls(
   wants: [Want],
   provision: Provision,
 ) {
-  spec needs = provision.supply.ledger.needs
-  spec per_unit = provision.grains_per_unit.value()
-  proved require are_dated(wants, services)
-  proved require needs.size == wants.size
-    and every at, want in wants { needs[at].date == want.date }
-  claim only_gained(services, old services, item)
+  proved require are_dated(wants, services) and provision.has_needs(wants)
+  claim gained_draws(services, old services, item, wants, provision, provision.supply.ledger.draws)
   claim if are_in_date(old services) { are_in_date(services) }
-  claim if is_whole(old services, item, per_unit) { is_whole(services, item, per_unit) }
-  claim every at, service in services {
-    pulled(service, item, per_unit)
-      == pulled((old services)[at], item, per_unit)
-        + drawn_for_meal(provision.supply.ledger.draws, wants, at)
-  }
-
-  claim every label: Label {
-    taken(services, item, label, per_unit)
-      == taken(old services, item, label, per_unit)
-        + drawn_as(provision.supply.ledger.draws, provision.supply.ledger.lots, label)
-  }
 
   ledger = provision.supply.ledger
   for done, draw in ledger.draws {
-    invariant every label: Label {
-      taken(services, item, label, per_unit)
-        == taken(old services, item, label, per_unit)
-          + drawn_as(ledger.draws[..done], ledger.lots, label)
-    }
-
-    invariant only_gained(services, old services, item)
-    invariant every at, service in services {
-      pulled(service, item, per_unit)
-        == pulled((old services)[at], item, per_unit)
-          + drawn_for_meal(ledger.draws[..done], wants, at)
-    }
+    invariant gained_draws(services, old services, item, wants, provision, ledger.draws[..done])
 
     lot = ledger.lots[draw.lot]
     measure = Measure { amount: provision.in_units(draw.amount), unit: case.unit }
-    prove grains(measure.amount, per_unit) == draw.amount.value()
-    services[wants[draw.need].meal].pulls.push(Pull {
-      item,
-      measure,
-      arrives: lot.arrives,
-      use_by: lot.use_by,
-    })
+    pull = Pull { item, measure, arrives: lot.arrives, use_by: lot.use_by }
+    spec before = services
+    spec added = pull
+    services[wants[draw.need].meal].pulls.push(pull)
+    proof one_more_draw(services, before, old services, added, wants, provision, done)
   }
 }
 
 fn record_lines(edit orders: List<Order>, item: ItemId, case: Case, provision: Provision) {
-  spec lots = provision.supply.ledger.lots
-  proved require provision.supply.cases.size == orders.size and orders.size <= lots.size
-  claim have_same_boats(orders, old orders)
-
-  // Each boat's order gains that boat's cases, and nothing else.
-  claim every at, order in orders {
-    cases = provision.supply.cases[at]
-    line = OrderLine { item, cases, case, use_by: lots[lots.size - orders.size + at].use_by }
-    order.lines
-      == if cases.is_zero() { (old orders)[at].lines } else { (old orders)[at].lines + [line] }
-  }
+  proved require provision.supply.cases.size == orders.size
+    and orders.size <= provision.supply.ledger.lots.size
+  claim gained_cases(orders, old orders, item, case, provision)
 
   cargoes = provision.supply.ledger.lots.last_items(orders.size)
   for at, cases in provision.supply.cases {

@@ -16,46 +16,48 @@ pub data Want { meal: Size, date: Date, amount: Fraction }
 // The ledger has a need for each want, in the same order.
 pub data Provision { grains_per_unit: Nat, supply: Supply } where not grains_per_unit.is_zero()
 
-// The wants and the boats are in order of date.
+// The ledger has each meal's amount exactly, with its date.
+pub spec fn Provision.has_needs(self, wants: [Want]) -> Bool {
+  needs = @supply.ledger.needs
+  needs.size == wants.size and every at, want in wants {
+    needs[at].date == want.date
+      and want.amount.equals(needs[at].amount.value(), @grains_per_unit.value())
+  }
+}
+
+// Its first lots are exactly the stores. The rest are each boat's whole cases, which keep for as
+// long as the catalog says.
+pub spec fn Provision.has_lots(self, stores: [Stock], boats: [Date], case: Case) -> Bool {
+  (lots, per_unit) = (@supply.ledger.lots, @grains_per_unit.value())
+  lots.size == stores.size + boats.size
+    and @supply.cases.size == boats.size
+    and (every at, stock in stores {
+      lots[at].arrives is none
+        and lots[at].use_by == stock.use_by
+        and stock.amount.equals(lots[at].amount.value(), per_unit)
+    })
+    and (any size: Nat { case.amount.equals(size.value(), per_unit) })
+    and every at, boat in boats {
+      cargo = lots[stores.size + at]
+      cargo.arrives == boat
+        and cargo.use_by == (if case.keeps is some(days) { boat.plus_days(days) } else { none })
+        and case.amount.equals(cargo.amount.value(), @supply.cases[at].value() * per_unit)
+    }
+}
+
+// Less than a case is left of each boat's cargo.
+pub spec fn Provision.opens_every_case(self, case: Case) -> Bool {
+  left = @supply.ledger.left
+  @supply.cases.size <= left.size and every at in left.size - @supply.cases.size..left.size {
+    left[at].value() * case.amount.bottom() < case.amount.top() * @grains_per_unit.value()
+  }
+}
+
 pub fn provide(wants: [Want], stores: [Stock], boats: [Date], case: Case) -> Provision {
-  spec books = result.supply.ledger
-
   proved require wants.map(want => want.date).is_sorted() and boats.is_sorted()
-
-  // The ledger has each meal's amount and each store's exactly, with their dates.
-  claim books.needs.size == wants.size
-  claim every at, want in wants {
-    books.needs[at].date == want.date
-      and want.amount.equals(books.needs[at].amount.value(), result.grains_per_unit.value())
-  }
-
-  claim books.lots.size == stores.size + boats.size and result.supply.cases.size == boats.size
-  claim every at, stock in stores {
-    books.lots[at].arrives is none
-      and books.lots[at].use_by == stock.use_by
-      and stock.amount.equals(books.lots[at].amount.value(), result.grains_per_unit.value())
-  }
-
-  claim any size: Nat {
-    case.amount.equals(size.value(), result.grains_per_unit.value())
-  }
-
-  // The rest of its food is each boat's whole cases, which keep for as long as the catalog says.
-  claim every at, boat in boats {
-    cargo = books.lots[stores.size + at]
-    cargo.arrives == boat
-      and cargo.use_by == (if case.keeps is some(days) { boat.plus_days(days) } else { none })
-      and case.amount.equals(
-        cargo.amount.value(),
-        result.supply.cases[at].value() * result.grains_per_unit.value(),
-      )
-  }
-
-  // Less than a case is left of each boat's cargo.
-  claim every at in 0..boats.size {
-    books.left[stores.size + at].value() * case.amount.bottom()
-      < case.amount.top() * result.grains_per_unit.value()
-  }
+  claim result.has_needs(wants)
+  claim result.has_lots(stores, boats, case)
+  claim result.opens_every_case(case)
 
   amounts = wants.map(want => want.amount) + stores.map(stock => stock.amount) + [case.amount]
   per_unit = common_denominator(amounts)

@@ -216,3 +216,175 @@ proof fn carries_cargo(
 
   prove cargo.amount.value() == line.cases.value() * grains(line.case.amount, per_unit)
 }
+
+// Says whether the meals' pulls grew by just these draws.
+spec fn gained_draws(
+  now: [Service],
+  was: [Service],
+  item: ItemId,
+  wants: [Want],
+  provision: Provision,
+  draws: [Draw],
+) -> Bool {
+  per_unit = provision.grains_per_unit.value()
+  only_gained(now, was, item)
+    and (if is_whole(was, item, per_unit) { is_whole(now, item, per_unit) } else { true })
+    and (every at, service in now {
+      pulled(service, item, per_unit)
+        == pulled(was[at], item, per_unit) + drawn_for_meal(draws, wants, at)
+    })
+    and every label: Label {
+      taken(now, item, label, per_unit)
+        == taken(was, item, label, per_unit) + drawn_as(draws, provision.supply.ledger.lots, label)
+    }
+}
+
+proof fn one_more_draw(
+  now: [Service],
+  before: [Service],
+  was: [Service],
+  pull: Pull,
+  wants: [Want],
+  provision: Provision,
+  done: Int,
+) {
+  spec books = provision.supply.ledger
+  spec per_unit = provision.grains_per_unit.value()
+
+  require 0 <= done < books.draws.size, provision.has_needs(wants), are_dated(wants, was)
+
+  spec draw = books.draws[done]
+  spec meal = wants[draw.need].meal
+
+  require gained_draws(before, was, pull.item, wants, provision, books.draws[..done])
+  require pull.measure.amount.equals(draw.amount.value(), per_unit),
+    (pull.arrives, pull.use_by) == books.lots[draw.lot].label()
+  require have_same_meals(now, before), now[meal].pulls == before[meal].pulls + [pull]
+  require every at in 0..now.size { at == meal or now[at].pulls == before[at].pulls }
+
+  claim gained_draws(now, was, pull.item, wants, provision, books.draws[..done + 1])
+
+  amount = draw.amount.value()
+  prove grains(pull.measure.amount, per_unit) == amount
+  prove books.draws[..done + 1] == books.draws[..done] + [draw]
+  prove every at in 0..now.size {
+    pulled(now[at], pull.item, per_unit)
+      == pulled(before[at], pull.item, per_unit) + if at == meal { amount } else { 0 }
+  }
+
+  prove every label: Label {
+    taken(now, pull.item, label, per_unit)
+      == taken(before, pull.item, label, per_unit)
+        + if (pull.arrives, pull.use_by) == label { amount } else { 0 }
+  } by {
+    sum_differs_at(
+      range_list(0, now.size),
+      meal,
+      at => taken_by(now[at], pull.item, label, per_unit),
+      at => taken_by(before[at], pull.item, label, per_unit),
+    )
+  }
+}
+
+// Says whether each boat's order gained that boat's cases, and nothing else.
+spec fn gained_cases(
+  now: [Order],
+  was: [Order],
+  item: ItemId,
+  case: Case,
+  provision: Provision,
+) -> Bool {
+  (cases, lots) = (provision.supply.cases, provision.supply.ledger.lots)
+  have_same_boats(now, was)
+    and cases.size == now.size
+    and now.size <= lots.size
+    and every at, order in now {
+      line = OrderLine {
+        item,
+        cases: cases[at],
+        case,
+        use_by: lots[lots.size - now.size + at].use_by,
+      }
+
+      order.lines == if cases[at].is_zero() { was[at].lines } else { was[at].lines + [line] }
+    }
+}
+
+proof fn feeds(now: Draft, was: Draft, item: ItemId, wants: [Want], provision: Provision) {
+  spec books = provision.supply.ledger
+  spec per_unit = provision.grains_per_unit.value()
+
+  require was.is_without(item), are_wants_of(wants, was.services, item), provision.has_needs(wants)
+  require gained_draws(now.services, was.services, item, wants, provision, books.draws)
+
+  claim if books.unmet.all(unmet => unmet.is_zero()) { is_fed(now.services, item) }
+
+  prove every at, want in wants {
+    drawn_for_meal(books.draws, wants, want.meal) == ledger.drawn_for(books.draws, at)
+  }
+
+  prove every at, service in now.services {
+    if not service.meal.needs.has(item) { drawn_for_meal(books.draws, wants, at) == 0 }
+  }
+
+  prove every service in was.services { pulled(service, item, per_unit) == 0 }
+  prove if books.unmet.all(unmet => unmet.is_zero()) {
+    is_measured_out(now.services, item, per_unit)
+  }
+}
+
+proof fn covers(
+  now: Draft,
+  was: Draft,
+  stores: [Stock],
+  item: ItemId,
+  case: Case,
+  wants: [Want],
+  provision: Provision,
+) {
+  spec books = provision.supply.ledger
+  spec per_unit = provision.grains_per_unit.value()
+  spec own = stores.filter(stock => stock.item == item)
+
+  require was.is_without(item),
+    provision.has_lots(own, was.orders.map(order => order.boat.date), case)
+  require gained_draws(now.services, was.services, item, wants, provision, books.draws)
+  require gained_cases(now.orders, was.orders, item, case, provision)
+
+  claim is_covered(now.services, now.orders, stores, item)
+
+  prove every label: Label { taken(was.services, item, label, per_unit) == 0 } by {
+    none_taken(was, item, label, per_unit)
+  }
+
+  prove every label: Label {
+    drawn_as(books.draws, books.lots, label) <= held_as(books.lots, label)
+  } by {
+    books.not_overdrawn(books.lots.size, label)
+  }
+
+  prove every label: Label {
+    held_as(books.lots[..own.size], label) == stocked(stores, item, label, per_unit)
+  } by {
+    holds_stores(books.lots[..own.size], stores, item, label, per_unit)
+  }
+
+  prove every label: Label {
+    held_as(books.lots[own.size..], label) == shipped(now.orders, item, label, per_unit)
+  } by {
+    prove every at, order in now.orders {
+      carried(order, item, label, per_unit) == held_as([books.lots[own.size + at]], label)
+    } by {
+      cargo = books.lots[own.size + at]
+      line = OrderLine { item, cases: provision.supply.cases[at], case, use_by: cargo.use_by }
+      carries_cargo(order, was.orders[at], line, cargo, label, per_unit)
+    }
+  }
+
+  prove every label: Label {
+    held_as(books.lots, label)
+      == held_as(books.lots[..own.size], label) + held_as(books.lots[own.size..], label)
+  }
+
+  prove is_within_supply(now.services, now.orders, stores, item, per_unit)
+}
