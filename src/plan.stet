@@ -12,8 +12,9 @@ import ./problems { Problem }
 import ./provisions { Provision, Want }
 import ./recipes
 import ./rules {
-  are_in_date, carried, follow_catalog, grains, is_covered, is_fed, is_measured_out, is_whole,
-  is_within_supply, pulled, shipped, stocked, taken, taken_by,
+  are_in_case_units, are_in_date, carried, is_all_opened, leaves_no_case, follow_catalog, grains,
+  is_covered, is_fed, is_measured_out, is_whole, is_within_supply, pulled, shipped, stocked, taken,
+  taken_by,
 }
 import ./schedule { Boat, Stock }
 import ./tables { Source }
@@ -51,6 +52,13 @@ pub type Plan {
   // No food is counted twice: the meals take no more from a boat than is on its order, and no more
   // from the stores than they hold, with just the use-by dates that the sheets give.
   claim every item: ItemId { is_covered(@services, @orders, @stores, item) }
+
+  // The meals open every case: what they take from a boat is within a case of what it carries.
+  // - That they couldn't have done with fewer, by using other food, is only tested.
+  claim every item: ItemId { is_all_opened(@services, @orders, item) }
+
+  // Those amounts are all in the unit of the food's case.
+  claim are_in_case_units(@services, @foods)
 
   // An order is for the catalog's cases, which keep for as long as it says from that boat's date.
   claim follow_catalog(@orders, @foods)
@@ -121,6 +129,8 @@ fn Plan.new(
     }
 
     invariant every item in ids[..at] { is_covered(draft.services, draft.orders, stores, item) }
+    invariant every item in ids[..at] { is_all_opened(draft.services, draft.orders, item) }
+    invariant are_in_case_units(draft.services, foods)
 
     prove not ids[..at].has(id)
 
@@ -134,14 +144,13 @@ fn Plan.new(
   }
 
   prove every item: ItemId {
-    if not wanted.has(item) { is_fed(draft.services, item) }
+    if not wanted.has(item) {
+      is_fed(draft.services, item)
+        and is_covered(draft.services, draft.orders, stores, item)
+        and is_all_opened(draft.services, draft.orders, item)
+    }
   } by {
     unneeded_is_fed(draft, item)
-  }
-
-  prove every item: ItemId {
-    if not wanted.has(item) { is_covered(draft.services, draft.orders, stores, item) }
-  } by {
     unused_is_covered(draft, stores, item)
   }
 
@@ -192,7 +201,16 @@ fn Draft.provide(edit self, item: ItemId, foods: Catalog, wants: [Want], stores:
     others_stay_covered(self, old self, stores, item, other)
   }
 
-  claim is_covered(@services, @orders, stores, item)
+  claim every other: ItemId {
+    if other != item and is_all_opened(old @services, old @orders, other) {
+      is_all_opened(@services, @orders, other)
+    }
+  } by {
+    others_stay_opened(self, old self, item, other)
+  }
+
+  claim is_covered(@services, @orders, stores, item) and is_all_opened(@services, @orders, item)
+  claim if are_in_case_units(old @services, foods) { are_in_case_units(@services, foods) }
   claim if @shortages.is_empty() { (old @shortages).is_empty() and is_fed(@services, item) }
   claim have_same_meals(@services, old @services) and have_same_boats(@orders, old @orders)
   claim if are_in_date(old @services) { are_in_date(@services) }
@@ -206,6 +224,15 @@ fn Draft.provide(edit self, item: ItemId, foods: Catalog, wants: [Want], stores:
   record_lines(edit @orders, item, case, provision)
   proof feeds(self, old self, item, wants, provision)
   proof covers(self, old self, stores, item, case, wants, provision)
+  proof opens(
+    self,
+    old self,
+    stores.filter(stock => stock.item == item),
+    item,
+    case,
+    wants,
+    provision,
+  )
   @shortages.append(shortages_of(foods.items[item].name, case, wants, provision, boat_dates))
 }
 
@@ -242,6 +269,11 @@ fn record_pulls(
   proved require are_dated(wants, services) and provision.has_needs(wants)
   claim gained_draws(services, old services, item, wants, provision, provision.supply.ledger.draws)
   claim if are_in_date(old services) { are_in_date(services) }
+  claim every at, service in services {
+    every added in (old services)[at].pulls.size..service.pulls.size {
+      service.pulls[added].measure.unit == case.unit
+    }
+  }
 
   ledger = provision.supply.ledger
   for done, draw in ledger.draws {

@@ -18,6 +18,16 @@ pub spec fn are_in_date(services: [Service]) -> Bool {
   }
 }
 
+pub spec fn are_in_case_units(services: [Service], foods: Catalog) -> Bool {
+  every service in services {
+    every pull in service.pulls {
+      foods.items.get(Int(pull.item)) is some(food)
+        and food.supply is :bought(case)
+        and pull.measure.unit == case.unit
+    }
+  }
+}
+
 pub spec fn follow_catalog(orders: [Order], foods: Catalog) -> Bool {
   every order in orders {
     every line in order.lines {
@@ -124,4 +134,26 @@ pub spec fn is_covered(
   any per_unit: Nat {
     is_within_supply(services, orders, stores, item, per_unit.value())
   }
+}
+
+pub spec fn leaves_no_case(
+  services: [Service],
+  orders: [Order],
+  item: ItemId,
+  per_unit: Int,
+) -> Bool {
+  is_whole(services, item, per_unit) and every order in orders {
+    every line in order.lines {
+      if line.item == item {
+        label: Label = (order.boat.date, line.use_by)
+        case = grains(line.case.amount, per_unit)
+        line.case.amount.equals(case, per_unit)
+          and carried(order, item, label, per_unit) - taken(services, item, label, per_unit) < case
+      }
+    }
+  }
+}
+
+pub spec fn is_all_opened(services: [Service], orders: [Order], item: ItemId) -> Bool {
+  any per_unit: Nat { leaves_no_case(services, orders, item, per_unit.value()) }
 }

@@ -106,8 +106,10 @@ proof fn none_taken(draft: Draft, item: ItemId, label: Label, per_unit: Int) {
 proof fn unused_is_covered(draft: Draft, stores: [Stock], item: ItemId) {
   require draft.is_without(item)
   claim is_covered(draft.services, draft.orders, stores, item)
+  claim is_all_opened(draft.services, draft.orders, item)
 
   one = Nat.from_u64(1).value()
+  prove leaves_no_case(draft.services, draft.orders, item, one)
   prove every label: Label {
     taken(draft.services, item, label, one) == 0 and shipped(draft.orders, item, label, one) == 0
   } by {
@@ -387,4 +389,71 @@ proof fn covers(
   }
 
   prove is_within_supply(now.services, now.orders, stores, item, per_unit)
+}
+
+proof fn opens(
+  now: Draft,
+  was: Draft,
+  own: [Stock],
+  item: ItemId,
+  case: Case,
+  wants: [Want],
+  provision: Provision,
+) {
+  spec books = provision.supply.ledger
+  spec per_unit = provision.grains_per_unit.value()
+
+  require was.is_without(item),
+    provision.has_lots(own, was.orders.map(order => order.boat.date), case),
+    provision.opens_every_case(case)
+  require gained_draws(now.services, was.services, item, wants, provision, books.draws)
+  require gained_cases(now.orders, was.orders, item, case, provision)
+
+  claim is_all_opened(now.services, now.orders, item)
+
+  prove case.amount.equals(grains(case.amount, per_unit), per_unit)
+  prove every at, order in now.orders {
+    label = books.lots[own.size + at].label()
+    carried(order, item, label, per_unit) - taken(now.services, item, label, per_unit)
+      < grains(case.amount, per_unit)
+  } by {
+    cargo = books.lots[own.size + at]
+    line = OrderLine { item, cases: provision.supply.cases[at], case, use_by: cargo.use_by }
+    carries_cargo(order, was.orders[at], line, cargo, cargo.label(), per_unit)
+    none_taken(was, item, cargo.label(), per_unit)
+    prove ledger.drawn_from(books.draws, own.size + at)
+      <= drawn_as(books.draws, books.lots, cargo.label())
+    prove books.left[own.size + at].value() < grains(case.amount, per_unit)
+  }
+
+  prove leaves_no_case(now.services, now.orders, item, per_unit)
+}
+
+proof fn others_stay_opened(now: Draft, was: Draft, item: ItemId, other: ItemId) {
+  require only_gained(now.services, was.services, item),
+    only_gained_lines(now.orders, was.orders, item)
+  require other != item, is_all_opened(was.services, was.orders, other)
+  claim is_all_opened(now.services, now.orders, other)
+
+  prove every per_unit: Nat {
+    if leaves_no_case(was.services, was.orders, other, per_unit.value()) {
+      leaves_no_case(now.services, now.orders, other, per_unit.value())
+    }
+  } by {
+    prove every label: Label {
+      taken(now.services, other, label, per_unit.value())
+        == taken(was.services, other, label, per_unit.value())
+    } by {
+      same_taken(now.services, was.services, item, other, label, per_unit.value())
+    }
+
+    prove every at, order in now.orders {
+      every label: Label {
+        carried(order, other, label, per_unit.value())
+          == carried(was.orders[at], other, label, per_unit.value())
+      }
+    } by {
+      same_carried(order, was.orders[at], other, label, per_unit.value())
+    }
+  }
 }
