@@ -28,6 +28,30 @@ pub data Cookbook {
   courses: List<Course> = [],
 }
 
+// A bought amount is exactly the recipe's measure, by that food's own conversions.
+spec fn Part.is_exact(self, foods: Catalog) -> Bool {
+  (@measure is none) == (@ingredient.quantity is :unmeasured)
+    and (if @ingredient.quantity is :measured(written) { @measure == written } else { true })
+    and if @need is :bought(id, amount) {
+      foods.items.get(Int(id)) is some(food)
+        and food.supply is :bought(case)
+        and @measure is some(measure)
+        and food.conversions.is_same_amount(measure, amount, case.unit)
+    } else {
+      true
+    }
+}
+
+spec fn are_parts_of(parts: [Part], listed: [Ingredient], foods: Catalog) -> Bool {
+  parts.size == listed.size
+    and every at, part in parts { part.ingredient == listed[at] and part.is_exact(foods) }
+}
+
+// Says whether no recipe in the book has a mistake, and each of their ingredients has its part.
+pub spec fn Cookbook.is_complete(self, foods: Catalog) -> Bool {
+  every formula in @formulas { formula.is_complete(foods) }
+}
+
 type Linker {
   foods: read Catalog,
   by_title: Map<Text, List<Recipe>>,
@@ -38,17 +62,63 @@ type Linker {
   mistakes: List<Problem> = [],
 }
 
+// A recipe is only left out after a mistake has been reported.
+spec fn Linker.is_candid(self) -> Bool {
+  not @mistakes.is_empty() or every _, id in @ids { id is not none }
+}
+
+// Says whether the only changes to the formulas and mistakes are new ones, and those formulas have
+// no mistakes and no parts yet.
+spec fn Linker.grew_from(self, was: Linker) -> Bool {
+  (now, before) = (@book.formulas, was.book.formulas)
+  identical(@foods, was.foods)
+    and (if was.is_candid() { @is_candid() } else { true })
+    and was.mistakes.size <= @mistakes.size
+    and before.size <= now.size
+    and every at, formula in now {
+      if at < before.size { identical(formula, before[at]) } else { formula.is_fresh() }
+    }
+}
+
+spec fn Formula.is_fresh(self) -> Bool { @recipe.mistakes.is_empty() and @parts.is_empty() }
+
+spec fn Formula.is_complete(self, foods: Catalog) -> Bool {
+  @recipe.mistakes.is_empty() and are_parts_of(@parts, @recipe.ingredients, foods)
+}
+
 type Meaning = food(ItemId) | recipe(title: Text)
 
 pub fn link(menu: [Dish], all: [Recipe], foods: Catalog, edit mistakes: List<Problem>) -> Cookbook {
+  // No dish or ingredient is left out unless a mistake is reported.
+  claim if mistakes.is_empty() {
+    result.courses.map(course => course.dish) == menu and result.is_complete(foods)
+  }
+
+  // Earlier mistakes are kept.
+  claim (old mistakes).is_prefix_of(mistakes)
+
   var linker = Linker { foods, by_title: all.group_by(recipe => name_key(recipe.title)) }
-  for dish in menu {
+  for at, dish in menu {
+    invariant identical(linker.foods, foods) and linker.is_candid()
+    invariant every formula in linker.book.formulas { formula.is_fresh() }
+    invariant if linker.mistakes.is_empty() {
+      linker.book.courses.map(course => course.dish) == menu[..at]
+    }
+
     linker.add_course(dish) catch problem { linker.mistakes.push(problem) }
   }
 
   // Linking a formula adds those that it uses to the end of the list.
   var done = 0
   while done < linker.book.formulas.size {
+    invariant identical(linker.foods, foods) and linker.is_candid()
+    invariant if linker.mistakes.is_empty() {
+      linker.book.courses.map(course => course.dish) == menu
+        and every at, formula in linker.book.formulas {
+          if at < done { formula.is_complete(foods) } else { formula.is_fresh() }
+        }
+    }
+
     linker.link_parts(FormulaId.at(linker.book.formulas, done))
     done += 1
   }
@@ -66,6 +136,9 @@ fn Linker.add_course(edit self, dish: Dish) {
 
 // Returns none for a recipe that has mistakes, which are reported the first time.
 fn Linker.formula_for(edit self, title: Str, used_at: Place) -> FormulaId? {
+  claim @grew_from(old self) and @book.courses == old @book.courses
+  claim if succeeds and result is none and (old self).is_candid() { not @mistakes.is_empty() }
+
   key = name_key(title)
   if @ids.get(key) is some(known) { return known }
   namesakes = @by_title.get(key) else fail used_at.problem("there's no recipe called \"{title}\"")
@@ -94,8 +167,37 @@ fn Linker.conversions_for(self, title: Str) -> Conversions {
 }
 
 fn Linker.link_parts(edit self, id: FormulaId) {
+  spec before = (old self).book.formulas
+  proved require @is_candid() and Int(id) < @book.formulas.size
+  claim identical(@foods, old @foods) and @is_candid() and @book.courses == old @book.courses
+  claim (old @mistakes).size <= @mistakes.size and before.size <= @book.formulas.size
+  claim every at, formula in @book.formulas {
+    if at >= before.size {
+      formula.is_fresh()
+    } else {
+      at == Int(id) or identical(formula, before[at])
+    }
+  }
+
+  claim if @mistakes.is_empty() and before[id].is_fresh() { @book.formulas[id].is_complete(@foods) }
+
   makes = @book.formulas[id].makes
-  for ingredient in copy @book.formulas[id].recipe.ingredients {
+  for done, ingredient in copy @book.formulas[id].recipe.ingredients {
+    invariant identical(@foods, old @foods) and @is_candid() and @book.courses == old @book.courses
+    invariant (old @mistakes).size <= @mistakes.size and before.size <= @book.formulas.size
+    invariant every at, formula in @book.formulas {
+      if at >= before.size {
+        formula.is_fresh()
+      } else {
+        at == Int(id) or identical(formula, before[at])
+      }
+    }
+
+    invariant @book.formulas[id].recipe == before[id].recipe
+    invariant if @mistakes.is_empty() and before[id].is_fresh() {
+      are_parts_of(@book.formulas[id].parts, before[id].recipe.ingredients[..done], @foods)
+    }
+
     part = @link_part(ingredient, makes) catch problem {
       @mistakes.push(problem)
       continue
@@ -107,6 +209,24 @@ fn Linker.link_parts(edit self, id: FormulaId) {
 
 // Returns none if the ingredient is a recipe that has mistakes.
 fn Linker.link_part(edit self, ingredient: Ingredient, makes: Yield) -> Part? {
+  claim @grew_from(old self) and @book.courses == old @book.courses
+  claim if succeeds {
+    if result is some(part) {
+      part.ingredient == ingredient and part.is_exact(@foods)
+    } else {
+      not (old self).is_candid() or not @mistakes.is_empty()
+    }
+  }
+
+  // What has a quantity is only left unordered if it names a food that's on tap.
+  claim if succeeds
+      and result is some(part)
+      and part.need is :nothing
+      and part.measure is not none {
+    (old self).meaning_of(ingredient.text).0 is some(:food(id))
+      and @foods.items[id].supply is :on_tap
+  }
+
   place = ingredient.place
   (meaning, note) = @meaning_of(ingredient.text)
   if ingredients.hides_ingredient(note) {
@@ -142,6 +262,10 @@ fn Linker.link_part(edit self, ingredient: Ingredient, makes: Yield) -> Part? {
 // A note may follow the name, as in "Pepper, black; ground", so the longest known name wins. Also
 // returns the text that isn't part of a known name.
 fn Linker.meaning_of(self, text: Str) -> (Meaning?, Str) {
+  claim if result.0 is some(:food(id)) {
+    Int(id) < @foods.items.size and @foods.items[id].supply is not :made
+  }
+
   for end in reverse 1..=text.size {
     if end < text.size and text[end] is not ',' | ';' | '(' { continue }
     if @named(text[..end].trim()) is some(meaning) { return (meaning, text[end..]) }

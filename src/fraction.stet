@@ -13,10 +13,6 @@ pub spec fn Fraction.equals(self, numerator: Int, denominator: Int) -> Bool {
   @top() * denominator == numerator * @bottom()
 }
 
-pub spec fn Fraction.is_product(self, a: Fraction, b: Fraction) -> Bool {
-  @equals(a.top() * b.top(), a.bottom() * b.bottom())
-}
-
 pub spec fn Fraction.top(self) -> Int { @numerator.value() }
 pub spec fn Fraction.bottom(self) -> Int { @denominator.value() }
 
@@ -86,6 +82,12 @@ pub fn Fraction.over(self, divisor: Positive) -> Fraction {
 pub proof fn scales(from: Fraction, top: Int, bottom: Int, to: Fraction, up: Int, down: Int) {
   require from.equals(top, bottom), to.equals(from.top() * up, from.bottom() * down)
   claim to.equals(top * up, bottom * down)
+}
+
+// A quotient is the same for any way of writing the divisor.
+pub proof fn divides(divisor: Fraction, top: Int, bottom: Int, to: Fraction, up: Int, down: Int) {
+  require divisor.equals(top, bottom), to.equals(up * divisor.bottom(), down * divisor.top())
+  claim to.equals(up * bottom, down * top)
 }
 
 // Reads 2, 0.5, .5, 3/2 or 1 1/2.

@@ -20,6 +20,7 @@ pub data Meal {
 // Returns the meals by date. Those of one day are in the order that the menu first names them.
 pub fn scale(book: Cookbook, crew: Map<Date, u64>, edit mistakes: List<Problem>) -> List<Meal> {
   claim result.map(meal => meal.date).is_sorted()
+  claim (old mistakes).is_prefix_of(mistakes)
 
   var meals = List<Meal>(), uncounted = Set<Date>()
   for _, courses in book.courses.group_by(

@@ -43,6 +43,9 @@ pub type Plan {
   pub readonly services: List<Service>,
   pub readonly orders: List<Order>,
 }
+  // No recipe that's used has a mistake, and none of the ingredients that were read is left out.
+  claim @book.is_complete(@foods)
+
   // No meal takes out food that arrives on its day or after, or that expires before it.
   claim are_in_date(@services)
 
@@ -97,6 +100,7 @@ fn Plan.new(
   stores: [Stock],
   boats: [Boat],
 ) -> Plan {
+  proved require book.is_complete(foods)
   proved require scaled.map(meal => meal.date).is_sorted()
     and boats.map(boat => boat.date).is_sorted()
 

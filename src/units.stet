@@ -110,26 +110,35 @@ pub data Conversions { density: Positive? = none, pieces: Map<Unit, PieceSize> =
 pub data PieceSize { base_size: Positive, dimension: Dimension }
 pub type Mismatch = no_density | no_piece_size
 
-// Small, medium, large and dozen go by the size of an ordinary piece, unless they have their own.
-fn Conversions.size_of(self, unit: Unit) -> PieceSize {
-  spec own = @pieces.get(unit)
-  spec ordinary = @pieces.get(:piece)
-  spec standard = unit.base_size()
+// One unit of a food is `top / bottom` grams, millilitres or pieces.
+spec data ExactSize { top: Int, bottom: Int, dimension: Dimension }
 
-  // Nothing that the cook says of a food changes the size of a weight or a volume.
-  claim if unit.dimension is :weight | :volume {
-    result.dimension == unit.dimension and result.base_size == standard
-  }
-
-  claim if unit.dimension is not :weight | :volume {
-    if own is some(size) {
-      result == size
-    } else if unit.dimension is :count and ordinary is some(size) {
-      result.dimension == size.dimension and result.base_size.is_product(size.base_size, standard)
-    } else {
-      result.dimension == unit.dimension and result.base_size == standard
+// Nothing that the cook says of a food changes the size of a weight or a volume.
+spec fn Conversions.exact_size(self, unit: Unit) -> ExactSize {
+  (top, bottom) = (unit.base_size().top(), unit.base_size().bottom())
+  standard = ExactSize { top, bottom, dimension: unit.dimension }
+  if unit.dimension is :weight | :volume { return standard }
+  if @pieces.get(unit) is some(own) {
+    return ExactSize {
+      top: own.base_size.top(),
+      bottom: own.base_size.bottom(),
+      dimension: own.dimension,
     }
   }
+
+  if unit.dimension is not :count { return standard }
+  piece = @pieces.get(:piece) else return standard
+  ExactSize {
+    top: piece.base_size.top() * top,
+    bottom: piece.base_size.bottom() * bottom,
+    dimension: piece.dimension,
+  }
+}
+
+// Small, medium, large and dozen go by the size of an ordinary piece, unless they have their own.
+fn Conversions.size_of(self, unit: Unit) -> PieceSize {
+  spec exact = @exact_size(unit)
+  claim result.dimension == exact.dimension and result.base_size.equals(exact.top, exact.bottom)
 
   if unit.is_piece() and @pieces.get(unit) is some(size) { return size }
   if unit.dimension is :count and @pieces.get(:piece) is some(size) {
@@ -147,11 +156,12 @@ pub spec fn Conversions.is_same_amount(
   amount: Fraction,
   unit: Unit,
 ) -> Bool {
-  (one, other) = (@size_of(measure.unit), @size_of(unit))
+  opaque
+  (one, other) = (@exact_size(measure.unit), @exact_size(unit))
 
   // Each side is over the same denominator.
-  left = measure.amount.top() * one.base_size.top() * amount.bottom() * other.base_size.bottom()
-  right = amount.top() * other.base_size.top() * measure.amount.bottom() * one.base_size.bottom()
+  left = measure.amount.top() * one.top * amount.bottom() * other.bottom
+  right = amount.top() * other.top * measure.amount.bottom() * one.bottom
   if one.dimension == other.dimension { return left == right }
   density = @density else return false
   match (one.dimension, other.dimension) {
@@ -164,7 +174,7 @@ pub spec fn Conversions.is_same_amount(
 // Returns how many of the unit `to` make the measure.
 pub fn Conversions.convert(self, measure: Measure, to: Unit) -> Fraction {
   spec dimensions = (measure.unit.dimension, to.dimension)
-  spec sized = (@size_of(measure.unit).dimension, @size_of(to).dimension)
+  spec sized = (@exact_size(measure.unit).dimension, @exact_size(to).dimension)
 
   // Nothing is gained, lost or rounded.
   claim if succeeds { @is_same_amount(measure, result, to) }
@@ -182,10 +192,36 @@ pub fn Conversions.convert(self, measure: Measure, to: Unit) -> Fraction {
   claim if @density is not none and sized is (:weight | :volume, :weight | :volume) { succeeds }
 
   (source, target) = (@size_of(measure.unit), @size_of(to))
-  amount = measure.amount.times(source.base_size).over(target.base_size)
-  spec left = measure.amount.top() * source.base_size.top() * target.base_size.bottom()
-  spec right = measure.amount.bottom() * source.base_size.bottom() * target.base_size.top()
-  prove amount.equals(left, right)
+  base = measure.amount.times(source.base_size)
+  amount = base.over(target.base_size)
+  spec one = @exact_size(measure.unit)
+  spec other = @exact_size(to)
+  spec left = measure.amount.top() * one.top * other.bottom
+  spec right = measure.amount.bottom() * one.bottom * other.top
+  proof fraction.scales(
+    source.base_size,
+    one.top,
+    one.bottom,
+    base,
+    measure.amount.top(),
+    measure.amount.bottom(),
+  )
+  proof fraction.divides(
+    target.base_size,
+    other.top,
+    other.bottom,
+    amount,
+    base.top(),
+    base.bottom(),
+  )
+  proof fraction.scales(
+    base,
+    one.top * measure.amount.top(),
+    one.bottom * measure.amount.bottom(),
+    amount,
+    other.bottom,
+    other.top,
+  )
   if source.dimension == target.dimension { return amount }
   match (source.dimension, target.dimension) {
     (:volume, :weight) => {
