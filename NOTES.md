@@ -5,6 +5,7 @@
 - **Are cups, pints and gallons American?** They're taken to be, as in Meal-Master. A recipe that means imperial pints would come out a sixth short, and should be rewritten in litres.
 - **Can a meal use cargo on the day that its boat comes?** Boats have dates and no times, so breakfast might be before the boat. Cargo is first used on the next day.
 - **What should happen when no boat can supply a meal?** Every shortage is listed and nothing is written, since a sheet for that meal would rely on food that isn't there.
+- **Can anything else write in the output folder during a run?** I take it that nothing does in the last moment. Rule 7 has a gap there: a file that's put in after the last check, while the new plan is synced and swapped in, goes with the old folder. Closing it would mean keeping old plans beside the new one.
 
 ## Rules that must always hold
 1. No meal relies on food that arrives after it or expires before it.
@@ -40,4 +41,5 @@ Planning
 - Stores are what's on hand when the menu starts. Each row has to be in the catalog, with a case.
 - A date has at most one boat. Boats have no limit on space, and one with nothing to carry gets an empty order.
 - Earlier boats carry as little as they can. That isn't always the fewest cases over the whole menu, which might mean holding stores back for later.
+- The output folder is checked for other files before the plan is written, and again after. Any file there with a plan's kind of name is replaced, even if it has been edited.
 - The output folder can't be a link or the current folder, and the folder above it has to exist.

@@ -41,6 +41,14 @@ fn refuse(refusal: Refusal) -> u8 {
 }
 
 fn main() -> u8 {
+  // Nothing is written but a plan that was made without a mistake or a shortage.
+  claim never uses files except [files.read, output.save]
+  claim before output.save(_, _) { plan.make returned _ }
+
+  // A refusal or a failed save is never passed off as a success.
+  claim if plan.make failed _ { result == exit_shortage or result == exit_bad_input }
+  claim if output.save failed _ { result == exit_not_saved }
+
   options = cli.read<Options>("galley") catch e { return cli.report(e) }
   sources = inputs.read(options.folder.path()) catch e {
     return report(exit_bad_input, [e.unquoted()])

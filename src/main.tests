@@ -1,6 +1,8 @@
 // These tests run the real main on a simulated machine.
+import sim
 import server/scenarios {
-  CommandResult, check_all_or_nothing, check_concurrent, read_file, run_command, write_file,
+  CommandResult, main_host, check_all_or_nothing, check_concurrent, read_file, run_command,
+  write_file,
 }
 import ./helpers { recipe_text }
 
@@ -87,10 +89,47 @@ test "a folder with the cook's own files isn't replaced" with scenarios {
     expect run_command("in mine").exit_code == 3
 
     expect run_command("in out").exit_code == 0
-    name = each("out/notes.txt", "out/order-extra.csv", "out/kitchen-2027-03-09.txt/notes")
+    name = each(
+      "out/notes.txt",
+      "out/.notes",
+      "out/order-extra.csv",
+      "out/order-2027-03-01.csv.bak",
+      "out/order-2027-03-01.txt",
+      "out/kitchen-2027-03-02 (2).txt",
+      "out/kitchen-2027-03-09.txt/notes",
+    )
     write_file(name, "mine")
     expect run_command("in out").exit_code == 3
     expect read_file(name) == "mine"
+  })
+}
+
+// The last check follows the last sheet. A file that's added after it is lost, as NOTES.md says.
+test "a file that the cook adds while the plan is being written is kept" with scenarios {
+  with_galley(() => {
+    expect run_command("in out").exit_code == 0
+    for operation in 1..=200 {
+      (run, is_at_last_sheet) = sim.pause_at_file_operation(
+        operation,
+        1m,
+        () => run_command("in out"),
+        _ => {
+          write_file("out/notes.txt", "mine")
+          main_host().edit_disk(
+            disk => disk.files.any(
+              (path, _) => path.contains(".partial") and path.contains("kitchen-")
+            )
+          )
+        },
+      )
+
+      expect run.exit_code == 3 and read_file("out/notes.txt") == "mine"
+      expect read_file("out/order-2027-03-01.csv") is not none
+      if is_at_last_sheet == true { return }
+      main_host().edit_disk(disk => { _ = disk.files.swap_remove("out/notes.txt") })
+    }
+
+    panic("the run writes a sheet")
   })
 }
 

@@ -15,6 +15,12 @@ pub data ForeignFile { name: Text }
 pub fn save(plan: Plan, folder: Path) {
   // The folder is only replaced once it's been found to hold nothing of the cook's.
   claim before file_trees.save_tree_with(target, _, _) { check_replaceable(target) returned _ }
+  claim never uses files except [
+    files.read,
+    file_trees.save_tree_with,
+    file_trees.TreeWriter.add_file,
+  ]
+  claim if succeeds { file_trees.save_tree_with returned _ }
 
   check_replaceable(folder)
   options = system.TreeOptions {
@@ -33,18 +39,36 @@ pub fn save(plan: Plan, folder: Path) {
     for day in plan.services.chunks_by(service => service.meal.date) {
       tree.add_file("kitchen-{day[0].meal.date}.txt", add => add(sheets.kitchen_sheet(plan, day)))
     }
+
+    // A large plan takes seconds to write, and the cook may have saved something meanwhile.
+    check_replaceable(folder)
   })
 }
 
 // Fails unless the folder is missing or empty, or holds an earlier plan and nothing else.
 fn check_replaceable(folder: Path) {
+  claim if succeeds {
+    io.list failed io.Error { reason: :missing, .. } or any io.list(listed) returned entries {
+      listed == folder
+        and (entries.is_empty() or entries.any(entry => entry.name == summary_name))
+        and every entry in entries { entry.stat.kind is :file and is_plan_file(entry.name) }
+    }
+  }
+
   entries = io.list(folder) catch io.Error { reason: :missing, .. } { return }
   is_plan = entries.any(entry => entry.name == summary_name)
-  for entry in entries {
+  for at, entry in entries {
+    invariant every seen in entries[..at] {
+      is_plan and seen.stat.kind is :file and is_plan_file(seen.name)
+    }
+
     if not is_plan or entry.stat.kind is not :file or not is_plan_file(entry.name) {
       fail ForeignFile { name: entry.name }
     }
   }
+
+  prove entries.is_empty() or entries.any(entry => entry.name == summary_name)
+  prove every entry in entries { entry.stat.kind is :file and is_plan_file(entry.name) }
 }
 
 fn is_plan_file(name: Str) -> Bool {
