@@ -30,7 +30,24 @@ pub fn tidy(measure: Measure) -> Text {
   as_given(Measure { amount: base.over(unit.base_size()), unit })
 }
 
-pub fn as_given(measure: Measure) -> Text {
+pub fn as_given(measure: Measure) -> Text { with_unit(short_digits(measure), measure) }
+
+// Writes the measure with nothing rounded, however many digits that takes.
+pub fn in_full(measure: Measure) -> Text {
+  short = short_digits(measure)
+  with_unit(if short.starts_with("~") { full_digits(measure.amount) } else { short }, measure)
+}
+
+fn short_digits(measure: Measure) -> Text {
+  if is_metric(measure.unit) { decimal(measure.amount) } else { number(measure.amount) }
+}
+
+// A decimal that ends at all has no more places than its denominator has bits.
+fn full_digits(amount: Fraction) -> Text {
+  exact_decimal(amount, amount.denominator.bit_length()) else mixed_number(amount)
+}
+
+fn with_unit(digits: Str, measure: Measure) -> Text {
   ending = match measure.unit {
     _ if not fraction.of(1).is_less_than(measure.amount) => ""
     :pinch | :dash | :bunch => "es"
@@ -38,7 +55,6 @@ pub fn as_given(measure: Measure) -> Text {
     else => ""
   }
 
-  digits = if is_metric(measure.unit) { decimal(measure.amount) } else { number(measure.amount) }
   "{digits} {measure.unit.label}{ending}"
 }
 
@@ -48,19 +64,28 @@ pub fn number(amount: Fraction) -> Text {
     return decimal(amount)
   }
 
+  mixed_number(amount)
+}
+
+fn mixed_number(amount: Fraction) -> Text {
   parts = shifted(amount, 0)
   if parts.remainder.is_zero() { return "{parts.quotient}" }
   rest = "{parts.remainder}/{amount.denominator}"
   if parts.quotient.is_zero() { rest } else { "{parts.quotient} {rest}" }
 }
 
-// A ~ marks a number that has been rounded.
-fn decimal(amount: Fraction) -> Text {
-  for places in 0..=exact_places {
+fn exact_decimal(amount: Fraction, most_places: Size) -> Text? {
+  for places in 0..=most_places {
     parts = shifted(amount, places)
     if parts.remainder.is_zero() { return with_point(parts.quotient, places) }
   }
 
+  none
+}
+
+// A ~ marks a number that has been rounded.
+fn decimal(amount: Fraction) -> Text {
+  if exact_decimal(amount, exact_places) is some(text) { return text }
   var places: Size = 0
   while shifted(amount, places).quotient.decimal().size < rounded_digits { places += 1 }
   parts = shifted(amount, places)

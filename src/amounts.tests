@@ -46,3 +46,8 @@ test "a number with no ~ is exact, and one with it is close" (top: u16, bottom: 
   expect not shown.is_less_than(amount.times(fraction.of(995, 1000)))
   expect not amount.times(fraction.of(1005, 1000)).is_less_than(shown)
 }
+
+test "an amount in full reads back exactly" (top: u16, bottom: Denominator, unit: Unit) {
+  given = Measure { amount: fraction.of(top, bottom), unit }
+  expect Measure.parse(in_full(given)) == given
+}

@@ -20,7 +20,7 @@ pub fn order_form(plan: Plan, order: Order) -> Text {
       order.boat.name,
       plan.foods.items[line.item].name,
       "{line.cases}",
-      amounts.as_given(Measure { amount: line.case.amount, unit: line.case.unit }),
+      amounts.in_full(Measure { amount: line.case.amount, unit: line.case.unit }),
       if line.use_by is some(date) { "{date}" } else { "forever" },
     ])
   }

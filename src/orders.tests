@@ -23,6 +23,22 @@ test "an order lists whole cases, and a spreadsheet won't run its cells" {
   expect order_form(made, made.orders[1]) == "\u{feff}date,boat,ingredient,cases,case,use_by\r\n"
 }
 
+test "an order gives a case's size exactly" {
+  size = each("0.45359 kg", "2 1/3 l", "1.03125 lb")
+  made = plan.make(
+    sources_of(
+      recipe_text("Soup", "4", ["1|l|Milk"]),
+      "Milk,{size},3,1 g/ml",
+      "2027-03-02,Lunch,Soup",
+      "2027-03-02,50",
+      "",
+      "2027-03-01,Skua",
+    )
+  )
+
+  expect csv.rows(order_form(made, made.orders[0]), ',')[1][4] == size
+}
+
 test "the summary has each boat, and what couldn't be ordered for want of a quantity" {
   expect summary(sample()) == """
     Planned 1 meal.
