@@ -27,6 +27,12 @@ test "reads cases, shelf lives and conversions" {
   expect catalog.items[1].conversions.convert(litres, :can) == fraction.of(5)
 }
 
+test "a piece's size may be in any unit" {
+  (catalog, _) = read_text(header + "Tomatoes,24 cans,forever,,cn = 14 oz,")
+  pounds = Measure { amount: fraction.of(7), unit: :pound }
+  expect catalog.items[0].conversions.convert(pounds, :can) == fraction.of(8)
+}
+
 test "finds an item by any of its names" {
   (catalog, _) = read_text(header + "Crème fraîche,1 l,9,,,Sour cream; soured cream")
   expect catalog.find(each("CRÈME  FRAÎCHE", "sour cream", "Soured cream")) is not none
@@ -43,6 +49,8 @@ test "each bad row is reported with its line" {
     ("B,1 kg,5,1.03,,", "density should be"),
     ("B,1 kg,5,0 g/ml,,", "density should be"),
     ("B,1 kg,5,1 ml/g,,", "density should be"),
+    ("B,1 kg,5,1 l/cup,,", "density should be"),
+    ("B,1 kg,5,50 g/ea,,", "density should be"),
     ("B,1 kg,5,,cup = 120 g,", "pieces should be"),
     ("B,1 kg,5,,ea = 0 g,", "pieces should be"),
     ("B,1 kg,5,,ea = 1 g; ea = 2 g,", "pieces has two sizes"),

@@ -106,3 +106,18 @@ test "a note may have numbers, and a name may have gaps" {
   expect need_of("2|c|Rice{note}") == "2/5 of Rice"
   expect need_of("1||Pepper,      green") == "1/5 of Pepper, green"
 }
+
+test "a food's density isn't lent to a recipe that has its name" {
+  var mistakes = List<Problem>()
+  all = recipes.read_file("r", recipe_text("Rice", "1 l", ["1|c|Rice"]))
+  _ = link(menu_of("2027-03-01,Lunch,Rice,200 g"), all, catalog_of(foods_text), edit mistakes)
+  expect mistakes.size == 1 and mistakes[0].message.contains("from g to l without a density")
+}
+
+test "a name isn't cut short at a blank" {
+  expect need_of("1|c|Rice flour") == "r:6: \"Rice flour\" isn't in the catalog, and isn't a recipe"
+}
+
+test "a dish whose own recipe has a mistake is reported" {
+  expect link_texts([recipe_text("Dish", "4", ["1-2||Eggs", "1|c|Rice"])]).1.size == 1
+}

@@ -83,6 +83,16 @@ test "reads Latin-1, and UTF-8 with a byte-order mark" with scenarios {
   })
 }
 
+test "every file in recipes/ is read, unless its name starts with a dot" with scenarios {
+  with_galley(() => {
+    namesake = recipe_text("Porridge", "4", ["1|l|Milk"])
+    write_file("in/recipes/.a.mmf.swp", namesake)
+    expect run_command("in out").exit_code == 0
+    write_file("in/recipes/OLD", namesake)
+    expect run_command("in out").stderr.contains("is also the title at")
+  })
+}
+
 test "a folder with the cook's own files isn't replaced" with scenarios {
   with_galley(() => {
     expect run_command("in in")

@@ -52,3 +52,19 @@ test "the summary has each boat, and what couldn't be ordered for want of a quan
 
     """
 }
+
+test "the summary lists what has no quantity in nested recipes too" {
+  made = plan.make(
+    sources_of(
+      recipe_text("Soup", "4", ["1||Stock", "||Salt"])
+        + recipe_text("Stock", "1 l", ["||Salt", "0||Bay leaf"]),
+      "",
+      "2027-03-02,Lunch,Soup",
+      "2027-03-02,50",
+      "",
+      "",
+    )
+  )
+
+  expect summary(made).ends_with("Salt      in Soup, Stock\nBay leaf  in Stock\n")
+}

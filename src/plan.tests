@@ -154,3 +154,20 @@ test "wherever a line starts, it's either read or reported" {
     if found is some(foods) { expect foods == ["1 Butter", wanted] }
   }
 }
+
+test "a mistake in any one file means no plan" {
+  var sources = porridge([2], "", [1])
+  place = each("catalog:4", "menu:3", "crew:11", "boats:3", "stores:2", "menu:4")
+  match place {
+    "catalog:4" => sources.catalog.text += "\nSalt,lots,9,"
+    "menu:3" => sources.menu.text += each(",Lunch,Porridge", "{day(2)},Lunch,Gruel")
+    "crew:11" => sources.crew.text += "{day(2)},80"
+    "boats:3" => sources.boats.text += "soon,Tern"
+    "stores:2" => sources.stores.text += "Milk,some,forever"
+
+    // This day has no head count.
+    else => sources.menu.text += "\n{day(10)},Lunch,Porridge"
+  }
+
+  expect make(sources) fails :mistakes([problem]) and problem.place.text() == place
+}

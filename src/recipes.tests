@@ -125,6 +125,17 @@ test "a recipe needs a yield, an ingredient and an end" {
     == [1, 0, 1]
 }
 
+test "five dashes don't end a recipe that starts with MMMMM" {
+  recipe = recipe_of(pie.replace("      1 kg Cod", "      1 kg Cod\n-----\n      2    Eggs"))
+  expect recipe.mistakes == [] and recipe.ingredients.size == 3
+}
+
+test "a quantity in either list's columns makes a paragraph ingredients" {
+  line = each("      2    eggs, beaten.", "Warm it.".pad_end(41) + "      2    eggs, beaten.")
+  recipe = with_body("      1 c  Milk\n\nThen add\n{line}")
+  expect recipe.ingredients.last()?.text == "eggs, beaten." and mistake_lines(recipe).has(7)
+}
+
 test "an end line that comes too soon doesn't lose the ingredients after it" {
   expect mistake_lines(with_body("      1 c  Milk\n-----\n      2    Eggs")) == [7]
   expect mistake_lines(recipe_of(pie + "\nPosted by Ann\n2 March 1994")) == []

@@ -59,3 +59,25 @@ test "a sheet has what to take out, and then each recipe after those that go int
 }
 
 test "an empty platform cooks nothing" { expect sheet_for(0).ends_with("\nNothing to cook.\n") }
+
+test "a recipe that's served and also used is measured out for both" {
+  made = plan.make(
+    sources_of(
+      recipe_text("Pie", "1", ["1||Gravy"]) + recipe_text("Gravy", "2", ["10|g|Flour"]),
+      "Flour,10 kg,30,",
+      "2027-03-02,Lunch,Pie\n2027-03-02,Lunch,Gravy",
+      "2027-03-02,4",
+      "Flour,1 kg,2027-03-09",
+      "",
+    )
+  )
+
+  expect kitchen_sheet(made, made.services).contains("""
+    Take out
+      60 g  Flour  from stores, use by 2027-03-09
+
+    Gravy: make 12 servings (recipe x 6), serve 4 servings and keep the rest for the recipes below
+      60 g  Flour
+
+    """)
+}

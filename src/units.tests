@@ -17,6 +17,13 @@ test "each code and label names its own unit" {
   if unit.code is some(code) { expect Unit.named(code) == unit }
 }
 
+test "no two units share a name" {
+  unit = each(Unit.all)
+  for name in unit.other_names.words() {
+    expect Unit.named(name) == unit and Unit.named("{name}s") == unit
+  }
+}
+
 test "units have their standard sizes" {
   (left, right) = each(
     ("1 kg", "1000000 mg"),
