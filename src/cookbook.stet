@@ -111,7 +111,6 @@ pub fn link(menu: [Dish], all: [Recipe], foods: Catalog, edit mistakes: List<Pro
   // Linking a formula adds those that it uses to the end of the list.
   var done = 0
   while done < linker.book.formulas.size {
-    invariant identical(linker.foods, foods) and linker.is_candid()
     invariant if linker.mistakes.is_empty() {
       linker.book.courses.map(course => course.dish) == menu
         and every at, formula in linker.book.formulas {
@@ -184,16 +183,7 @@ fn Linker.link_parts(edit self, id: FormulaId) {
   makes = @book.formulas[id].makes
   for done, ingredient in copy @book.formulas[id].recipe.ingredients {
     invariant identical(@foods, old @foods) and @is_candid() and @book.courses == old @book.courses
-    invariant (old @mistakes).size <= @mistakes.size and before.size <= @book.formulas.size
-    invariant every at, formula in @book.formulas {
-      if at >= before.size {
-        formula.is_fresh()
-      } else {
-        at == Int(id) or identical(formula, before[at])
-      }
-    }
 
-    invariant @book.formulas[id].recipe == before[id].recipe
     invariant if @mistakes.is_empty() and before[id].is_fresh() {
       are_parts_of(@book.formulas[id].parts, before[id].recipe.ingredients[..done], @foods)
     }

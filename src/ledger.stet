@@ -71,12 +71,7 @@ pub proof fn Ledger.not_overdrawn(self, count: Int, label: Label) {
   require 0 <= count <= @lots.size
   claim drawn_as(@draws, @lots[..count], label) <= held_as(@lots[..count], label)
 
-  if count > 0 {
-    @not_overdrawn(count - 1, label)
-    last = if @lots[count - 1].label() == label { drawn_from(@draws, count - 1) } else { 0 }
-    prove drawn_as(@draws, @lots[..count], label)
-      == drawn_as(@draws, @lots[..count - 1], label) + last
-  }
+  if count > 0 { @not_overdrawn(count - 1, label) }
 }
 
 // What's left that could be used on this date.

@@ -66,9 +66,6 @@ fn check_replaceable(folder: Path) {
       fail ForeignFile { name: entry.name }
     }
   }
-
-  prove entries.is_empty() or entries.any(entry => entry.name == summary_name)
-  prove every entry in entries { entry.stat.kind is :file and is_plan_file(entry.name) }
 }
 
 fn is_plan_file(name: Str) -> Bool {

@@ -121,8 +121,6 @@ fn Plan.new(
   spec blank = draft
   prove blank.is_by_date()
   for at, id in ids {
-    invariant have_same_meals(draft.services, blank.services)
-      and have_same_boats(draft.orders, blank.orders)
     invariant are_in_date(draft.services) and follow_catalog(draft.orders, foods)
     invariant every item: ItemId {
       if not ids[..at].has(item) { draft.is_without(item) }
@@ -154,7 +152,6 @@ fn Plan.new(
         and is_all_opened(draft.services, draft.orders, item)
     }
   } by {
-    unneeded_is_fed(draft, item)
     unused_is_covered(draft, stores, item)
   }
 
@@ -281,6 +278,7 @@ fn record_pulls(
 
   ledger = provision.supply.ledger
   for done, draw in ledger.draws {
+    // The pulls so far are the draws so far.
     invariant gained_draws(services, old services, item, wants, provision, ledger.draws[..done])
 
     lot = ledger.lots[draw.lot]

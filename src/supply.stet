@@ -49,8 +49,6 @@ pub fn order(request: Request) -> Supply {
 
   // Meals that no boat can reach get the first call on the stores, since the others can order more.
   for at, need in request.needs {
-    invariant ledger.needs == request.needs and ledger.lots == request.stores
-    invariant needs_by_boat.size == request.boats.size
     invariant every boat, needs in needs_by_boat {
       are_reached(request.needs, needs, request.boats[boat], request.use_by(request.boats[boat]))
         and every earlier in needs { earlier < at }
@@ -143,6 +141,8 @@ fn deliver(edit ledger: Ledger, needs: [Size], boat: Date, use_by: Date?, case: 
     }
 
     prove ledger.usable(full.needs[need].date) <= full.usable(full.needs[need].date)
+
+    // That's so because the needs are in order of date, and every lot has arrived.
     prove every first in 0..=done {
       ledger.only_uses_food_of(need, full.needs[needs[first]].date)
     }
@@ -183,10 +183,6 @@ fn shortfall(ledger: Ledger, needs: [Size]) -> Nat {
   var onward = Nat.zero(), worst = Nat.zero()
   for done, at in reverse needs {
     invariant onward.value() == lacking(ledger, needs[done..])
-    invariant worst.is_zero() or any first in done..needs.size {
-      worst.value()
-        == lacking(ledger, needs[first..]) - ledger.usable(ledger.needs[needs[first]].date)
-    }
 
     need = ledger.needs[at]
     onward = onward.add(ledger.unmet[at])

@@ -49,14 +49,6 @@ spec fn only_gained(now: [Service], was: [Service], item: ItemId) -> Bool {
   }
 }
 
-proof fn unneeded_is_fed(draft: Draft, item: ItemId) {
-  require draft.is_without(item),
-    every service in draft.services { not service.meal.needs.has(item) }
-  claim is_fed(draft.services, item)
-
-  prove is_measured_out(draft.services, item, Nat.from_u64(1).value())
-}
-
 proof fn others_stay_fed(now: [Service], was: [Service], item: ItemId, other: ItemId) {
   require only_gained(now, was, item), other != item, is_fed(was, other)
   claim is_fed(now, other)
@@ -99,8 +91,6 @@ proof fn none_taken(draft: Draft, item: ItemId, label: Label, per_unit: Int) {
   require draft.is_without(item)
   claim taken(draft.services, item, label, per_unit) == 0
   claim every order in draft.orders { carried(order, item, label, per_unit) == 0 }
-
-  prove every service in draft.services { taken_by(service, item, label, per_unit) == 0 }
 }
 
 proof fn unused_is_covered(draft: Draft, stores: [Stock], item: ItemId) {
@@ -181,8 +171,6 @@ proof fn same_carried(now: Order, was: Order, other: ItemId, label: Label, per_u
   require now.boat == was.boat, was.lines.is_prefix_of(now.lines)
   require every added in was.lines.size..now.lines.size { now.lines[added].item != other }
   claim carried(now, other, label, per_unit) == carried(was, other, label, per_unit)
-
-  prove now.lines == was.lines + now.lines[was.lines.size..]
 }
 
 proof fn holds_stores(lots: [Lot], stores: [Stock], item: ItemId, label: Label, per_unit: Int) {
@@ -355,9 +343,7 @@ proof fn covers(
 
   claim is_covered(now.services, now.orders, stores, item)
 
-  prove every label: Label { taken(was.services, item, label, per_unit) == 0 } by {
-    none_taken(was, item, label, per_unit)
-  }
+  prove every label: Label { taken(was.services, item, label, per_unit) == 0 }
 
   prove every label: Label {
     drawn_as(books.draws, books.lots, label) <= held_as(books.lots, label)
@@ -423,7 +409,6 @@ proof fn opens(
     none_taken(was, item, cargo.label(), per_unit)
     prove ledger.drawn_from(books.draws, own.size + at)
       <= drawn_as(books.draws, books.lots, cargo.label())
-    prove books.left[own.size + at].value() < grains(case.amount, per_unit)
   }
 
   prove leaves_no_case(now.services, now.orders, item, per_unit)
