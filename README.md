@@ -27,7 +27,7 @@ In the catalog:
 - `pieces` gives sizes, such as `ea = 150 g; can = 400 ml`.
 - `also` lists other names, separated by semicolons.
 
-The files in recipes/ are in Meal-Master's format, with the quantity in columns 1 to 7, the unit in 9 and 10, and the ingredient from 12. A dash continues the line before, and a second list may start in column 42. An ingredient that has a recipe's title is that recipe.
+The files in recipes/ are in Meal-Master's format, with the quantity in columns 1 to 7, the unit in 9 and 10, and the ingredient from 12. A dash continues the line before, and a second list may start in column 42 if the first ends by column 40. An ingredient that has a recipe's title is that recipe.
 
     MMMMM----- Recipe via Meal-Master (tm) v8.05
           Title: Chicken Pie
@@ -46,20 +46,28 @@ The units are `mg cg dg g kg oz lb`, `ml cb cl dl l dr pn ds t ts T tb fl c pt q
 Cargo can be used from the day after its boat through its last day. A meal orders from the last boat before it, and food that expires first is used first. Stores are kept back for meals that no boat can reach, so follow each sheet's "Take out" list. Each boat in turn carries the fewest cases that will do. [NOTES.md](NOTES.md) has the finer rules.
 
 ## What's proved and what's tested
-Proved, for each food's ledger, from which the sheets and orders are copied:
-- No meal draws on food that arrives on its day or later, or that expires before it.
-- The ledger holds just the stores and whole cases from the boats, and no food in it is drawn twice.
-- A meal's draws and its recorded shortage add up to exactly the amount that was worked out for it.
+The numbers are those of the rules in [NOTES.md](NOTES.md).
+
+Proved of every plan, by the claims on `Plan` in src/plan.stet:
+- No meal takes out food that arrives on its day or later, or that expires before it (1).
+- What a meal takes out of each food adds up to exactly the amount that was worked out for it. So there's no plan if a meal would go short (2).
+- The meals take no more from a boat than is on that boat's order, and no more from the stores than they hold, with the same use-by dates (1, 2).
+- An order is for the catalog's cases, with use-by dates that count from its own boat. Less than one case of each line goes unused, so its cases are what the meals take from that boat, rounded up once (3, part of 6).
+
+Those proofs begin with each meal's needs, the stores, the boats and the catalog as they were read. They end at the plan in memory, before it's written as text.
 
 Also proved:
-- Adding, multiplying and dividing fractions is exact, and rounding an amount up to cases gives the fewest that cover it. That a common factor divides evenly is checked on every call.
-- The unit conversion refuses to go between weight and volume when it's given no density.
-- The output folder is only replaced after the check for other files has passed. The check itself is only tested.
+- Adding, multiplying and dividing fractions is exact. That a common factor divides evenly is checked on every call (3).
+- A unit conversion gives exactly the same amount of food, by the table of units and that food's density and piece sizes (3). It refuses to go between weight and volume without a density, even by way of a piece, and a catalog row's density is only read from a cell that has one (4).
+- Unless a mistake is reported, each dish and each ingredient that was read is linked to the cookbook. A bought amount is the exact conversion of that ingredient's measure, and one that has a quantity is only passed over if it was matched to a food on tap (3, 5).
+- The command only writes to disk by saving a plan that it made, and a refusal or a failed save never exits with 0. The output folder is only replaced after it was found missing, empty, or holding a summary and only files with a plan's kind of name (7).
 
 Only tested:
-- Reading the files, the sizes of units, matching names, and expanding and scaling recipes.
-- That a meal goes short only if it must, and that no boat could carry a case less. These are compared with an exhaustive model on small cases.
-- Refusing a plan that has a shortage, and copying the ledgers into sheets and orders.
-- That a crash or a second run leaves one whole plan.
+- Reading the files, the sizes in the table of units, and matching names. That includes telling ingredients from notes and directions, which goes by rules of thumb: sample lines are moved through the columns, and have to be read or reported each time (5).
+- Expanding nested recipes, and scaling them to the crew. These are compared with plain models (2, 3, 5).
+- That a mistake in any file stops the plan, and that no meal is dropped between the cookbook and the plan (2, 5).
+- That a meal goes short only if it must, and that no boat could carry a case less if the meals used other food. These are compared with an exhaustive model on small cases (6). No proof says that a plan is ever made.
+- Writing the plan as sheets and orders. The saved files of generated galleys are read back, and compared with a model.
+- Which names are a plan's, that a crash or a second run leaves one whole plan, and that a file which is added while the sheets are written is kept (7). One that's added after that, just before the swap, is lost.
 
-test/year.py plans a year of 2,000 recipes and 600 foods, which takes about 6 seconds and 350 MB, and checks every order by separate arithmetic.
+test/year.py plans a year of 2,000 recipes and 600 foods, which takes about 6 seconds and 360 MB, and checks every order by separate arithmetic.

@@ -1,7 +1,7 @@
 // What the claims on a Plan mean. None of this runs.
 //
 // To add up fractions, a rule counts a food in grains, with `per_unit` of them in its case's unit.
-// Any grain will do that every pull of that food is a whole number of.
+// Any size of grain will do, as long as each pull of that food is a whole number of them.
 import big { Nat }
 import ./catalog { Catalog, ItemId }
 import ./fraction { Fraction }
