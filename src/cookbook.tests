@@ -121,3 +121,12 @@ test "a name isn't cut short at a blank" {
 test "a dish whose own recipe has a mistake is reported" {
   expect link_texts([recipe_text("Dish", "4", ["1-2||Eggs", "1|c|Rice"])]).1.size == 1
 }
+
+test "green peppers aren't ordered as pepper" {
+  name = each("Pepper,green", "Pepper (green)", "Pepper; green, diced")
+  expect need_of("200|g|{name}") == "1/5 of Pepper, green"
+
+  // This is what a continued line makes of "Pepper, green" and "-chopped".
+  expect need_of("200|g|Pepper, green chopped")
+    .ends_with("isn't in the catalog, and isn't a recipe")
+}
