@@ -130,3 +130,44 @@ test "green peppers aren't ordered as pepper" {
   expect need_of("200|g|Pepper, green chopped")
     .ends_with("isn't in the catalog, and isn't a recipe")
 }
+
+type Blanks = Int where 0 <= it <= 2
+data Spelling { gaps: [Blanks; 2], is_no_break: Bool, mark: Mark, is_upper: Bool }
+type Mark = comma | semicolon | brackets
+
+// Writes a name of two parts, such as "Water, sparkling".
+fn Spelling.of(self, first: Str, second: Str) -> Text {
+  blank = if @is_no_break { "\u{a0}" } else { " " }
+  (open, close) = match @mark {
+    :comma => (",", "")
+    :semicolon => (";", "")
+    :brackets => ("(", ")")
+  }
+
+  name = "{first}{blank.repeat(@gaps[0])}{open}{blank.repeat(@gaps[1])}{second}{close}"
+  if @is_upper { name.upper_ascii() } else { name }
+}
+
+test "a food is never taken for one whose name starts its own" (listed: Spelling, used: Spelling) {
+  foods =
+    catalog_of("Water,{each("tap", "1 l")},9,,,\n\"{listed.of("Water", "sparkling")}\",1 l,9,,,")
+
+  (tail, is_note) = each(
+    ("", true),
+    (", cold", true),
+    ("; cold", true),
+    (" (cold)", true),
+    (" and cold", false),
+    (": cold", false),
+    (" - cold", false),
+    (".", false),
+  )
+
+  var mistakes = List<Problem>()
+  text = recipe_text("Dish", "4", ["1|l|{used.of("Water", "sparkling")}{tail}"])
+  book = link(menu_of("2027-03-01,Lunch,Dish,"), recipes.read_file("r", text), foods, edit mistakes)
+  if is_note { expect mistakes == [] }
+  if mistakes.is_empty() {
+    expect book.formulas[0].parts[0].need is :bought(id, _) and Int(id) == 1
+  }
+}
