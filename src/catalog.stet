@@ -18,8 +18,14 @@ pub data Item { place: Place, name: Text, supply: Supply, conversions: Conversio
 pub type ItemId = index of Catalog.items
 pub type Catalog { pub readonly items: List<Item> = [], ids: Map<Text, ItemId> = Map() }
 
-// Names match whatever their case and spacing.
-pub fn name_key(name: Str) -> Text { unicode.name_key(name.words().list().join(" ")) }
+// These divide the parts of a name, and a name from its note.
+pub const name_marks = ascii_set(",;()")
+
+// Names match whatever their case and spacing, and whichever marks divide them.
+pub fn name_key(name: Str) -> Text {
+  parts = name.split_in(name_marks).map(part => unicode.words(part).join(" "))
+  unicode.name_key(parts.filter(part => not part.is_empty()).join(","))
+}
 
 pub fn Catalog.find(self, name: Str) -> ItemId? { @ids.get(name_key(name)) }
 

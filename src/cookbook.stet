@@ -1,6 +1,6 @@
 // Finds the recipes that a menu needs, and links each ingredient to a food or to another recipe.
 import graph { Graph }
-import ./catalog { Catalog, ItemId, name_key }
+import ./catalog { Catalog, ItemId, name_key, name_marks }
 import ./fraction { Fraction }
 import ./ingredients { Ingredient }
 import ./problems { Place, Problem }
@@ -249,19 +249,39 @@ fn Linker.link_part(edit self, ingredient: Ingredient, makes: Yield) -> Part? {
   }
 }
 
-// A note may follow the name, as in "Pepper, black; ground", so the longest known name wins. Also
-// returns the text that isn't part of a known name.
+// A note may follow the name after a mark, as in "Pepper, black; ground". Also returns the text
+// that isn't part of the name.
 fn Linker.meaning_of(self, text: Str) -> (Meaning?, Str) {
   claim if result.0 is some(:food(id)) {
     Int(id) < @foods.items.size and @foods.items[id].supply is not :made
   }
 
-  for end in reverse 1..=text.size {
-    if end < text.size and text[end] is not ',' | ';' | '(' { continue }
-    if @named(text[..end].trim()) is some(meaning) { return (meaning, text[end..]) }
+  // There's no falling back on a shorter name, or "Pepper, green chopped" would be plain pepper.
+  (meaning, rest) = @longest_name(text) else return (none, text)
+  if rest.is_empty() or name_marks.has(rest[0]) { (meaning, rest) } else { (none, text) }
+}
+
+// Finds the longest known name that the text opens with, and returns the text after it too.
+fn Linker.longest_name(self, text: Str) -> (Meaning, Str)? {
+  claim if result is some((:food(id), _)) {
+    Int(id) < @foods.items.size and @foods.items[id].supply is not :made
   }
 
-  (none, text)
+  for end in reverse 1..=text.size {
+    if ends_word(text, end) and @named(text[..end]) is some(meaning) {
+      return (meaning, text[end..].trim_start())
+    }
+  }
+
+  none
+}
+
+fn ends_word(text: Str, end: Size) -> Bool {
+  require 1 <= end <= text.size
+
+  if text[end - 1].is_space() or name_marks.has(text[end - 1]) { return false }
+  next = text.get(end) else return true
+  next < 128 and not next.is_letter() and not next.is_digit()
 }
 
 fn Linker.named(self, name: Str) -> Meaning? {
@@ -269,7 +289,7 @@ fn Linker.named(self, name: Str) -> Meaning? {
     return if @foods.items[id].supply is :made { :recipe(@foods.items[id].name) } else { :food(id) }
   }
 
-  if not name.is_empty() and @by_title.has(name_key(name)) { :recipe(name) } else { none }
+  if @by_title.has(name_key(name)) { :recipe(name) } else { none }
 }
 
 // Returns how much one batch takes. `nested` is the ingredient's own yield, if it's a recipe.
