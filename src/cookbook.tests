@@ -171,3 +171,9 @@ test "a food is never taken for one whose name starts its own" (listed: Spelling
     expect book.formulas[0].parts[0].need is :bought(id, _) and Int(id) == 1
   }
 }
+
+test "a recipe isn't mistaken for another that the catalog gives its name to" {
+  both = [recipe_text("Stock", "1 l", ["1|g|Pepper"]), recipe_text("Broth", "1 l", ["1||Egg"])]
+  expect need_of("1|l|Stock", both)
+    == "r:15: the catalog says that \"Broth\" is the same recipe as \"Stock\" at r:8"
+}
