@@ -177,3 +177,29 @@ test "a recipe isn't mistaken for another that the catalog gives its name to" {
   expect need_of("1|l|Stock", both)
     == "r:15: the catalog says that \"Broth\" is the same recipe as \"Stock\" at r:8"
 }
+
+test "each name of a recipe means the same on the menu and in a recipe" {
+  names = ["Broth", "Stock", "Bouillon"]
+  titles = names.filter(_ => each(false, true))
+  (used, is_nested) = (each(names), each(false, true))
+  texts = titles.map(title => recipe_text(title, "2 l", ["1|l|Water"]))
+    + [recipe_text("Dish", "1", ["500|g|{used}"])]
+  var mistakes = List<Problem>()
+  book = link(
+    menu_of("2027-03-01,Lunch,{if is_nested { "Dish," } else { "{used},500 g" }}"),
+    recipes.read_file("r", texts.join("")),
+    catalog_of("Water,tap,,,,\nBroth,made,,1 g/ml,,Stock; Bouillon"),
+    edit mistakes,
+  )
+
+  // There has to be just one recipe that it could mean.
+  expect mistakes.is_empty() == (titles.size == 1)
+  if not mistakes.is_empty() { return }
+  course = book.courses[0]
+  (id, batches) = match book.formulas[course.formula].parts[0].need {
+    :nested(inner, share) => (inner, share)
+    else => (course.formula, course.batches_per_head)
+  }
+
+  expect book.formulas[id].recipe.title == titles[0] and batches == fraction.of(1, 4)
+}
