@@ -24,6 +24,7 @@ Recipes
 - An ingredient's name may be followed by a note, after a comma, a semicolon or a bracket. The longest known name wins, so "Pepper, green" is plain Pepper unless the catalog has it. If it does, "Pepper, green chopped" is reported, as "Flour sifted" is. Case and spacing don't matter, and nor does which of those marks divides a name, so "Pepper (green)" is the same name.
 - Nothing in a note is ordered, so one that seems to hold another ingredient is reported. That's a note with four blanks in a row, two blanks before a number, or an entry such as "1 ts Salt" or "1 c  sugar". "Butter; plus 2 tb for the tin" is only a note, unless its number and unit fall in the second list's columns.
 - A name that the catalog has a case for, or has on tap, is that food even if a recipe has the same title.
+- Any name in a `made` row of the catalog may be the recipe's title, and any may be used on the menu or in a recipe. Two recipes with titles from one row count as a title that's used twice.
 - An ingredient with no quantity, or with 0, is "as needed". It isn't ordered, and the summary lists it. A nested recipe has to have a quantity, and a range such as 1-2 is refused.
 - A nested recipe with a number and no unit means that many batches, unless its yield counts pieces, as "12 rolls" does. Then it means that many pieces.
 - A yield with no unit is in servings. A dish whose yield isn't in servings needs an amount under per_head, or a size for a serving in the catalog.

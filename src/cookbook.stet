@@ -97,7 +97,7 @@ pub fn link(menu: [Dish], all: [Recipe], foods: Catalog, edit mistakes: List<Pro
   // Earlier mistakes are kept.
   claim (old mistakes).is_prefix_of(mistakes)
 
-  var linker = Linker { foods, by_title: all.group_by(recipe => name_key(recipe.title)) }
+  var linker = Linker { foods, by_title: all.group_by(recipe => recipe_key(foods, recipe.title)) }
   for at, dish in menu {
     invariant identical(linker.foods, foods) and linker.is_candid()
     invariant every formula in linker.book.formulas { formula.is_fresh() }
@@ -138,14 +138,12 @@ fn Linker.formula_for(edit self, title: Str, used_at: Place) -> FormulaId? {
   claim @grew_from(old self) and @book.courses == old @book.courses
   claim if succeeds and result is none and (old self).is_candid() { not @mistakes.is_empty() }
 
-  key = name_key(title)
+  key = recipe_key(@foods, title)
   if @ids.get(key) is some(known) { return known }
   namesakes = @by_title.get(key) else fail used_at.problem("there's no recipe called \"{title}\"")
   recipe = namesakes[0]
   var faults = copy recipe.mistakes
-  for other in namesakes[1..] {
-    faults.push(other.place.problem("\"{title}\" is also the title at {recipe.place.text()}"))
-  }
+  for other in namesakes[1..] { faults.push(clash(recipe, other)) }
 
   var id: FormulaId? = none
   if faults.is_empty() {
@@ -157,6 +155,26 @@ fn Linker.formula_for(edit self, title: Str, used_at: Place) -> FormulaId? {
   @mistakes.append(faults)
   @ids[key] = id
   id
+}
+
+// All the names that the catalog gives to what's made have one key.
+fn recipe_key(foods: Catalog, title: Str) -> Text {
+  if foods.find(title) is some(id) and foods.items[id].supply is :made {
+    return name_key(foods.items[id].name)
+  }
+
+  name_key(title)
+}
+
+fn clash(first: Recipe, other: Recipe) -> Problem {
+  at = first.place.text()
+  if name_key(other.title) == name_key(first.title) {
+    other.place.problem("\"{other.title}\" is also the title at {at}")
+  } else {
+    other.place.problem(
+      "the catalog says that \"{other.title}\" is the same recipe as \"{first.title}\" at {at}"
+    )
+  }
 }
 
 // The density of raw rice doesn't apply to a recipe that's called Rice.
