@@ -203,3 +203,8 @@ test "each name of a recipe means the same on the menu and in a recipe" {
 
   expect book.formulas[id].recipe.title == titles[0] and batches == fraction.of(1, 4)
 }
+
+test "a size in a yield isn't taken for a count of pieces" {
+  makes = each("9 inch crust", "2 qts", "4 large servings", "1 lb and 8 oz")
+  expect need_of("1||Sauce", sauce(makes)).starts_with("r:8: this recipe needs one yield")
+}
