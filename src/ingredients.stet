@@ -111,7 +111,7 @@ fn ends_with_digit(text: Str) -> Bool { text.bytes is [.., '0'..='9'] }
 fn is_capitalized(text: Str) -> Bool { text.chars.first() is some(char) and unicode.is_upper(char) }
 
 // A number may be written 2, .5, ,5 or ½.
-fn opens_with_number(text: Str) -> Bool {
+pub fn opens_with_number(text: Str) -> Bool {
   text.trim_start().bytes is ['0'..='9', ..] | ['.' | ',', '0'..='9', ..]
     or text.trim_start().chars.first() is some('¼'..='¾' | '⅐'..='⅞')
 }

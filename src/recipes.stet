@@ -5,6 +5,9 @@ import ./ingredients { Ingredient, Line }
 import ./problems { Place, Problem }
 import ./units { Measure, Unit }
 
+// These aren't units here, but a yield that's given in one of them doesn't count pieces.
+const other_sizes: List<Text> = ["inch", "inches", "cm", "mm", "gm", "gr", "lt", "ltr", "svg"]
+
 pub type Yield = Measure where not it.amount.is_zero()
 
 // A recipe carries its own mistakes, since in an old collection they only matter once the menu
@@ -86,7 +89,7 @@ fn read_recipe(lines: [Line]) -> Recipe {
   while at < lines.size and (lines[at].text.is_empty() or recipe.read_field(lines[at])) { at += 1 }
   if recipe.makes is none {
     recipe.mistakes.push(
-      recipe.place.problem("this recipe needs one yield, such as \"Yield: 8 servings\"")
+      recipe.place.problem("this recipe needs one yield, such as 8 servings, 2 qt or 12 rolls")
     )
   }
 
@@ -114,12 +117,52 @@ fn Recipe.read_field(edit self, line: Line) -> Bool {
 // A number alone is of servings. A word that isn't a unit, as in "12 rolls", counts pieces.
 fn parse_yield(text: Str) -> Yield? {
   (amount, rest) = try units.split_amount(text)
-  word = rest.words().first() else return Yield.of(Measure { amount, unit: :serving })
+  if rest.is_empty() { return Yield.of(Measure { amount, unit: :serving }) }
 
-  // These rule out 4-6, 1,5, 2½ and 1 lb 8 oz, whose first number isn't the whole yield.
-  if rest.words().get(1) is some(next) and next[0].is_digit() { return none }
-  if not word[0].is_letter() or word.lower_ascii() is "to" | "or" | "x" { return none }
-  Yield.of(Measure { amount, unit: Unit.named(word.trim_chars(ascii_set(".,;"))) else :piece })
+  // This rules out 4-6, 1,5 and 2½.
+  if not rest[0].is_letter() { return none }
+  words = words_outside_brackets(rest)
+  if continues_amount(words) { return none }
+  unit = Unit.named(words[0]) else :piece
+  if not is_size(unit) and names_size(rest) { return none }
+  Yield.of(Measure { amount, unit })
+}
+
+fn words_outside_brackets(text: Str) -> List<Str> {
+  text.split(')')
+    .list()
+    .flat_map(piece => piece.cut('(').0.words().map(word => word.trim_chars(ascii_set(".,;"))))
+}
+
+// Says whether the first number isn't the whole yield, as in "4 to 6" or "1 lb and 8 oz".
+fn continues_amount(words: [Str]) -> Bool {
+  for at, word in words {
+    if at == 0 and word.lower_ascii() is "to" | "or" | "x" { return true }
+    next = words.get(at + 1) else break
+    is_number = ingredients.opens_with_number(next)
+    if at == 0 and is_number { return true }
+    if word.lower_ascii() is "and" | "&" | "plus" | "+"
+        and (is_number or next.lower_ascii() is "a" | "half") {
+      return true
+    }
+  }
+
+  false
+}
+
+fn is_size(unit: Unit) -> Bool { unit.dimension is :weight | :volume | :servings }
+
+// Says whether the words after a number make it a size and not a count of pieces, as in
+// "9 inch crust", "2 qts" or "4 large servings". They end at a mark or at the next number.
+fn names_size(text: Str) -> Bool {
+  end = text.bytes.find_in(ascii_set(",;(/0123456789")) else text.size
+  words = text[..end].words().map(word => word.trim_suffix(".").lower_ascii())
+  words.first() == "in" or words.any(word => {
+    singular = word.trim_suffix("s")
+    [word[..], singular].any(name => {
+      other_sizes.has(name) or (Unit.named(name) is some(unit) and is_size(unit))
+    })
+  })
 }
 
 fn Recipe.read_body(edit self, lines: [Line]) {
