@@ -182,3 +182,11 @@ test "a yield of pieces may say what they're like" {
   expect parse_yield("12 {rest}") == Measure.parse("12 ea")
   expect parse_yield("2 large loaves") == Measure.parse("2 lg")
 }
+
+test "a second yield or title isn't passed over" {
+  expect mistake_lines(recipe_of(pie.replace("6 servings", "6 servings\nServings: 60"))) == [7]
+
+  // The first recipe's end line is missing, and the second one's start line is misspelled.
+  joined = pie.trim_suffix("MMMMM") + pie.replace("Meal-Master", "MealMaster")
+  expect mistake_lines(recipe_of(joined)) == [22]
+}
