@@ -190,3 +190,26 @@ test "a second yield or title isn't passed over" {
   joined = pie.trim_suffix("MMMMM") + pie.replace("Meal-Master", "MealMaster")
   expect mistake_lines(recipe_of(joined)) == [22]
 }
+
+test "yields that differ are reported, in whatever order they come" {
+  (first, second) = (each("4", "4 servings", "1 l"), each("4", "8", "1 l", "some"))
+  between = each("", "\n", "Categories: Soups\n")
+  fields = "{each("Yield", "Servings")}: {first}\n{between}{each("Yield", "Servings")}: {second}"
+  recipe = recipe_of(pie.replace("Yield: 6 servings", fields))
+  expect recipe.mistakes.is_empty() == (parse_yield(first) == parse_yield(second))
+}
+
+test "whichever lines are lost, a recipe doesn't take on the next one's ingredients" {
+  soup =
+    "MMMMM----- Meal-Master\nTitle: Soup\nCategories: Soups\nYield: 2\n\n      9    Eggs\nMMMMM"
+  lines = "MMMMM\n\n{soup}".lines()
+  kept = lines[..3].filter(_ => each(true, false)) + lines[3..]
+  recipe = read_file("a", pie.trim_suffix("MMMMM") + kept.join("\n"))[0]
+  expect recipe.ingredients.size == 2 or not recipe.mistakes.is_empty()
+}
+
+test "directions may give the title of a book, or a yield" {
+  expect with_body(
+    "      1 c  Milk\n\n{each("Title: Sea Cookery\nBy Ann", "Yield: 1 jug")}"
+  ).mistakes == []
+}
