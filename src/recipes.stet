@@ -21,6 +21,8 @@ pub data Recipe {
   mistakes: List<Problem> = [],
 }
 
+type Field = title | categories | yield | servings
+
 fn is_rule(text: Str) -> Bool { text.starts_with("MMMMM") or text.starts_with("-----") }
 
 fn is_start(text: Str) -> Bool { is_rule(text) and text.lower_ascii().contains("meal-master") }
@@ -60,7 +62,7 @@ pub fn read_file(file: Str, text: Str) -> List<Recipe> {
       } else {
         open.push(line)
       }
-    } else if line.text.trim().lower_ascii().starts_with("title:") {
+    } else if field_of(line) is some((:title, _)) {
       // This is some other recipe, whose start line is missing.
       may_be_rest = false
     } else if may_be_rest and ingredients.is_measured(line.text) {
@@ -93,6 +95,7 @@ fn read_recipe(lines: [Line]) -> Recipe {
     )
   }
 
+  recipe.check_for_another(lines[at..])
   recipe.read_body(lines[at..])
   if recipe.ingredients.is_empty() {
     recipe.mistakes.push(recipe.place.problem("this recipe has no ingredients"))
@@ -101,17 +104,40 @@ fn read_recipe(lines: [Line]) -> Recipe {
   recipe
 }
 
-// Reads a line such as "Title: Soup", or returns false if it isn't one.
+// Splits a line such as "Title: Soup".
+fn field_of(line: Line) -> (Field, Str)? {
+  (name, value) = line.text.cut(':')
+  (try Field.from_name(name.trim().lower_ascii()), (try value).trim())
+}
+
+// Returns false if the line isn't a field.
 fn Recipe.read_field(edit self, line: Line) -> Bool {
-  (name, some(value)) = line.text.cut(':') else return false
-  match name.trim().lower_ascii() {
-    "title" => @title = value.trim()
-    "yield" | "servings" => @makes = parse_yield(value)
-    "categories" => {}
-    else => return false
+  (field, value) = field_of(line) else return false
+  match field {
+    :title => @title = value
+    :yield | :servings => {
+      makes = parse_yield(value)
+      if @makes is not none and @makes != makes {
+        @mistakes.push(line.place.problem("this recipe already has a different yield"))
+      }
+
+      @makes = makes
+    }
+    :categories => {}
   }
 
   true
+}
+
+// A title alone may be a book's, but with another field under it, it's a recipe's.
+fn Recipe.check_for_another(edit self, body: [Line]) {
+  for at in 1..body.size {
+    if field_of(body[at - 1]) is some((:title, _)) and field_of(body[at]) is not none {
+      @mistakes.push(
+        body[at - 1].place.problem("another recipe begins here, but this one has no end line")
+      )
+    }
+  }
 }
 
 // A number alone is of servings. A word that isn't a unit, as in "12 rolls", counts pieces.
