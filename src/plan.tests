@@ -171,3 +171,13 @@ test "a mistake in any one file means no plan" {
 
   expect make(sources) fails :mistakes([problem]) and problem.place.text() == place
 }
+
+test "a measured food isn't lost in a note, or passed as having no quantity" {
+  line = each(
+    "      1 c  Butter; soft 1 ts sugar",
+    "      1 c  Butter; soft\n           -2 Eggs",
+    "      1 c  Butter; soft\n           2 eggs",
+  )
+
+  expect accounted_for(line) is none
+}
