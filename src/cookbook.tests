@@ -208,3 +208,9 @@ test "a size in a yield isn't taken for a count of pieces" {
   makes = each("9 inch crust", "2 qts", "4 large servings", "1 lb and 8 oz")
   expect need_of("1||Sauce", sauce(makes)).starts_with("r:8: this recipe needs one yield")
 }
+
+test "a note may measure what's on tap, but not what's bought or made" {
+  expect need_of("2|c|Rice; soaked in 1 l water") == "2/5 of Rice"
+  expect need_of("2|c|Rice; soaked in 1 l {each("stock", "sauce")}", sauce("1 l"))
+    .contains("seems to hold another ingredient")
+}

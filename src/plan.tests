@@ -181,3 +181,38 @@ test "a measured food isn't lost in a note, or passed as having no quantity" {
 
   expect accounted_for(line) is none
 }
+
+test "however an entry is written in another's columns, it's reported" {
+  amount = each("2", "1/2", "1 1/2", ".5", "½", "1½", "1-2")
+  entry =
+    each(" eggs", " large Eggs", " ts sugar", " tsp. SUGAR", " cups of sugar", "g sugar, fine")
+  before = each(
+    "; ",
+    ",",
+    "; soft ",
+    " (and ",
+    "; soft\n           -",
+    "; soft\n           -plus ",
+    "\n           ",
+    "\n\n              ",
+  )
+
+  expect accounted_for("      1 c  Butter{before}{amount}{entry}") is none
+}
+
+test "a quantity in the name's columns is reported, even for a food that isn't known" {
+  expect accounted_for("      1 c  Butter\n           {each("2 shallots", "500g lard")}") is none
+}
+
+test "a note may give a size, a source or a substitute" {
+  note = each(
+    "; in 2 cm cubes",
+    "; at 20 C, to coat 2 tins",
+    " (about 2 eggs in size)",
+    "; from 2 eggs",
+    "; or 1 c sugar",
+    "; plus 2 tb for the tin",
+  )
+
+  expect accounted_for("      1 c  Butter{note}") == ["1 Butter"]
+}
