@@ -237,7 +237,7 @@ fn Linker.link_part(edit self, ingredient: Ingredient, makes: Yield) -> Part? {
 
   place = ingredient.place
   (meaning, note) = @meaning_of(ingredient.text)
-  if ingredients.hides_ingredient(note) {
+  if @hides_another(ingredient, note) {
     fail place.problem(
       "\"{ingredient.text}\" seems to hold another ingredient: give each its own line, or start a "
         + "second list in column 42"
@@ -262,9 +262,28 @@ fn Linker.link_part(edit self, ingredient: Ingredient, makes: Yield) -> Part? {
 
       Part { ingredient, measure, need }
     }
-    none if ingredient.quantity is :unmeasured => Part { ingredient, measure: none, need: :nothing }
+    none if ingredient.quantity is :unmeasured => {
+      if ingredients.opens_with_number(ingredient.text) {
+        fail place.problem("the quantity in \"{ingredient.text}\" has to be in columns 1-7")
+      }
+
+      Part { ingredient, measure: none, need: :nothing }
+    }
     none => fail place.problem("\"{ingredient.text}\" isn't in the catalog, and isn't a recipe")
   }
+}
+
+// Says whether a note is laid out like another ingredient, or measures one that has to be ordered.
+fn Linker.hides_another(self, ingredient: Ingredient, note: Str) -> Bool {
+  if ingredients.hides_ingredient(note) { return true }
+
+  // The summary shows the whole of a line such as "Juice of 1 lemon".
+  if ingredient.quantity is :unmeasured { return false }
+  ingredients.after_amounts(note).any(text => match @longest_name(text) {
+    some((:food(id), _)) => @foods.items[id].supply is not :on_tap
+    some((:recipe(_), _)) => true
+    none => false
+  })
 }
 
 // A note may follow the name after a mark, as in "Pepper, black; ground". Also returns the text

@@ -110,10 +110,12 @@ fn ends_with_digit(text: Str) -> Bool { text.bytes is [.., '0'..='9'] }
 
 fn is_capitalized(text: Str) -> Bool { text.chars.first() is some(char) and unicode.is_upper(char) }
 
+fn is_numeral(char: Char) -> Bool { char is '0'..='9' | '¼'..='¾' | '⅐'..='⅞' }
+
 // A number may be written 2, .5, ,5 or ½.
 pub fn opens_with_number(text: Str) -> Bool {
-  text.trim_start().bytes is ['0'..='9', ..] | ['.' | ',', '0'..='9', ..]
-    or text.trim_start().chars.first() is some('¼'..='¾' | '⅐'..='⅞')
+  text.trim_start().bytes is ['.' | ',', '0'..='9', ..]
+    or (text.trim_start().chars.first() is some(char) and is_numeral(char))
 }
 
 // Says whether a note seems to hold another ingredient, as it does when a second list is out of its
@@ -133,6 +135,31 @@ pub fn hides_ingredient(note: Str) -> Bool {
   }
 
   false
+}
+
+// Returns the rest of a note from each place where an amount could be followed by a food's name, as
+// in "plus 2 ts of salt". A substitute or a restatement, such as "or 2 eggs", isn't more food.
+pub fn after_amounts(note: Str) -> List<Str> {
+  var found = List<Str>(), rest = note
+  loop {
+    (before, number) = unicode.split_prefix_where(rest, char => not is_numeral(char))
+    if number.is_empty() { return found }
+    rest = unicode.split_prefix_where(
+      number,
+      char => is_numeral(char) or char is ' ' | '.' | '/' | '-',
+    ).1
+    lead = before.split_in(ascii_set(" .,;(")).filter(word => not word.is_empty()).last() else ""
+    if lead.lower_ascii() is "or" | "about" | "from" { continue }
+    found.push(rest)
+    while rest.cut(' ') is (word, some(after)) and is_unit_word(word) {
+      rest = after.trim_start()
+      found.push(rest)
+    }
+  }
+}
+
+fn is_unit_word(word: Str) -> Bool {
+  word is "of" | "x" or Unit.named(word.trim_suffix(".")) is not none
 }
 
 // Says whether the line has a quantity, a unit and a text in the right columns.
