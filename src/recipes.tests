@@ -213,3 +213,7 @@ test "directions may give the title of a book, or a yield" {
     "      1 c  Milk\n\n{each("Title: Sea Cookery\nBy Ann", "Yield: 1 jug")}"
   ).mistakes == []
 }
+
+test "an entry after a colon or a long dash isn't taken for a direction" {
+  expect mistake_lines(with_body("      1 c  Milk\n\n{each(": 1 c Sugar", "— 2 Eggs")}")) == [7]
+}
