@@ -217,3 +217,15 @@ test "directions may give the title of a book, or a yield" {
 test "an entry after a colon or a long dash isn't taken for a direction" {
   expect mistake_lines(with_body("      1 c  Milk\n\n{each(": 1 c Sugar", "— 2 Eggs")}")) == [7]
 }
+
+test "an entry is reported after any mark at all" {
+  mark = each(List.filled_by(0x2800, code => Char.of(u32(code)) else ' ').filter(is_mark))
+  entry = each("2 Eggs", " ½ c sugar")
+  expect mistake_lines(with_body("      1 c  Milk\n\n{mark}{entry}")) == [7]
+}
+
+// These are ASCII's, Latin-1's, the general punctuation, and some arrows, shapes and dingbats.
+fn is_mark(char: Char) -> Bool {
+  char is '!'..='/' | ':'..='@' | '['..='`' | '{'..='~' | '¡'..='©' | '«' | '»' | '·' | '‐'..='‧'
+    | '←'..='↓' | '■'..='●' | '✓'..='✘'
+}
