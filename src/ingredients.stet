@@ -184,10 +184,10 @@ pub fn resembles_ingredient(line: Str) -> Bool {
 }
 
 // Says whether a line among directions seems meant as an ingredient. One that opens with a number,
-// after any bullet or step, has to be part of a sentence and not name a food, as "2 Eggs" does.
+// after any marks or step, has to be part of a sentence and not name a food, as "2 Eggs" does.
 pub fn is_stray_entry(line: Str, is_in_sentence: Bool) -> Bool {
   (_, text) = unicode.split_prefix_where(without_step(line), char => {
-    char.is_space() or char is '-' | '–' | '*' | '•' | '·' | '>' | '~' | '('
+    not unicode.is_letter(char) and not is_numeral(char)
   })
 
   if not opens_with_number(without_step(text)) { return false }
