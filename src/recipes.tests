@@ -229,3 +229,8 @@ fn is_mark(char: Char) -> Bool {
   char is '!'..='/' | ':'..='@' | '['..='`' | '{'..='~' | '¡'..='©' | '«' | '»' | '·' | '‐'..='‧'
     | '←'..='↓' | '■'..='●' | '✓'..='✘'
 }
+
+test "five dashes in a recipe don't hide what follows them" {
+  rest = each("           -powder", "      ½ c  Sugar", "           Salt")
+  expect mistake_lines(with_body("      1 c  Milk\n-----\n{rest}")) == [8]
+}
