@@ -234,3 +234,19 @@ test "five dashes in a recipe don't hide what follows them" {
   rest = each("           -powder", "      ½ c  Sugar", "           Salt")
   expect mistake_lines(with_body("      1 c  Milk\n-----\n{rest}")) == [8]
 }
+
+test "wherever an end line is added, the recipe is read whole or reported" {
+  end = each("MMMMM", "-----")
+  lines = pie.replace("MMMMM", end).lines()
+  whole = recipe_of(lines.join("\n"))
+  at = each(2..lines.size)
+  recipe = recipe_of((lines[..at] + [end] + lines[at..]).join("\n"))
+  if recipe.mistakes.is_empty() {
+    expect recipe.ingredients.map(entry => entry.text) == whole.ingredients.map(entry => entry.text)
+    expect recipe.directions == whole.directions
+  }
+}
+
+test "an end line may be doubled, or belong to a recipe that has no start line" {
+  expect recipe_of(pie + each("\nMMMMM", "\nTitle: Soup\n  Boil it.\nMMMMM")).mistakes == []
+}
