@@ -30,7 +30,7 @@ Recipes
 - A yield with no unit is in servings. A dish whose yield isn't in servings needs an amount under per_head, or a size for a serving in the catalog.
 - A yield whose word isn't a unit counts pieces, but one that seems to be a size is reported, as "9 inch crust", "2 qts" and "4 large servings" are. So is one with more to add, such as "1 lb and 8 oz".
 - Two yields that differ are reported. So is a title with another field under it in the middle of a recipe, since two recipes have run together.
-- Text between recipes is ignored. But a quantity in the columns after a recipe's end line, and before any other title, is a mistake in that recipe.
+- Text between recipes is ignored. But a quantity in the columns after a recipe's end line, and before any other title, is a mistake in that recipe. So is any text there that's followed by a second end line.
 - Every file in recipes/ is read unless its name starts with a dot. A file that isn't UTF-8 is read as Latin-1, and tabs stop at every eighth column.
 
 Units

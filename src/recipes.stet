@@ -43,7 +43,7 @@ fn heading(text: Str) -> Str? {
 }
 
 pub fn read_file(file: Str, text: Str) -> List<Recipe> {
-  var recipes = List<Recipe>(), open = List<Line>(), may_be_rest = false
+  var recipes = List<Recipe>(), open = List<Line>()
   for index, raw in text.lines() {
     // DOS ends a file with Ctrl-Z.
     line = Line {
@@ -52,35 +52,52 @@ pub fn read_file(file: Str, text: Str) -> List<Recipe> {
     }
 
     if is_start(line.text) {
-      if not open.is_empty() { recipes.push(read_unfinished(open)) }
+      if not open.is_empty() { recipes.push(read_to_end(open)) }
       open = [line]
-    } else if open.first() is some(start) {
-      if is_end(line.text, start.text) {
-        recipes.push(read_recipe(open))
-        open.clear()
-        may_be_rest = true
-      } else {
-        open.push(line)
-      }
-    } else if field_of(line) is some((:title, _)) {
-      // This is some other recipe, whose start line is missing.
-      may_be_rest = false
-    } else if may_be_rest and ingredients.is_measured(line.text) {
-      edit previous = recipes[recipes.size - 1]
-      previous.mistakes.push(line.place.problem("this ingredient is after its recipe's end line"))
+    } else if not open.is_empty() {
+      open.push(line)
     }
   }
 
-  if not open.is_empty() { recipes.push(read_unfinished(open)) }
+  if not open.is_empty() { recipes.push(read_to_end(open)) }
   recipes
 }
 
-fn read_unfinished(lines: [Line]) -> Recipe {
+// `lines` runs from a recipe's start line up to the next one's.
+fn read_to_end(lines: [Line]) -> Recipe {
   require not lines.is_empty()
 
-  var recipe = read_recipe(lines)
-  recipe.mistakes.push(recipe.place.problem("this recipe has no end line, so it may be cut short"))
+  end = lines.find_where(line => is_end(line.text, lines[0].text))
+  var recipe = read_recipe(lines[..end else lines.size])
+  if end is some(at) {
+    recipe.check_rest(lines[at + 1..], lines[0].text)
+  } else {
+    recipe.mistakes.push(
+      recipe.place.problem("this recipe has no end line, so it may be cut short")
+    )
+  }
+
   recipe
+}
+
+// Looks for signs that the end line came too soon, in the lines after it.
+fn Recipe.check_rest(edit self, after: [Line], start: Str) {
+  // A title begins some other recipe, whose start line is missing.
+  rest = after[..after.find_where(is_title) else after.size]
+  measured = rest.filter(line => ingredients.is_measured(line.text))
+  for line in measured {
+    @mistakes.push(line.place.problem("this ingredient is after its recipe's end line"))
+  }
+
+  if measured.is_empty()
+      and rest.find_last_where(line => is_end(line.text, start)) is some(last)
+      and rest[..last].any(line => not line.text.is_empty() and not is_end(line.text, start)) {
+    @mistakes.push(
+      rest[last].place.problem(
+        "this is a second end line, so the first may have cut the recipe short"
+      )
+    )
+  }
 }
 
 // `lines` has the recipe's start line, but not its end line.
@@ -110,6 +127,8 @@ fn field_of(line: Line) -> (Field, Str)? {
   (try Field.from_name(name.trim().lower_ascii()), (try value).trim())
 }
 
+fn is_title(line: Line) -> Bool { field_of(line) is some((:title, _)) }
+
 // Returns false if the line isn't a field.
 fn Recipe.read_field(edit self, line: Line) -> Bool {
   (field, value) = field_of(line) else return false
@@ -132,7 +151,7 @@ fn Recipe.read_field(edit self, line: Line) -> Bool {
 // A title alone may be a book's, but with another field under it, it's a recipe's.
 fn Recipe.check_for_another(edit self, body: [Line]) {
   for at in 1..body.size {
-    if field_of(body[at - 1]) is some((:title, _)) and field_of(body[at]) is not none {
+    if is_title(body[at - 1]) and field_of(body[at]) is not none {
       @mistakes.push(
         body[at - 1].place.problem("another recipe begins here, but this one has no end line")
       )
