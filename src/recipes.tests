@@ -250,3 +250,8 @@ test "wherever an end line is added, the recipe is read whole or reported" {
 test "an end line may be doubled, or belong to a recipe that has no start line" {
   expect recipe_of(pie + each("\nMMMMM", "\nTitle: Soup\n  Boil it.\nMMMMM")).mistakes == []
 }
+
+test "a direction isn't refused because its unit falls in columns 9 and 10" {
+  recipe = with_body("      1 c  Milk\n\n  Add 2 tb butter, and stir.")
+  expect recipe.mistakes == [] and recipe.directions == ["Add 2 tb butter, and stir."]
+}
