@@ -255,3 +255,22 @@ test "a direction isn't refused because its unit falls in columns 9 and 10" {
   recipe = with_body("      1 c  Milk\n\n  Add 2 tb butter, and stir.")
   expect recipe.mistakes == [] and recipe.directions == ["Add 2 tb butter, and stir."]
 }
+
+test "a sentence with an amount in it is a direction, wherever its words fall" {
+  opening = "{each("Add", "Melt", "Stir in")} {each("2", "12", "1/2")} {each("c", "tb", "lg")} nuts"
+  paragraph = opening + each(".", ", and then\nthe rest.", ". Leave it\nto cool")
+  recipe = with_body("      1 c  Milk\n\n{" ".repeat(each(0..=10))}{paragraph}")
+  expect recipe.mistakes == [] and recipe.directions.join("\n") == paragraph
+}
+
+test "an entry with a word for its quantity is still reported" {
+  line = each(
+    "About 2 lb beef.",
+    "scant 2 lb beef.",
+    "Scant 2 lb Beef.",
+    "Scant 2 lb beef",
+    "   Some pn salt.",
+    "Scant 2    eggs.",
+  )
+  expect mistake_lines(with_body("      1 c  Milk\n\n{line}")) == [7]
+}
