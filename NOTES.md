@@ -19,7 +19,7 @@
 ## Other rules
 Recipes
 - A recipe's mistakes, or a title that's used twice, only matter if the menu needs that recipe.
-- A paragraph is ingredients if a line of it has a quantity in the columns, or if it opens like an ingredient. So a direction can't open with a number, unless it's a step such as "1." or "2)".
+- A paragraph is ingredients if a line of it has a quantity in the columns, or if it opens like an ingredient. So a direction can't open with a number, unless it's a step such as "1." or "2)". A sentence such as "Add 2 tb butter." is a direction, even if its unit falls in the unit's columns.
 - Any other line of directions may open with a number, after a step or any marks such as a bullet, only in a sentence that has a full stop, and not before a capitalized name as in "2 Eggs". Otherwise it's reported. An ingredient that's out of its columns and doesn't open with a number, such as "Sugar, one cup", can't be told from a direction.
 - An ingredient's name may be followed by a note, after a comma, a semicolon or a bracket. The longest known name wins, so "Pepper, green" is plain Pepper unless the catalog has it. If it does, "Pepper, green chopped" is reported, as "Flour sifted" is. Case and spacing don't matter, and nor does which of those marks divides a name, so "Pepper (green)" is the same name.
 - Nothing in a note is ordered, so one that seems to hold another ingredient is reported. That's a note with four blanks in a row, two blanks before a number, or an entry such as "1 ts Salt" or "1 c  sugar". On a line with a quantity, it's also any amount of a known food or recipe, such as "2 eggs", unless that's on tap or follows "or", "about" or "from". "Butter; plus 2 tb for the tin" is only a note, unless its number and unit fall in the second list's columns.

@@ -177,10 +177,20 @@ fn without_step(line: Str) -> Str {
 }
 
 // Says whether a paragraph's first line seems meant as an ingredient, even if it isn't a valid one.
-pub fn resembles_ingredient(line: Str) -> Bool {
+pub fn resembles_ingredient(line: Str, is_in_sentence: Bool) -> Bool {
   is_step = without_step(line).size < unicode.trim(line).size
   (opens_with_number(unicode.trim(line)) and not is_step)
-    or cut_columns(expand_tabs(line)) is not none
+    or (cut_columns(expand_tabs(line)) is some(columns)
+      and not (is_in_sentence and columns.is_instruction()))
+}
+
+// "  Add 2 tb butter" only fits the columns by chance, but "About 2 lb beef" is meant to.
+fn Columns.is_instruction(self) -> Bool {
+  is_capitalized(@quantity)
+    and ends_with_digit(@quantity)
+    and not @quantity.starts_with("About")
+    and not @unit.is_empty()
+    and not is_capitalized(@text)
 }
 
 // Says whether a line among directions seems meant as an ingredient. One that opens with a number,

@@ -248,7 +248,8 @@ fn first_block(lines: [Line]) -> [Line] {
 fn is_ingredient_block(block: [Line]) -> Bool {
   // A label such as "For the sauce:" may come first.
   opening = block.first_where(line => not line.text.ends_with(":")) else block[0]
-  ingredients.resembles_ingredient(opening.text)
+  has_sentence = block.any(line => ends_sentence(line.text) or line.text.contains(". "))
+  ingredients.resembles_ingredient(opening.text, has_sentence)
     or block.any(line => ingredients.is_measured(line.text))
     or has_stray_entry(block)
 }
