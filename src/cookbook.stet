@@ -36,6 +36,11 @@ spec fn Part.is_exact(self, foods: Catalog) -> Bool {
       foods.items.get(Int(id)) is some(food)
         and food.supply is :bought(case)
         and @measure is some(measure)
+        and (if @ingredient.quantity is :bare(count) {
+          measure == Measure { amount: count, unit: :piece }
+        } else {
+          true
+        })
         and food.conversions.is_same_amount(measure, amount, case.unit)
     } else {
       true

@@ -48,6 +48,12 @@ fn main() -> u8 {
   // A refusal or a failed save is never passed off as a success.
   claim if plan.make failed _ { result == exit_shortage or result == exit_bad_input }
   claim if output.save failed _ { result == exit_not_saved }
+  claim if inputs.read failed _ { result == exit_bad_input }
+
+  // Once the files have been read, 0 means that their plan was saved.
+  claim if result == 0 {
+    after inputs.read(_) returned _ { output.save returned _ }
+  }
 
   options = cli.read<Options>("galley") catch e { return cli.report(e) }
   sources = inputs.read(options.folder.path()) catch e {
