@@ -29,6 +29,8 @@ pub fn name_key(name: Str) -> Text {
 
 pub fn Catalog.find(self, name: Str) -> ItemId? { @ids.get(name_key(name)) }
 
+pub fn Catalog.longest_key(self) -> Size { @ids.map((key, _) => key.size).max() else 0 }
+
 // Converts a measure of the named food, or fails with what the catalog would have to say.
 pub fn convert(
   place: Place,

@@ -60,6 +60,9 @@ pub spec fn Cookbook.is_complete(self, foods: Catalog) -> Bool {
 type Linker {
   foods: read Catalog,
   by_title: Map<Text, List<Recipe>>,
+
+  // No food's or recipe's name has a key of more bytes than this.
+  longest_key: Size,
   book: Cookbook = Cookbook {},
 
   // An entry is none once its recipe's mistakes have been reported.
@@ -102,7 +105,9 @@ pub fn link(menu: [Dish], all: [Recipe], foods: Catalog, edit mistakes: List<Pro
   // Earlier mistakes are kept.
   claim (old mistakes).is_prefix_of(mistakes)
 
-  var linker = Linker { foods, by_title: all.group_by(recipe => recipe_key(foods, recipe.title)) }
+  by_title = all.group_by(recipe => recipe_key(foods, recipe.title))
+  longest_key = max(foods.longest_key(), by_title.map((key, _) => key.size).max() else 0)
+  var linker = Linker { foods, by_title, longest_key }
   for at, dish in menu {
     invariant identical(linker.foods, foods) and linker.is_candid()
     invariant every formula in linker.book.formulas { formula.is_fresh() }
@@ -309,13 +314,14 @@ fn Linker.longest_name(self, text: Str) -> (Meaning, Str)? {
     Int(id) < @foods.items.size and @foods.items[id].supply is not :made
   }
 
-  for end in reverse 1..=text.size {
-    if ends_word(text, end) and @named(text[..end]) is some(meaning) {
-      return (meaning, text[end..].trim_start())
-    }
+  var longest: (Meaning, Str)? = none
+  for end in 1..=text.size {
+    if not ends_word(text, end) { continue }
+    if name_key(text[..end]).size > @longest_key { break }
+    if @named(text[..end]) is some(meaning) { longest = (meaning, text[end..].trim_start()) }
   }
 
-  none
+  longest
 }
 
 fn ends_word(text: Str, end: Size) -> Bool {

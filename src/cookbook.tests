@@ -214,3 +214,7 @@ test "a note may measure what's on tap, but not what's bought or made" {
   expect need_of("2|c|Rice; soaked in 1 l {each("stock", "sauce")}", sauce("1 l"))
     .contains("seems to hold another ingredient")
 }
+
+test "a very long note doesn't take long" {
+  expect need_of("2|c|Rice{"; in 2 cm heaps".repeat(2000)}") == "2/5 of Rice"
+}
