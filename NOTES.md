@@ -5,7 +5,12 @@
 - **Are cups, pints and gallons American?** They're taken to be, as in Meal-Master. A recipe that means imperial pints would come out a sixth short, and should be rewritten in litres.
 - **Can a meal use cargo on the day that its boat comes?** Boats have dates and no times, so breakfast might be before the boat. Cargo is first used on the next day.
 - **What should happen when no boat can supply a meal?** Every shortage is listed and nothing is written, since a sheet for that meal would rely on food that isn't there.
-- **Can anything else write in the output folder during a run?** I take it that nothing does in the last moment. Rule 7 has a gap there: a file that's put in after the last check, while the new plan is synced and swapped in, goes with the old folder. Closing it would mean keeping old plans beside the new one.
+- **Can anything else write in the output folder during a run?** I take it that nothing does in the last moment. Rule 7 has a gap there: a file that's put in after the last check, while the new plan is synced and swapped in, goes with the old folder. That's about 50 ms for a year's plan. Closing it would mean keeping old plans beside the new one, and letting the command write in the folder above.
+- **How is a plan redone while an ordered boat is still at sea?** There's no way to list cargo that's on its way. Left in boats.csv, the boat gets a new order. Put in stores.csv, its cargo counts as on hand, so a meal may rely on it before it arrives. A column for arrival dates in the stores would mend that. And once a boat is off the list, the next run removes its order from the output folder, so keep a copy of what was sent.
+- **Should directions be allowed to name food that isn't ordered?** "Sugar, one cup", "Topping: 2 Eggs" and "a) 2 Eggs" outside the columns are printed as directions, and aren't ordered or reported. The other way is to report every such line that names a food, which would catch many true directions too.
+- **Should a note be allowed to change or add to a food?** "Milk, coconut" orders plain Milk unless the catalog has that name, even if it has "Coconut milk". "Salt, pepper" orders only salt, and "Butter; plus 2 tb for the tin" leaves out the 2 tb. The other way is to report any note that names a food or has an amount.
+- **Should a nested recipe have to have a unit?** "6 Rolls" is six pieces if their yield is "12 rolls", but six batches if it's "12 servings", or "12 cup cakes", which reads as cups. Requiring a unit would end the guessing, but would refuse "1 Pie crust".
+- **Is it the fewest cases on each boat in turn, or over the whole menu?** It's each boat in turn. Take 10 fish in stores, cases of 10 that don't keep until the next boat, and needs of 10, 5 and 5 after three boats. That orders two cases, where holding the stores back would order one.
 
 ## Rules that must always hold
 1. No meal relies on food that arrives after it or expires before it.
@@ -43,6 +48,6 @@ Planning
 - Each day on the menu needs a head count, which may be 0. Two rows for one dish at a meal add up.
 - Stores are what's on hand when the menu starts. Each row has to be in the catalog, with a case.
 - A date has at most one boat. Boats have no limit on space, and one with nothing to carry gets an empty order.
-- Earlier boats carry as little as they can. That isn't always the fewest cases over the whole menu, which might mean holding stores back for later.
+- Earlier boats carry as little as they can.
 - The output folder is checked for other files before the plan is written, and again after. Any file there with a plan's kind of name is replaced, even if it has been edited.
 - The output folder can't be a link or the current folder, and the folder above it has to exist.

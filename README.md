@@ -54,20 +54,21 @@ Proved of every plan, by the claims on `Plan` in src/plan.stet:
 - The meals take no more from a boat than is on that boat's order, and no more from the stores than they hold, with the same use-by dates (1, 2).
 - An order is for the catalog's cases, with use-by dates that count from its own boat. Less than one case of each line goes unused, so its cases are what the meals take from that boat, rounded up once (3, part of 6).
 
-Those proofs begin with each meal's needs, the stores, the boats and the catalog as they were read. They end at the plan in memory, before it's written as text.
+Those proofs begin with each meal's needs, the stores, the boats and the catalog as they were read. They end at the plan in memory, before it's written as text. They tell boats apart by date, and that no two share one is only tested.
 
 Also proved:
 - Adding, multiplying and dividing fractions is exact. That a common factor divides evenly is checked on every call (3).
 - A unit conversion gives exactly the same amount of food, by the table of units and that food's density and piece sizes (3). It refuses to go between weight and volume without a density, even by way of a piece, and a catalog row's density is only read from a cell that has one (4).
-- Unless a mistake is reported, each dish and each ingredient that was read is linked to the cookbook. A bought amount is the exact conversion of that ingredient's measure, and one that has a quantity is only passed over if it was matched to a food on tap (3, 5).
-- The command only writes to disk by saving a plan that it made, and a refusal or a failed save never exits with 0. The output folder is only replaced after it was found missing, empty, or holding a summary and only files with a plan's kind of name (7).
+- Unless a mistake is reported, each dish is linked to a recipe, and each ingredient that was read of a linked recipe is accounted for. A bought amount is the exact conversion of the quantity that was read, unless its unit is `x`, and an ingredient that has a quantity is only passed over if it was matched to a food on tap (3, 5).
+- The command only writes to disk by saving a plan that it made, and once it has begun to read the files, it only exits with 0 if that plan was saved. The output folder is only replaced after it was found missing, empty, or holding a summary and only files with a plan's kind of name (7).
 
 Only tested:
-- Reading the files, the sizes in the table of units, and matching names. That includes telling ingredients from notes and directions, which goes by rules of thumb: sample lines are moved through the columns, and have to be read or reported each time (5).
+- Reading the files, the sizes in the table of units, and matching each name to the right food or recipe. That includes telling ingredients from notes and directions, which goes by rules of thumb: sample lines are moved through the columns, and have to be read or reported each time (5).
+- Amounts per serving (`x`), and how many batches a dish or a nested recipe comes to (2, 3).
 - Expanding nested recipes, and scaling them to the crew. These are compared with plain models (2, 3, 5).
 - That a mistake in any file stops the plan, and that no meal is dropped between the cookbook and the plan (2, 5).
 - That a meal goes short only if it must, and that no boat could carry a case less if the meals used other food. These are compared with an exhaustive model on small cases (6). No proof says that a plan is ever made.
 - Writing the plan as sheets and orders. The saved files of generated galleys are read back, and compared with a model.
 - Which names are a plan's, that a crash or a second run leaves one whole plan, and that a file which is added while the sheets are written is kept (7). One that's added after that, just before the swap, is lost.
 
-test/year.py plans a year of 2,000 recipes and 600 foods, which takes about 6 seconds and 360 MB, and checks every order by separate arithmetic.
+test/year.py plans a year of 2,000 recipes and 600 foods, which takes 6 to 10 seconds and about 360 MB, and checks every order by separate arithmetic.
