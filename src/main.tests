@@ -72,6 +72,58 @@ test "mistakes are reported together, with their places" with scenarios {
   })
 }
 
+// Plans one lunch of the recipe called Dish, for 100 heads and with nothing in stores.
+fn run_dish(foods: Str, recipe_file: Str) -> CommandResult {
+  write_file("in/recipes/a.mmf", recipe_file)
+  write_table("catalog", "ingredient,case,keeps,also", [foods])
+  write_table("menu", "date,meal,recipe", ["2027-03-02,Lunch,Dish"])
+  write_table("crew", "date,heads", ["2027-03-02,100"])
+  write_table("stores", "ingredient,amount,use_by", [])
+  run = run_command("in out")
+  expect (read_file("out/galley-summary.txt") is none) == (run.exit_code != 0)
+  run
+}
+
+fn mistake_at(line: Int, message: Str) -> CommandResult {
+  refusal(2, ["recipes/a.mmf:{line}: {message}", "nothing was written"])
+}
+
+fn order_of(foods: Int, cases: Int) -> CommandResult {
+  row = "2027-03-01  Skua{"{foods}".pad_start(7)}{"{cases}".pad_start(7)}"
+  CommandResult { stdout: "Planned 1 meal.\n\nDate        Boat  Foods  Cases\n{row}\n" }
+}
+
+test "milk isn't ordered for a line that may mean coconut milk" with scenarios {
+  with_galley(() => {
+    advice = "rewrite the line, or list its wording under \"also\" in the catalog"
+    expect run_dish("Milk,1 l,7,\nCoconut milk,1 l,forever,", recipe_text("Dish", "1 servings", [
+      "1|c|Milk, coconut",
+    ])) == mistake_at(6, "\"Milk, coconut\" could be \"Milk\" or \"Coconut milk\": {advice}")
+
+    expect run_dish(
+      "Flour,1 kg,forever,\nWhole wheat flour,1 kg,forever,",
+      recipe_text("Dish", "4 servings", ["500|g|FLOUR (whole", "||-wheat sifted)"]),
+    )
+      == mistake_at(
+        6,
+        "\"FLOUR (whole wheat sifted)\" could be \"Flour\" or \"Whole wheat flour\": {advice}",
+      )
+  })
+}
+
+test "listing a line's wording under either food settles it" with scenarios {
+  with_galley(() => {
+    foods = """
+      Milk,1 l,7,
+      Coconut milk,2 l,forever,"Milk, coconut"
+      Tomatoes,5 kg,7,"Tomatoes, chopped"
+      Chopped tomatoes,1 kg,forever,
+      """
+    entries = ["1|l|Milk (coconut)", "500|ml|Milk; warm", "2|kg|Tomatoes; chopped"]
+    expect run_dish(foods, recipe_text("Dish", "10 servings", entries)) == order_of(3, 14)
+  })
+}
+
 test "reads Latin-1, and UTF-8 with a byte-order mark" with scenarios {
   with_galley(() => {
     text = recipe_text("Porridge", "4", ["1|l|Crème"])
