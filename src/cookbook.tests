@@ -218,3 +218,105 @@ test "a note may measure what's on tap, but not what's bought or made" {
 test "a very long note doesn't take long" {
   expect need_of("2|c|Rice{"; in 2 cm heaps".repeat(2000)}") == "2/5 of Rice"
 }
+
+type Word = brown | long | wild
+type Words = List<Word> where 1 <= it.size <= 3
+type Kind = bought | on_tap | titled | made
+type Known = as_itself(Kind) | as_other_name(Kind) | as_rice
+
+// Each key of `fronts` makes a known name when it's put before "rice".
+data Pantry { rice: Kind, fronts: Map<Words, Known> }
+
+fn phrase(words: [Word], gap: Str = " ") -> Text { words.map(word => word.name).join(gap) }
+
+// Returns how the catalog or a title spells what "FRONT rice" means.
+fn Pantry.owner(self, front: Words) -> Text? {
+  match try @fronts.get(front) {
+    :as_itself(_) => "{phrase(front)} RiCe"
+    :as_other_name(_) => "Grain {phrase(front, "-")}"
+    :as_rice => "Rice"
+  }
+}
+
+// Links a dish with these entries, and returns the names of what it needs, and the mistakes.
+fn Pantry.link(self, entries: [Str]) -> (List<Text>, List<Problem>) {
+  var listed: List<(Kind, Text, Text)> = [(@rice, "Rice", "")]
+  for front, known in @fronts {
+    (owner, name) = (@owner(front) else panic("it's known"), "{phrase(front)} rice")
+    match known {
+      :as_itself(kind) => listed.push((kind, owner, ""))
+      :as_other_name(kind) => listed.push((kind, owner, name))
+      :as_rice => listed[0].2.add("{name};")
+    }
+  }
+
+  var rows = "", text = recipe_text("Dish", "4", entries), mistakes = List<Problem>()
+  for (kind, name, also) in listed {
+    if kind is :titled | :made { text.add(recipe_text(name, "1 kg", ["||Salt"])) }
+    match kind {
+      :bought => rows.add("{name},1 kg,9,,,{also}\n")
+      :on_tap => rows.add("{name},tap,,,,{also}\n")
+      :titled if also.is_empty() => {}
+      else => rows.add("{name},made,,,,{also}\n")
+    }
+  }
+
+  foods = catalog_of(rows)
+  book = link(menu_of("2027-03-01,Lunch,Dish,"), recipes.read_file("r", text), foods, edit mistakes)
+  needs: List<Text> = book.formulas[0].parts.filter_map(part => match part.need {
+    :bought(id, _) => some(foods.items[id].name)
+    :nested(id, _) => some(book.formulas[id].recipe.title)
+    :nothing => none
+  })
+
+  (needs, mistakes)
+}
+
+test "a line is reported just when its note may make it something else" (
+  pantry: Pantry,
+  note: Words,
+  used: Spelling,
+) {
+  gap = each(" ", "  ", ", ", "\n||-")
+  (open, close) = each(("", ""), ("", "."), ("-- ", "—sifted"), ("\"", "\""))
+  line = "1|kg|{used.of("Rice", "{open}{phrase(note, gap)}{close}")}"
+  (needs, mistakes) = pantry.link(line.lines())
+  rivals = List
+    .filled_by(note.size, last => pantry.owner(copy note[..=last]))
+    .filter_map(owner => owner)
+    .filter(owner => owner != "Rice")
+  if rivals.last() is some(rival) {
+    expect mistakes.map(problem => problem.place.line) == [6]
+    expect mistakes[0].message.contains("\"Rice\" or \"{rival}\"")
+  } else {
+    expect mistakes == []
+    expect needs == if pantry.rice is :on_tap { [] } else { ["Rice"] }
+  }
+}
+
+test "a name with marks or signs in it can be turned round too" {
+  (entry, other) = each(
+    ("Milk, 2%", "2% milk"),
+    ("Milk (\"A\" grade)", "\"A\" grade milk"),
+    ("Milk; sugar-free, cold", "Sugar-free milk"),
+    ("Milk, raw, whole", "Raw, whole milk"),
+    ("Milk (dried), ÉCRÉMÉ", "Écrémé milk, dried"),
+  )
+
+  var mistakes = List<Problem>()
+  foods = catalog_of("Milk,1 l,9,,,\"Milk, dried\"\n\"{other.replace("\"", "\"\"")}\",1 l,9,,,")
+  all = recipes.read_file("r", recipe_text("Dish", "4", ["1|l|{entry}"]))
+  _ = link(menu_of("2027-03-01,Lunch,Dish,"), all, foods, edit mistakes)
+  expect mistakes.size == 1 and mistakes[0].message.contains("\"Milk\" or \"{other}\"")
+}
+
+test "only whole words are turned round, and only on a line with any kind of quantity" {
+  pilaf = [recipe_text("Wild rice", "1 kg", ["1|c|Rice"])]
+  expect need_of("2|c|Rice, {each("wildly stirred", "not wild")}", pilaf) == "2/5 of Rice"
+  expect need_of("{each("", "0")}||Rice, wild", pilaf) == "nothing"
+  expect need_of("2|{each("", "x", "c")}|Rice, wild", pilaf).contains("\"Rice\" or \"Wild rice\"")
+
+  // Nothing on the menu needs this sauce.
+  expect need_of("2|c|Rice", pilaf + [recipe_text("Sauce", "1 l", ["1|c|Rice, wild"])])
+    == "2/5 of Rice"
+}
