@@ -1,5 +1,6 @@
 // Finds the recipes that a menu needs, and links each ingredient to a food or to another recipe.
 import graph { Graph }
+import unicode
 import ./catalog { Catalog, ItemId, name_key, name_marks }
 import ./fraction { Fraction }
 import ./ingredients { Ingredient }
@@ -254,6 +255,7 @@ fn Linker.link_part(edit self, ingredient: Ingredient, makes: Yield) -> Part? {
     )
   }
 
+  if meaning is not none { @check_turned_round(ingredient, note) }
   match meaning {
     some(:recipe(title)) => {
       id = try @formula_for(title, place)
@@ -296,6 +298,44 @@ fn Linker.hides_another(self, ingredient: Ingredient, note: Str) -> Bool {
   })
 }
 
+// Fails if the note's opening words, put before the name, make the name of something else, as in
+// "Milk, coconut". `note` is what follows a known name in the ingredient's text.
+fn Linker.check_turned_round(self, ingredient: Ingredient, note: Str) {
+  if note.is_empty() or ingredient.quantity is :unmeasured { return }
+  written = ingredient.text.trim_suffix(note)
+  own = @listed_name(written) else panic("a note follows a known name")
+  name = unicode.trim_where(written, divides_words)
+
+  // Punctuation may be part of the other name, as in "2% milk", or not, as in "sweet, condensed".
+  fronts: List<Text> = [unicode.trim_where(note, divides_words), without_punctuation(note)]
+  turned = fronts.flat_map(front => @name_ends(front).map(end => "{front[..end]} {name}"))
+  for candidate in reverse turned.sorted_by(text => text.size) {
+    if @listed_name(candidate) is some(other) and other != own {
+      fail ingredient.place.problem(
+        "\"{ingredient.text}\" could be \"{own}\" or \"{other}\": rewrite the line, or list its "
+          + "wording under \"also\" in the catalog"
+      )
+    }
+  }
+}
+
+fn divides_words(char: Char) -> Bool {
+  char.is_space() or char is '–' | '—' or (u8.of(Int(char)) is some(byte) and name_marks.has(byte))
+}
+
+fn without_punctuation(text: Str) -> Text {
+  unicode.split_where(text, divides_words)
+    .map(word => unicode.trim_where(word, unicode.is_punctuation_or_symbol))
+    .filter(word => not word.is_empty())
+    .join(" ")
+}
+
+// Returns how the catalog or a title spells what a name means, which is the same for all its names.
+fn Linker.listed_name(self, name: Str) -> Text? {
+  if @foods.find(name) is some(id) { return @foods.items[id].name }
+  (try @by_title.get(name_key(name)))[0].title
+}
+
 // A note may follow the name after a mark, as in "Pepper, black; ground". Also returns the text
 // that isn't part of the name.
 fn Linker.meaning_of(self, text: Str) -> (Meaning?, Str) {
@@ -315,13 +355,23 @@ fn Linker.longest_name(self, text: Str) -> (Meaning, Str)? {
   }
 
   var longest: (Meaning, Str)? = none
-  for end in 1..=text.size {
-    if not ends_word(text, end) { continue }
-    if name_key(text[..end]).size > @longest_key { break }
+  for end in @name_ends(text) {
     if @named(text[..end]) is some(meaning) { longest = (meaning, text[end..].trim_start()) }
   }
 
   longest
+}
+
+// Returns where each of the text's opening words ends, for as far as a known name could reach.
+fn Linker.name_ends(self, text: Str) -> List<Size> {
+  var ends = List<Size>()
+  for end in 1..=text.size {
+    if not ends_word(text, end) { continue }
+    if name_key(text[..end]).size > @longest_key { break }
+    ends.push(end)
+  }
+
+  ends
 }
 
 fn ends_word(text: Str, end: Size) -> Bool {
