@@ -124,6 +124,33 @@ test "listing a line's wording under either food settles it" with scenarios {
   })
 }
 
+test "six rolls aren't taken for six batches" with scenarios {
+  with_galley(() => {
+    advice = "give the line a unit, or the recipe a yield in pieces"
+    rolls = recipe_text("Dish", "6 servings", ["6||Rolls"])
+      + recipe_text("Rolls", "12 servings", ["1|kg|Flour"])
+    expect run_dish("Flour,1 kg,forever,", rolls)
+      == mistake_at(6, "can't tell how much of \"Rolls\" this is: {advice}")
+
+    gravy = recipe_text("Dish", "10 servings", ["1 1/2||gravy"])
+      + recipe_text("Gravy", "2 l", ["300|g|Butter"])
+    expect run_dish("Butter,1 kg,60,", gravy)
+      == mistake_at(6, "can't tell how much of \"Gravy\" this is: {advice}")
+  })
+}
+
+test "a number with no unit may be of pieces, or a share of one batch" with scenarios {
+  with_galley(() => {
+    texts = [
+      recipe_text("Dish", "10 servings", ["6||Rolls", "1||Pie crust", "1/2||Gravy"]),
+      recipe_text("Rolls", "12 rolls", ["1|kg|Flour"]),
+      recipe_text("Pie crust", "8 servings", ["200|g|Flour"]),
+      recipe_text("Gravy", "2 l", ["300|g|Butter"]),
+    ]
+    expect run_dish("Flour,1 kg,forever,\nButter,1 kg,60,", texts.join("")) == order_of(2, 9)
+  })
+}
+
 test "reads Latin-1, and UTF-8 with a byte-order mark" with scenarios {
   with_galley(() => {
     text = recipe_text("Porridge", "4", ["1|l|Crème"])
