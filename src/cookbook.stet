@@ -246,6 +246,15 @@ fn Linker.link_part(edit self, ingredient: Ingredient, makes: Yield) -> Part? {
       and @foods.items[id].supply is :on_tap
   }
 
+  // A number with no unit is that share of one batch at most, unless the yield counts pieces.
+  claim if succeeds
+      and ingredient.quantity is :bare(number)
+      and result is some(part)
+      and part.need is :nested(id, batches)
+      and @book.formulas.get(Int(id))?.makes.unit.dimension != :count {
+    batches.top() <= batches.bottom() and batches.equals(number.top(), number.bottom())
+  }
+
   place = ingredient.place
   (meaning, note) = @meaning_of(ingredient.text)
   if @hides_another(ingredient, note) {

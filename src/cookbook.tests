@@ -1,4 +1,5 @@
 import ./helpers { catalog_of, measure, menu_of, recipe_text }
+import ./units { Unit }
 
 const foods_text = """
   Rice,10 kg,100,200 g/cup,,
@@ -319,4 +320,38 @@ test "only whole words are turned round, and only on a line with any kind of qua
   // Nothing on the menu needs this sauce.
   expect need_of("2|c|Rice", pilaf + [recipe_text("Sauce", "1 l", ["1|c|Rice, wild"])])
     == "2/5 of Rice"
+}
+
+test "a number with no unit is pieces, a share of one batch, or reported, whatever the yield" {
+  unit = each(Unit.all.filter(unit => unit is not :small | :medium | :large))
+  (number, is_above_one) = each(
+    ("1/2", false),
+    ("1", false),
+    ("3/3", false),
+    ("1.00001", true),
+    ("1 1/2", true),
+    ("6", true),
+  )
+
+  count = fraction.parse(number) else panic("it's a number")
+  need = need_of("{number}||Sauce", sauce("3 {unit.label}"))
+  batches = match unit {
+    :piece => count.over(fraction.of(3))
+    :dozen => count.over(fraction.of(36))
+    _ if is_above_one => {
+      expect need.starts_with("r:6: can't tell how much of \"Sauce\" this is")
+      return
+    }
+    else => count
+  }
+
+  expect need == "{batches.numerator}/{batches.denominator} batches"
+}
+
+test "a line with a unit, or a yield in pieces, may come to many batches" {
+  expect need_of("6|l|Sauce", sauce("2 l")) == "3/1 batches"
+  expect need_of("3|x|Sauce", sauce("4 servings")) == "3/1 batches"
+  expect need_of("6|sl|Sauce", sauce("2 slices")) == "3/1 batches"
+  expect need_of("6||Sauce", sauce(each("2 pots", "2 small", "2 medium", "2 large pots")))
+    == "3/1 batches"
 }
