@@ -21,6 +21,7 @@
 6. No boat carries a case that the meals could do without.
 7. The output folder holds one whole plan, and a run never destroys my other files.
 8. A line whose name, with its note's opening words put in front, is another food or recipe that I've listed is never ordered on a guess.
+9. A number with no unit only comes to more than one batch when the nested recipe's yield counts pieces.
 
 ## Other rules
 Recipes
@@ -33,7 +34,7 @@ Recipes
 - A name that the catalog has a case for, or has on tap, is that food even if a recipe has the same title.
 - Any name in a `made` row of the catalog may be the recipe's title, and any may be used on the menu or in a recipe. Two recipes with titles from one row count as a title that's used twice.
 - An ingredient with no quantity, or with 0, is "as needed". It isn't ordered, and the summary lists it. But an unknown name that opens with a number is reported. A nested recipe has to have a quantity, and a range such as 1-2 is refused.
-- A nested recipe with a number and no unit means that many batches, unless its yield counts pieces, as "12 rolls" does. Then it means that many pieces.
+- A nested recipe with a number and no unit means that many pieces if its yield counts pieces, as "12 rolls" and "2 dozen" do. A yield in servings, a weight, a volume, slices, cans, packs, cartons or bunches doesn't. Then a number up to 1 is that share of a batch, and a larger one is reported, with the nested recipe's title.
 - A yield with no unit is in servings. A dish whose yield isn't in servings needs an amount under per_head, or a size for a serving in the catalog.
 - A yield whose word isn't a unit counts pieces, but one that seems to be a size is reported, as "9 inch crust", "2 qts" and "4 large servings" are. So is one with more to add, such as "1 lb and 8 oz".
 - Two yields that differ are reported. So is a title with another field under it in the middle of a recipe, since two recipes have run together.

@@ -269,9 +269,23 @@ fn Linker.link_part(edit self, ingredient: Ingredient, makes: Yield) -> Part? {
     some(:recipe(title)) => {
       id = try @formula_for(title, place)
       nested = @book.formulas[id]
+      if ingredient.quantity is :bare(number)
+          and nested.makes.unit.dimension is not :count
+          and fraction.of(1).is_less_than(number) {
+        fail place.problem(
+          "can't tell how much of \"{nested.recipe.title}\" this is: give the line a unit, or the "
+            + "recipe a yield in pieces"
+        )
+      }
+
       measure = measure_of(ingredient, makes, nested.makes)
         else fail place.problem("\"{title}\" is a recipe, so it needs a quantity")
-      Part { ingredient, measure, need: :nested(id, nested.batches_for(measure, place)) }
+      batches = nested.batches_for(measure, place)
+      proof if ingredient.quantity is :bare(number) and nested.makes.unit.dimension is not :count {
+        fraction.cancels(number, nested.makes.amount, measure.amount, batches)
+      }
+
+      Part { ingredient, measure, need: :nested(id, batches) }
     }
     some(:food(id)) => {
       (item, measure) = (@foods.items[id], measure_of(ingredient, makes, none))
@@ -423,7 +437,17 @@ fn measure_of(ingredient: Ingredient, makes: Yield, nested: Yield?) -> Measure? 
 }
 
 fn Formula.batches_for(self, measure: Measure, place: Place) -> Fraction {
-  catalog.convert(place, @recipe.title, @conversions, measure, @makes.unit).over(@makes.amount)
+  // In the yield's own unit, the batches are the measure over the yield.
+  claim if succeeds and measure.unit == @makes.unit {
+    result.equals(
+      measure.amount.top() * @makes.amount.bottom(),
+      measure.amount.bottom() * @makes.amount.top(),
+    )
+  }
+
+  amount = catalog.convert(place, @recipe.title, @conversions, measure, @makes.unit)
+  proof if measure.unit == @makes.unit { units.same_unit(@conversions, measure, amount) }
+  amount.over(@makes.amount)
 }
 
 fn Cookbook.put_in_order(edit self) {

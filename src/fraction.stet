@@ -90,6 +90,20 @@ pub proof fn divides(divisor: Fraction, top: Int, bottom: Int, to: Fraction, up:
   claim to.equals(up * bottom, down * top)
 }
 
+// Multiplying by a factor and then dividing by it changes nothing.
+pub proof fn cancels(from: Fraction, factor: Positive, product: Fraction, to: Fraction) {
+  require product.equals(from.top() * factor.top(), from.bottom() * factor.bottom())
+  require to.equals(product.top() * factor.bottom(), product.bottom() * factor.top())
+  claim to.equals(from.top(), from.bottom()) by {
+    (up, down) = (factor.top(), factor.bottom())
+    scales(product, from.top() * up, from.bottom() * down, to, down, up)
+    prove up * down > 0
+    prove (to.top() * from.bottom() - from.top() * to.bottom()) * (up * down) == 0
+  }
+
+  claim if from.top() <= from.bottom() { to.top() <= to.bottom() }
+}
+
 // Reads 2, 0.5, .5, 3/2 or 1 1/2.
 pub fn parse(text: Str) -> Fraction? {
   match text.words().list() {

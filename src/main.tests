@@ -265,7 +265,9 @@ fn Galley.write(self) {
   for at, dish in @dishes {
     var entries = List.filled_by(3, food => "{dish.foods[food]}||F{food}; fresh")
     for inner in at + 1..3 {
-      if dish.nested[inner] > 0 { entries.push("{dish.nested[inner]}||R{inner}") }
+      // Both recipes serve two, so a serving per serving is a batch per batch.
+      unit = if dish.nested[inner] > 1 { "x" } else { "" }
+      if dish.nested[inner] > 0 { entries.push("{dish.nested[inner]}|{unit}|R{inner}") }
     }
 
     write_file("in/recipes/{at}.mmf", recipe_text("R{at}", "2", entries.map(entry => entry[..])))

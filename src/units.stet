@@ -171,6 +171,16 @@ pub spec fn Conversions.is_same_amount(
   }
 }
 
+// In one unit, the same amount of a food is the same number.
+pub proof fn same_unit(conversions: Conversions, measure: Measure, amount: Fraction) {
+  require conversions.is_same_amount(measure, amount, measure.unit)
+  claim amount.equals(measure.amount.top(), measure.amount.bottom()) by {
+    unfold conversions.is_same_amount(measure, amount, measure.unit)
+    prove conversions.exact_size(measure.unit).top > 0
+    prove conversions.exact_size(measure.unit).bottom > 0
+  }
+}
+
 // Returns how many of the unit `to` make the measure.
 pub fn Conversions.convert(self, measure: Measure, to: Unit) -> Fraction {
   spec dimensions = (measure.unit.dimension, to.dimension)
