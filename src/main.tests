@@ -151,6 +151,28 @@ test "a number with no unit may be of pieces, or a share of one batch" with scen
   })
 }
 
+fn with_directions(recipe_file: Str, directions: Str) -> Text {
+  "{recipe_file.trim_suffix("MMMMM\n")}\n{directions}\n\n  Mix and bake.\n\nMMMMM\n"
+}
+
+test "beef that's measured in a direction isn't left off the order" with scenarios {
+  with_galley(() => {
+    dish = with_directions(recipe_text("Dish", "10 servings", ["500|g|Flour"]), "Scant 2 lb beef.")
+    expect run_dish("Flour,1 kg,forever,\nbeef,5 kg,30,", dish) == mistake_at(
+      8,
+      "this direction measures \"beef\", which isn't among the recipe's ingredients: list it there",
+    )
+  })
+}
+
+test "a direction may measure one of its recipe's ingredients" with scenarios {
+  with_galley(() => {
+    dish = recipe_text("Dish", "10 servings", ["500|g|Flour", "250|g|Butter; soft"])
+    foods = "Flour,1 kg,forever,\nButter,1 kg,60,"
+    expect run_dish(foods, with_directions(dish, "  Add 2 tb butter.")) == order_of(2, 8)
+  })
+}
+
 test "reads Latin-1, and UTF-8 with a byte-order mark" with scenarios {
   with_galley(() => {
     text = recipe_text("Porridge", "4", ["1|l|Crème"])
