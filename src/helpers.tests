@@ -34,6 +34,11 @@ pub fn recipe_text(title: Str, makes: Str, entries: [Str]) -> Text {
   text + "MMMMM\n"
 }
 
+// Adds a paragraph to the end of a recipe's text, and a plain one after it.
+pub fn with_directions(recipe_file: Str, directions: Str) -> Text {
+  "{recipe_file.trim_suffix("MMMMM\n")}\n{directions}\n\n  Mix and bake.\n\nMMMMM\n"
+}
+
 pub fn menu_of(rows: Str) -> List<Dish> {
   var mistakes = List<Problem>()
   text = "date,meal,recipe,per_head\n{rows}"

@@ -7,7 +7,7 @@ import server/scenarios {
 }
 import time { Date }
 import ./fraction
-import ./helpers { day, recipe_text }
+import ./helpers { day, recipe_text, with_directions }
 
 fn with_galley(scene: fn()) {
   scenarios.run(main, autostart: false, () => {
@@ -149,10 +149,6 @@ test "a number with no unit may be of pieces, or a share of one batch" with scen
     ]
     expect run_dish("Flour,1 kg,forever,\nButter,1 kg,60,", texts.join("")) == order_of(2, 9)
   })
-}
-
-fn with_directions(recipe_file: Str, directions: Str) -> Text {
-  "{recipe_file.trim_suffix("MMMMM\n")}\n{directions}\n\n  Mix and bake.\n\nMMMMM\n"
 }
 
 test "beef that's measured in a direction isn't left off the order" with scenarios {
