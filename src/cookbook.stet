@@ -130,6 +130,7 @@ pub fn link(menu: [Dish], all: [Recipe], foods: Catalog, edit mistakes: List<Pro
     }
 
     linker.link_parts(FormulaId.at(linker.book.formulas, done))
+    linker.mistakes.append(linker.unlisted_foods(linker.book.formulas[done].recipe))
     done += 1
   }
 
@@ -321,6 +322,24 @@ fn Linker.hides_another(self, ingredient: Ingredient, note: Str) -> Bool {
   })
 }
 
+// Nothing in a direction is ordered, so one that opens like an entry of a bought food is a mistake,
+// unless the recipe lists that food too.
+fn Linker.unlisted_foods(self, recipe: Recipe) -> List<Problem> {
+  if recipe.measured_words.is_empty() { return [] }
+  listed = recipe.ingredients.filter_map(ingredient => @meaning_of(ingredient.text).0)
+  recipe.measured_words.filter_map(line => {
+    text = unicode.split_where(line.text, is_long_dash).join(" - ")
+    meanings = ingredients.name_starts(text).filter_map(rest => @longest_name(rest)?.0)
+    :food(id) = try meanings.first() else return none
+    food = @foods.items[id]
+    if food.supply is not :bought(_) or listed.has(:food(id)) { return none }
+    line.place.problem(
+      "this direction measures \"{food.name}\", which isn't among the recipe's ingredients: list it "
+        + "there"
+    )
+  })
+}
+
 // Fails if the note's opening words, put before the name, make the name of something else, as in
 // "Milk, coconut". `note` is what follows a known name in the ingredient's text.
 fn Linker.check_turned_round(self, ingredient: Ingredient, note: Str) {
@@ -342,8 +361,10 @@ fn Linker.check_turned_round(self, ingredient: Ingredient, note: Str) {
   }
 }
 
+fn is_long_dash(char: Char) -> Bool { char is '–' | '—' }
+
 fn divides_words(char: Char) -> Bool {
-  char.is_space() or char is '–' | '—' or (u8.of(Int(char)) is some(byte) and name_marks.has(byte))
+  char.is_space() or is_long_dash(char) or (u8.of(Int(char)) is some(byte) and name_marks.has(byte))
 }
 
 fn without_punctuation(text: Str) -> Text {

@@ -150,12 +150,20 @@ pub fn after_amounts(note: Str) -> List<Str> {
     ).1
     lead = before.split_in(ascii_set(" .,;(")).filter(word => not word.is_empty()).last() else ""
     if lead.lower_ascii() is "or" | "about" | "from" { continue }
-    found.push(rest)
-    while rest.cut(' ') is (word, some(after)) and is_unit_word(word) {
-      rest = after.trim_start()
-      found.push(rest)
-    }
+    found.append(name_starts(rest))
   }
+}
+
+// Returns the text, and the rest of it after each of the units that it opens with, as in "oz of
+// salt".
+pub fn name_starts(text: Str) -> List<Str> {
+  var found: List<Str> = [text], rest = text
+  while rest.cut(' ') is (word, some(after)) and is_unit_word(word) {
+    rest = after.trim_start()
+    found.push(rest)
+  }
+
+  found
 }
 
 fn is_unit_word(word: Str) -> Bool {
@@ -166,6 +174,21 @@ fn is_unit_word(word: Str) -> Bool {
 pub fn is_measured(line: Str) -> Bool {
   (first, second) = split_lists(line)
   starts_with_quantity(first) or starts_with_quantity(second)
+}
+
+// Returns the rest of a line that has a number and a unit in their columns, whatever comes before
+// the number, as in "Scant 2 lb beef".
+pub fn after_measure(line: Str) -> Text? {
+  chars = expand_tabs(line)
+  if not is_numeral(try between(chars, 0, 7).chars.last()) or not is_blank_at(chars, 7) {
+    return none
+  }
+
+  text = between(chars, 8, chars.size)
+  (word, rest) = text.cut(' ')
+  unit = word.trim_suffix(".")
+  is_unit = unit == "x" or Unit.named(unit) is not none
+  if is_unit and between(chars, 8, 10).starts_with(unit) { rest else "" } else { none }
 }
 
 // Removes the number of a step, as in "1. Boil" or "2) Stir".

@@ -1,5 +1,6 @@
 // Reads files of recipes in Meal-Master's format. Text between recipes is ignored, unless it
 // seems to be the rest of the one before.
+import unicode
 import ./fraction
 import ./ingredients { Ingredient, Line }
 import ./problems { Place, Problem }
@@ -18,6 +19,9 @@ pub data Recipe {
   makes: Yield? = none,
   ingredients: List<Ingredient> = [],
   directions: List<Text> = [],
+
+  // For each paragraph of directions that opens with a measure in the columns, the words after it.
+  measured_words: List<Line> = [],
   mistakes: List<Problem> = [],
 }
 
@@ -230,6 +234,7 @@ fn Recipe.read_body(edit self, lines: [Line]) {
         is_headed = not is_in_directions and @ingredients.last()?.section != section
         if is_headed and not section.is_empty() { @directions.push("{section}:") }
         for line in block { @directions.push(line.text.trim()) }
+        if words_after_measure(block) is some(words) { @measured_words.push(words) }
         is_in_directions = true
       }
 
@@ -246,12 +251,30 @@ fn first_block(lines: [Line]) -> [Line] {
 // The format doesn't mark where directions begin. An ingredient that's taken for a direction would
 // never be ordered, so a doubtful block is read as ingredients, and what doesn't fit is reported.
 fn is_ingredient_block(block: [Line]) -> Bool {
-  // A label such as "For the sauce:" may come first.
-  opening = block.first_where(line => not line.text.ends_with(":")) else block[0]
+  opening = block[past_labels(block)]
   has_sentence = block.any(line => ends_sentence(line.text) or line.text.contains(". "))
   ingredients.resembles_ingredient(opening.text, has_sentence)
     or block.any(line => ingredients.is_measured(line.text))
     or has_stray_entry(block)
+}
+
+// A label such as "For the sauce:" may come before a paragraph's opening line.
+fn past_labels(block: [Line]) -> Size {
+  block.find_where(line => not line.text.ends_with(":")) else 0
+}
+
+// Returns the rest of a paragraph that opens with a measure, in one line since a name may wrap.
+fn words_after_measure(block: [Line]) -> Line? {
+  for at in [0, past_labels(block)] {
+    first = ingredients.after_measure(block[at].text) else continue
+    later = block[at + 1..].map(line => unicode.trim(line.text).trim_prefix("-"))
+    return Line {
+      place: block[at].place,
+      text: unicode.words("{first} {later.join(" ")}").join(" "),
+    }
+  }
+
+  none
 }
 
 fn has_stray_entry(block: [Line]) -> Bool {
