@@ -1,16 +1,7 @@
 # Notes
 
 ## Open questions
-- **Is the old text format Meal-Master?** The spec's columns and dash match it, so that's what is read.
-- **Are cups, pints and gallons American?** They're taken to be, as in Meal-Master. A recipe that means imperial pints would come out a sixth short, and should be rewritten in litres.
-- **Can a meal use cargo on the day that its boat comes?** Boats have dates and no times, so breakfast might be before the boat. Cargo is first used on the next day.
-- **What should happen when no boat can supply a meal?** Every shortage is listed and nothing is written, since a sheet for that meal would rely on food that isn't there.
-- **Can anything else write in the output folder during a run?** I take it that nothing does in the last moment. Rule 7 has a gap there: a file that's put in after the last check, while the new plan is synced and swapped in, goes with the old folder. That's about 50 ms for a year's plan. Closing it would mean keeping old plans beside the new one, and letting the command write in the folder above.
-- **How is a plan redone while an ordered boat is still at sea?** There's no way to list cargo that's on its way. Left in boats.csv, the boat gets a new order. Put in stores.csv, its cargo counts as on hand, so a meal may rely on it before it arrives. A column for arrival dates in the stores would mend that. And once a boat is off the list, the next run removes its order from the output folder, so keep a copy of what was sent.
-- **Should directions be allowed to name food that isn't ordered?** "Sugar, one cup", "Topping: 2 Eggs" and "a) 2 Eggs" outside the columns are printed as directions, and aren't ordered or reported. The other way is to report every such line that names a food, which would catch many true directions too.
-- **Should a note be allowed to change or add to a food?** "Milk, coconut" orders plain Milk unless the catalog has that name, even if it has "Coconut milk". "Salt, pepper" orders only salt, and "Butter; plus 2 tb for the tin" leaves out the 2 tb. The other way is to report any note that names a food or has an amount.
-- **Should a nested recipe have to have a unit?** "6 Rolls" is six pieces if their yield is "12 rolls", but six batches if it's "12 servings", or "12 cup cakes", which reads as cups. Requiring a unit would end the guessing, but would refuse "1 Pie crust".
-- **Is it the fewest cases on each boat in turn, or over the whole menu?** It's each boat in turn. Take 10 fish in stores, cases of 10 that don't keep until the next boat, and needs of 10, 5 and 5 after three boats. That orders two cases, where holding the stores back would order one.
+None.
 
 ## Rules that must always hold
 1. No meal relies on food that arrives after it or expires before it.
@@ -18,8 +9,8 @@
 3. Quantities stay exact until they're rounded up to whole cases.
 4. Weight and volume are never converted unless I supplied a density.
 5. No ingredient of a dish goes missing, whether it's on a continued line or in a nested recipe. A line that can't be understood is reported.
-6. No boat carries a case that the meals could do without.
-7. The output folder holds one whole plan, and a run never destroys my other files.
+6. No boat carries a case that the meals could do without. That's the fewest cases on each boat in turn, and not over the whole menu.
+7. The output folder holds one whole plan, and a run never destroys my other files. Nothing else writes in that folder during a run.
 8. A line whose name, with its note's opening words put in front, is another food or recipe that I've listed is never ordered on a guess.
 9. A number with no unit only comes to more than one batch when the nested recipe's yield counts pieces.
 
@@ -36,7 +27,7 @@ Recipes
 - Any name in a `made` row of the catalog may be the recipe's title, and any may be used on the menu or in a recipe. Two recipes with titles from one row count as a title that's used twice.
 - An ingredient with no quantity, or with 0, is "as needed". It isn't ordered, and the summary lists it. But an unknown name that opens with a number is reported. A nested recipe has to have a quantity, and a range such as 1-2 is refused.
 - A nested recipe with a number and no unit means that many pieces if its yield counts pieces, as "12 rolls" and "2 dozen" do. A yield in servings, a weight, a volume, slices, cans, packs, cartons or bunches doesn't. Then a number up to 1 is that share of a batch, and a larger one is reported, with the nested recipe's title.
-- A yield with no unit is in servings. A dish whose yield isn't in servings needs an amount under per_head, or a size for a serving in the catalog.
+- A yield with no unit is in servings, and "12 cup cakes" reads as cups. A dish whose yield isn't in servings needs an amount under per_head, or a size for a serving in the catalog.
 - A yield whose word isn't a unit counts pieces, but one that seems to be a size is reported, as "9 inch crust", "2 qts" and "4 large servings" are. So is one with more to add, such as "1 lb and 8 oz".
 - Two yields that differ are reported. So is a title with another field under it in the middle of a recipe, since two recipes have run together.
 - Text between recipes is ignored. But a quantity in the columns after a recipe's end line, and before any other title, is a mistake in that recipe. So is any text there that's followed by a second end line.
@@ -50,8 +41,8 @@ Units
 Planning
 - Nested recipes are made fresh for each meal, once for all its dishes, so stores can't list them. Part batches and part eggs aren't rounded.
 - Each day on the menu needs a head count, which may be 0. Two rows for one dish at a meal add up.
-- Stores are what's on hand when the menu starts. Each row has to be in the catalog, with a case.
-- A date has at most one boat. Boats have no limit on space, and one with nothing to carry gets an empty order.
+- Each row of the stores has to be in the catalog, with a case.
+- A date has at most one boat. Boats have no limit on space, and one with nothing to carry gets an empty order. Once a boat is off the list, the next run removes its order from the output folder.
 - Earlier boats carry as little as they can.
 - The output folder is checked for other files before the plan is written, and again after. Any file there with a plan's kind of name is replaced, even if it has been edited.
 - The output folder can't be a link or the current folder, and the folder above it has to exist.

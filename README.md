@@ -25,7 +25,7 @@ In the catalog:
 - `keeps` is in days from the boat's date, or is `forever`.
 - `density` is a weight per volume, such as `1.03 g/ml` or `125 g/cup`.
 - `pieces` gives sizes, such as `ea = 150 g; can = 400 ml`.
-- `also` lists other names, separated by semicolons.
+- `also` lists other names, separated by semicolons. Inside a name, write a comma for a line's semicolon.
 
 The files in recipes/ are in Meal-Master's format, with the quantity in columns 1 to 7, the unit in 9 and 10, and the ingredient from 12. A dash continues the line before, and a second list may start in column 42 if the first ends by column 40. An ingredient that has a recipe's title is that recipe.
 
@@ -41,6 +41,19 @@ The files in recipes/ are in Meal-Master's format, with the quantity in columns 
     MMMMM
 
 The units are `mg cg dg g kg oz lb`, `ml cb cl dl l dr pn ds t ts T tb fl c pt qt ga` (US sizes), `ea sm md lg cn pk ct bn sl`, and `x` for so many per serving. Yields and CSV files can also spell them out, and use `dozen` and `servings`.
+
+Three kinds of line are reported, where reading them would be a guess:
+
+| Line | When | What to do |
+|-|-|-|
+| `1 c Milk, coconut` | Coconut milk is a different food or recipe. | Rewrite it, or list "Milk, coconut" under `also` for the one that you mean. |
+| `6 Rolls` | The number is above 1, and the yield of Rolls doesn't count pieces. | Give the line a unit, or Rolls a yield such as `12 rolls`. |
+| `Scant 2 lb beef.` | It opens a paragraph of directions with its number and unit in the columns, and beef is bought but isn't among that recipe's ingredients. | List the beef as an ingredient. |
+
+## Limits
+- Nothing in a note or a direction is ordered. "Salt, pepper" orders only salt, "Butter; plus 2 tb for the tin" leaves out the 2 tb, and "Topping: 2 Eggs" orders no eggs.
+- "1 Roll" is a whole batch unless the yield counts pieces.
+- Stores are only what's already on board. Cargo that's still at sea can't be listed.
 
 ## How it orders
 Cargo can be used from the day after its boat through its last day. A meal orders from the last boat before it, and food that expires first is used first. Stores are kept back for meals that no boat can reach, so follow each sheet's "Take out" list. Each boat in turn carries the fewest cases that will do. [NOTES.md](NOTES.md) has the finer rules.
@@ -60,11 +73,14 @@ Also proved:
 - Adding, multiplying and dividing fractions is exact. That a common factor divides evenly is checked on every call (3).
 - A unit conversion gives exactly the same amount of food, by the table of units and that food's density and piece sizes (3). It refuses to go between weight and volume without a density, even by way of a piece, and a catalog row's density is only read from a cell that has one (4).
 - Unless a mistake is reported, each dish is linked to a recipe, and each ingredient that was read of a linked recipe is accounted for. A bought amount is the exact conversion of the quantity that was read, unless its unit is `x`, and an ingredient that has a quantity is only passed over if it was matched to a food on tap (3, 5).
+- When a line with a number and no unit is linked to a recipe whose yield doesn't count pieces, it comes to exactly that share of a batch, and never to more than one (9). That begins with the number and the yield as they were read.
 - The command only writes to disk by saving a plan that it made, and once it has begun to read the files, it only exits with 0 if that plan was saved. The output folder is only replaced after it was found missing, empty, or holding a summary and only files with a plan's kind of name (7).
 
 Only tested:
 - Reading the files, the sizes in the table of units, and matching each name to the right food or recipe. That includes telling ingredients from notes and directions, which goes by rules of thumb: sample lines are moved through the columns, and have to be read or reported each time (5).
-- Amounts per serving (`x`), and how many batches a dish or a nested recipe comes to (2, 3).
+- That a line is reported just when its note turns its name into another. Generated catalogs and lines are compared with a plain model (8).
+- That a direction which opens by measuring a food that its recipe lacks is reported, and that other directions aren't (5).
+- Amounts per serving (`x`), how many batches a dish or any other nested line comes to, and that a number up to 1 is accepted (2, 3, 9).
 - Expanding nested recipes, and scaling them to the crew. These are compared with plain models (2, 3, 5).
 - That a mistake in any file stops the plan, and that no meal is dropped between the cookbook and the plan (2, 5).
 - That a meal goes short only if it must, and that no boat could carry a case less if the meals used other food. These are compared with an exhaustive model on small cases (6). No proof says that a plan is ever made.
