@@ -110,7 +110,6 @@ pub fn link(menu: [Dish], all: [Recipe], foods: Catalog, edit mistakes: List<Pro
   longest_key = max(foods.longest_key(), by_title.map((key, _) => key.size).max() else 0)
   var linker = Linker { foods, by_title, longest_key }
   for at, dish in menu {
-    invariant identical(linker.foods, foods) and linker.is_candid()
     invariant every formula in linker.book.formulas { formula.is_fresh() }
     invariant if linker.mistakes.is_empty() {
       linker.book.courses.map(course => course.dish) == menu[..at]

@@ -175,7 +175,6 @@ pub spec fn Conversions.is_same_amount(
 pub proof fn same_unit(conversions: Conversions, measure: Measure, amount: Fraction) {
   require conversions.is_same_amount(measure, amount, measure.unit)
   claim amount.equals(measure.amount.top(), measure.amount.bottom()) by {
-    unfold conversions.is_same_amount(measure, amount, measure.unit)
     prove conversions.exact_size(measure.unit).top > 0
     prove conversions.exact_size(measure.unit).bottom > 0
   }
