@@ -20,7 +20,7 @@ Recipes
 - A paragraph is ingredients if a line of it has a quantity in the columns, or if it opens like an ingredient. So a direction can't open with a number, unless it's a step such as "1." or "2)". A sentence such as "Add 2 tb butter." is a direction, even if its unit falls in the unit's columns.
 - A paragraph of directions that opens with a number in columns 1 to 7 and a unit in 9 and 10, as "Scant 2 lb beef." does, is reported if the next words name a bought food that isn't among that recipe's own ingredients. The message names the food. The paragraph may open with a label, and the name may follow "of" or more units, or wrap to the next line. The longest known name wins. An ingredient counts under any of its names, even with no quantity, but "Salt to taste" isn't Salt as "Salt, to taste" is.
 - Any other line of directions may open with a number, after a step or any marks such as a bullet, only in a sentence that has a full stop, and not before a capitalized name as in "2 Eggs". Otherwise it's reported. An ingredient that's out of its columns and doesn't open with a number, such as "Sugar, one cup", can't be told from a direction.
-- An ingredient's name may be followed by a note, after a comma, a semicolon or a bracket. The longest known name wins, so "Pepper, green" is plain Pepper unless the catalog has it. If it does, "Pepper, green chopped" is reported, as "Flour sifted" is. Case and spacing don't matter, and nor does which of those marks divides a name, so "Pepper (green)" is the same name.
+- An ingredient's name may be followed by a note, after a comma, a semicolon or a bracket. The longest known name wins, so "Pepper, green" is Pepper with a note unless the catalog has it. If it does, "Pepper, green chopped" is reported, as "Flour sifted" is. Case and spacing don't matter, and nor does which of those marks divides a name, so "Pepper (green)" is the same name.
 - A line with a quantity is reported if its note's opening words, put before its name, make a known name of a different food or recipe. So "Flour (whole wheat sifted)" is reported if Whole wheat flour is known. Punctuation around those words doesn't hide them, as in "Milk, sweetened, condensed". The other name may be on tap, or be the recipe's own title, as with "Eggs, boiled" in Boiled Eggs. The message names both, and listing the line's wording under `also` for either settles it.
 - Nothing in a note is ordered, so one that seems to hold another ingredient is reported. That's a note with four blanks in a row, two blanks before a number, or an entry such as "1 ts Salt" or "1 c  sugar". On a line with a quantity, it's also any amount of a known food or recipe, such as "2 eggs", unless that's on tap or follows "or", "about" or "from". "Butter; plus 2 tb for the tin" is only a note, unless its number and unit fall in the second list's columns.
 - A name that the catalog has a case for, or has on tap, is that food even if a recipe has the same title.

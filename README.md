@@ -73,7 +73,7 @@ Also proved:
 - Adding, multiplying and dividing fractions is exact. That a common factor divides evenly is checked on every call (3).
 - A unit conversion gives exactly the same amount of food, by the table of units and that food's density and piece sizes (3). It refuses to go between weight and volume without a density, even by way of a piece, and a catalog row's density is only read from a cell that has one (4).
 - Unless a mistake is reported, each dish is linked to a recipe, and each ingredient that was read of a linked recipe is accounted for. A bought amount is the exact conversion of the quantity that was read, unless its unit is `x`, and an ingredient that has a quantity is only passed over if it was matched to a food on tap (3, 5).
-- When a line with a number and no unit is linked to a recipe whose yield doesn't count pieces, it comes to exactly that share of a batch, and never to more than one (9). That begins with the number and the yield as they were read.
+- When a line with a number and no unit is linked to a recipe whose yield doesn't count pieces, it comes to exactly that share of a batch, and never to more than one (9). Reading the number and finding the recipe's yield are only tested.
 - The command only writes to disk by saving a plan that it made, and once it has begun to read the files, it only exits with 0 if that plan was saved. The output folder is only replaced after it was found missing, empty, or holding a summary and only files with a plan's kind of name (7).
 
 Only tested:
