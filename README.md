@@ -87,4 +87,4 @@ Only tested:
 - Writing the plan as sheets and orders. The saved files of generated galleys are read back, and compared with a model.
 - Which names are a plan's, that a crash or a second run leaves one whole plan, and that a file which is added while the sheets are written is kept (7). One that's added after that, just before the swap, is lost.
 
-test/year.py plans a year of 2,000 recipes and 600 foods, which takes 6 to 10 seconds and about 360 MB, and checks every order by separate arithmetic.
+test/year.py plans a year of 2,000 recipes and 600 foods, which takes 6 to 15 seconds and about 360 MB, and checks every order by separate arithmetic.
