@@ -9,10 +9,13 @@ None.
 3. Quantities stay exact until they're rounded up to whole cases.
 4. Weight and volume are never converted unless I supplied a density.
 5. No ingredient of a dish goes missing, whether it's on a continued line or in a nested recipe. A line that can't be understood is reported.
-6. No boat carries a case that the meals could do without. That's the fewest cases on each boat in turn, and not over the whole menu.
+6. No open boat carries a case that the meals could do without. That's the fewest cases on each open boat in turn, and not over the whole menu.
 7. The output folder holds one whole plan, and a run never destroys my other files. Nothing else writes in that folder during a run.
 8. A line whose name, with its note's opening words put in front, is another food or recipe that I've listed is never ordered on a guess.
 9. A number with no unit only comes to more than one batch when the nested recipe's yield counts pieces.
+10. Meals never take more from a sent boat than its file lists, nor before it has come or after a row's use-by date.
+11. Marking any of a plan's own orders as sent, with nothing else changed, leaves every other order as it was.
+12. With no boat marked, every answer is as it was before orders could be marked, and as quick. The one exception is that sent/ is refused as the output folder.
 
 ## Other rules
 Recipes
@@ -42,7 +45,16 @@ Planning
 - Nested recipes are made fresh for each meal, once for all its dishes, so stores can't list them. Part batches and part eggs aren't rounded.
 - Each day on the menu needs a head count, which may be 0. Two rows for one dish at a meal add up.
 - Each row of the stores has to be in the catalog, with a case.
-- A date has at most one boat. Boats have no limit on space, and one with nothing to carry gets an empty order. Once a boat is off the list, the next run removes its order from the output folder.
+- A date has at most one boat. Boats have no limit on space, and an open one with nothing to carry gets an empty order. Once a boat is sent or off the list, the next run removes its order from the output folder.
 - Earlier boats carry as little as they can.
+- A meal that no open boat can reach has first call on the stores, unless a sent boat with a row of that food comes before it. Then it's fed in its turn, and the open boats carry enough to leave it its share. Either way, if such meals can't all be fed, it's the later ones that are reported short.
 - The output folder is checked for other files before the plan is written, and again after. Any file there with a plan's kind of name is replaced, even if it has been edited.
 - The output folder can't be a link or the current folder, and the folder above it has to exist.
+
+Sent orders
+- A sent file needs all six of an order's columns, even `date` and `boat`, whose cells are ignored. So a file with no rows still has its header.
+- A row with 0 cases is checked like any other, and `use_by` is a date or `forever`, and never empty.
+- The ' that an order puts before a name such as "=Mix", to keep a spreadsheet from running it, isn't part of the name.
+- Two names that lead to one file count as one file named by two boats. A file that can't be read is reported as a missing one is, at its boat's line.
+- Each row is its own line on a sheet, even if another has the same food and dates.
+- sent/ is refused as the output folder by any path that leads to it, even if it's missing or no boat is marked.
