@@ -52,7 +52,7 @@ pub spec fn drawn_from(draws: [Draw], lot: Int) -> Int {
   draws.sum(draw => if draw.lot == lot { draw.amount.value() } else { 0 })
 }
 
-pub spec fn Lot.label(self) -> Label { (@arrives, @use_by) }
+pub fn Lot.label(self) -> Label { (@arrives, @use_by) }
 
 pub spec fn held_as(lots: [Lot], label: Label) -> Int {
   lots.sum(lot => if lot.label() == label { lot.amount.value() } else { 0 })
@@ -72,38 +72,6 @@ pub proof fn Ledger.not_overdrawn(self, count: Int, label: Label) {
   claim drawn_as(@draws, @lots[..count], label) <= held_as(@lots[..count], label)
 
   if count > 0 { @not_overdrawn(count - 1, label) }
-}
-
-// What's left that could be used on this date.
-pub spec fn Ledger.usable(self, date: Date) -> Int { usable_of(@lots, @left, date) }
-
-spec fn usable_of(lots: [Lot], left: [Nat], date: Date) -> Int {
-  range_list(0, min(lots.size, left.size))
-    .sum(at => if is_safe(lots[at], date) { left[at].value() } else { 0 })
-}
-
-proof fn one_lot_differs(lots: [Lot], now: [Nat], was: [Nat], lot: Int, date: Date) {
-  require now.size == lots.size,
-    was.size == lots.size,
-    0 <= lot < lots.size,
-    is_safe(lots[lot], date)
-  require every at in 0..lots.size { at == lot or now[at] == was[at] }
-  claim usable_of(lots, now, date) - now[lot].value()
-    == usable_of(lots, was, date) - was[lot].value()
-
-  sum_differs_at(
-    range_list(0, lots.size),
-    lot,
-    at => if is_safe(lots[at], date) { now[at].value() } else { 0 },
-    at => if is_safe(lots[at], date) { was[at].value() } else { 0 },
-  )
-}
-
-// Says whether every lot that's good for this need is also good on this date.
-pub spec fn Ledger.only_uses_food_of(self, need: Int, date: Date) -> Bool {
-  0 <= need < @needs.size and every lot in @lots {
-    if is_safe(lot, @needs[need].date) { is_safe(lot, date) }
-  }
 }
 
 // Says whether the only change is that food was drawn.
@@ -140,36 +108,21 @@ pub fn Ledger.receive(edit self, lot: Lot) {
   @left.push(lot.amount)
 }
 
-// Returns how much is left that could be used on this date.
-pub fn Ledger.available_on(self, date: Date) -> Nat {
-  claim result.value() == @usable(date)
-
-  var total = Nat.zero()
-  for at, lot in @lots {
-    if not @left[at].is_zero() and lot.is_good_on(date) { total = total.add(@left[at]) }
-  }
-
-  total
-}
-
-// Meets as much of a need as it can, starting with the food that expires first.
-pub fn Ledger.feed(edit self, need: Size) {
+// Meets as much of a need as it can, starting with the food that expires first. With `ahead_of`, it
+// stops short of the food that would be used after a lot with those dates.
+pub fn Ledger.feed(edit self, need: Size, ahead_of: Label? = none) {
   require need < @needs.size
   claim @was_drawn_from(old self)
   claim every other in 0..@needs.size { other == need or @unmet[other] == (old @unmet)[other] }
-  claim every date: Date {
-    if @only_uses_food_of(need, date) {
-      @usable(date) - @unmet[need].value() == (old self).usable(date) - (old @unmet)[need].value()
-    }
-  }
 
   // A need only goes unmet once all the food that's good for it is gone.
-  claim @unmet[need].is_zero() or every at, lot in @lots {
+  claim ahead_of is not none or @unmet[need].is_zero() or every at, lot in @lots {
     if is_safe(lot, @needs[need].date) { @left[at].is_zero() }
   }
 
   while not @unmet[need].is_zero() {
     lot = @first_to_expire(@needs[need].date) else return
+    if ahead_of is some(label) and not is_used_before(@lots[lot].label(), label) { return }
     @draw(need, lot)
   }
 }
@@ -185,38 +138,73 @@ fn Ledger.first_to_expire(self, date: Date) -> Size? {
   var best: Size? = none
   for at, lot in @lots {
     if @left[at].is_zero() or not lot.is_good_on(date) { continue }
-    if best is some(other) and not lot.expires_before(@lots[other]) { continue }
+    if best is some(other) and not is_used_before(lot.label(), @lots[other].label()) { continue }
     best = at
   }
 
   best
 }
 
-fn Lot.expires_before(self, other: Lot) -> Bool {
-  own = @use_by else return false
-  theirs = other.use_by else return true
+// Food that expires first is used first. On a tie it's the stores, and then the earlier boat.
+fn is_used_before(one: Label, other: Label) -> Bool {
+  if one.1 == other.1 { return arrives_before(one.0, other.0) }
+  own = one.1 else return false
+  theirs = other.1 else return true
   own < theirs
 }
 
-fn Ledger.draw(edit self, need: Size, lot: Size) {
+fn arrives_before(one: Date?, other: Date?) -> Bool {
+  theirs = other else return false
+  own = one else return true
+  own < theirs
+}
+
+// Meets as much of a need as it can from one lot.
+pub fn Ledger.draw(edit self, need: Size, lot: Size) {
   proved require need < @needs.size and lot < @lots.size and is_safe(@lots[lot], @needs[need].date)
   claim @was_drawn_from(old self)
   claim every other in 0..@needs.size { other == need or @unmet[other] == (old @unmet)[other] }
-  claim every date: Date {
-    if is_safe(@lots[lot], date) {
-      @usable(date) - @unmet[need].value() == (old self).usable(date) - (old @unmet)[need].value()
-    }
-  }
+  claim @left[lot].value() == max((old @left)[lot].value() - (old @unmet)[need].value(), 0)
 
-  amount = copy if @unmet[need].compare(@left[lot]) < 0 { @unmet[need] } else { @left[lot] }
+  amount = copy lesser(@unmet[need], @left[lot])
+  if amount.is_zero() { return }
   @unmet[need] = @unmet[need].checked_sub(amount) else panic("the amount is the lesser of the two")
   @left[lot] = @left[lot].checked_sub(amount) else panic("the amount is the lesser of the two")
   @draws.push(Draw { need, lot, amount })
-  prove every date: Date {
-    if is_safe(@lots[lot], date) {
-      @usable(date) - @left[lot].value() == (old self).usable(date) - (old @left)[lot].value()
-    }
-  } by {
-    one_lot_differs(@lots, @left, old @left, lot, date)
+}
+
+fn lesser(one: Nat, other: Nat) -> read Nat {
+  if one.compare(other) < 0 { one } else { other }
+}
+
+// What's left of the lots, to try out a way of sharing them without drawing anything. The lots are
+// in order of arrival.
+pub type Trial { lots: List<Lot> }
+
+pub fn Ledger.trial(self) -> Trial {
+  var lots = List<Lot>()
+  for at, lot in @lots {
+    if not @left[at].is_zero() { lots.push(Lot { ..lot, amount: @left[at] }) }
   }
+
+  lots.sort_with((one, other) => arrives_before(one.arrives, other.arrives))
+  Trial { lots }
+}
+
+// Sets food aside for a meal, and returns how much of the amount it couldn't find. Meals have to
+// come latest first. Then it leaves the most for the rest, by taking the food that arrives last.
+pub fn Trial.set_aside(edit self, date: Date, amount: Nat) -> Nat {
+  claim result.value() <= amount.value()
+
+  var missing = copy amount
+  for at in reverse 0..@lots.size {
+    if missing.is_zero() { break }
+    edit lot = @lots[at]
+    if lot.amount.is_zero() or not lot.is_good_on(date) { continue }
+    found = copy lesser(missing, lot.amount)
+    missing = missing.checked_sub(found) else panic("it's the lesser of the two")
+    lot.amount = lot.amount.checked_sub(found) else panic("it's the lesser of the two")
+  }
+
+  missing
 }

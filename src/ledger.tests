@@ -19,7 +19,26 @@ test "food is good from the day after it arrives through its use-by date" {
 test "what expires first is used first" {
   ledger = fed_on_day_five(6, [lot(none, none, 9), lot(1, 8, 2), lot(2, 6, 3), lot(1, 4, 9)])
   expect ledger.draws.map(draw => (draw.lot, "{draw.amount}")) == [(2, "3"), (1, "2"), (0, "1")]
-  expect ledger.available_on(day(5)) == Nat.from_u64(8)
+  expect ledger.left.map(amount => "{amount}") == ["8", "0", "0", "9"]
+}
+
+test "on a tie it's the stores, then the earlier boat, then the earlier lot" {
+  last: Int? = each(8, none)
+  lots = [lot(3, last, 1), lot(2, last, 1), lot(2, last, 1), lot(none, last, 1)]
+  expect fed_on_day_five(4, lots).draws.map(draw => draw.lot) == [3, 1, 2, 0]
+}
+
+test "feeding can stop where a boat's cargo would have its turn" {
+  lots = [lot(none, 9, 1), lot(3, 8, 1), lot(1, 8, 1), lot(4, 7, 1)]
+  var ledger = Ledger([Need { date: day(5), amount: Nat.from_u64(9) }], lots)
+  ledger.feed(0, ahead_of: (day(2), day(8)))
+  expect ledger.draws.map(draw => draw.lot) == [3, 2]
+}
+
+test "a trial leaves the food that arrives first for the earlier meals" {
+  var trial = Ledger([], [lot(4, 9, 3), lot(none, 6, 3)]).trial()
+  expect trial.set_aside(day(5), Nat.from_u64(4)).is_zero()
+  expect trial.set_aside(day(2), Nat.from_u64(3)) == Nat.from_u64(1)
 }
 
 test "what can't be found is recorded" {

@@ -28,7 +28,6 @@ spec fn is_cargo(lot: Lot, request: Request, boat: Date, cases: Nat) -> Bool {
 
 pub fn order(request: Request) -> Supply {
   proved require request.needs.map(need => need.date).is_sorted() and request.boats.is_sorted()
-  proved require every lot in request.stores { lot.arrives is none }
 
   // The ledger is for these meals, and holds nothing but the stores and the cases that are ordered.
   claim result.ledger.needs == request.needs
@@ -88,9 +87,7 @@ spec fn are_reached(all: [Need], needs: [Size], boat: Date, use_by: Date?) -> Bo
       and (if use_by is some(expiry) { all[at].date <= expiry } else { true })
   })
     and every later in 0..needs.size {
-      every earlier in 0..later {
-        needs[earlier] < needs[later] and all[needs[earlier]].date <= all[needs[later]].date
-      }
+      every earlier in 0..later { needs[earlier] < needs[later] }
     }
 }
 
@@ -103,9 +100,6 @@ fn deliver(edit ledger: Ledger, needs: [Size], boat: Date, use_by: Date?, case: 
   spec last = (old ledger).lots.size
   require not case.is_zero()
   proved require are_reached(ledger.needs, needs, boat, use_by)
-  proved require every lot in ledger.lots {
-    if lot.arrives is some(arrival) { arrival <= boat }
-  }
 
   claim ledger.needs == (old ledger).needs
     and ledger.lots.size == last + 1
@@ -115,48 +109,22 @@ fn deliver(edit ledger: Ledger, needs: [Size], boat: Date, use_by: Date?, case: 
   claim every at in 0..last { ledger.left[at].value() <= (old ledger).left[at].value() }
   claim ledger.left[last].value() < case.value()
 
-  gap = shortfall(ledger, needs)
-  count = cases_for(gap, case)
+  // The cargo can only be for what's still lacking when its turn comes.
+  for need in needs { ledger.feed(need, ahead_of: (boat, use_by)) }
+  count = cases_for(shortfall(ledger, needs), case)
   ledger.receive(Lot { arrives: boat, use_by, amount: count.mul(case) })
   spec full = ledger
-  prove every at in needs {
-    full.usable(full.needs[at].date)
-      == (old ledger).usable(full.needs[at].date) + count.value() * case.value()
-  }
-
-  prove every first in 0..needs.size {
-    lacking(full, needs[first..]) == lacking(old ledger, needs[first..])
-  }
-
   for done, need in needs {
     invariant ledger.was_drawn_from(full)
     invariant every later in done..needs.size {
       ledger.unmet[needs[later]] == full.unmet[needs[later]]
     }
 
-    // Until the cargo runs out, each meal is fed from food that the meals before it could use.
-    invariant ledger.left[last].is_zero() or every first in 0..done {
-      date = full.needs[needs[first]].date
-      ledger.usable(date) + lacking(full, needs[first..done]) <= full.usable(date)
-    }
+    invariant ledger.left[last].value()
+      <= max(full.left[last].value() - lacking(full, needs[..done]), 0)
 
-    prove ledger.usable(full.needs[need].date) <= full.usable(full.needs[need].date)
-
-    // That's so because the needs are in order of date, and every lot has arrived.
-    prove every first in 0..=done {
-      ledger.only_uses_food_of(need, full.needs[needs[first]].date)
-    }
-
-    prove every first in 0..=done {
-      lacking(full, needs[first..done + 1])
-        == lacking(full, needs[first..done]) + full.unmet[need].value()
-    }
-
+    ledger.draw(need, ledger.lots.size - 1)
     ledger.feed(need)
-  }
-
-  prove every at in needs {
-    ledger.left[last].value() <= ledger.usable(full.needs[at].date)
   }
 
   count
@@ -171,27 +139,19 @@ fn Request.boat_for(self, date: Date) -> Size? {
   if @use_by(@boats[last]) is some(expiry) and expiry < date { none } else { last }
 }
 
-// Returns how much more these needs take than the ledger can give them. All its lots have arrived
-// by then, so the needs from any one onward can only share what's still good on that one's date.
+// Returns how much more these needs take than the ledger can give them.
 fn shortfall(ledger: Ledger, needs: [Size]) -> Nat {
   proved require every at in needs { at < ledger.needs.size }
-  claim result.is_zero() or any first in 0..needs.size {
-    result.value()
-      == lacking(ledger, needs[first..]) - ledger.usable(ledger.needs[needs[first]].date)
-  }
+  claim result.value() <= lacking(ledger, needs)
 
-  var onward = Nat.zero(), worst = Nat.zero()
+  var trial = ledger.trial(), total = Nat.zero()
   for done, at in reverse needs {
-    invariant onward.value() == lacking(ledger, needs[done..])
+    invariant total.value() <= lacking(ledger, needs[done..])
 
-    need = ledger.needs[at]
-    onward = onward.add(ledger.unmet[at])
-    if onward.checked_sub(ledger.available_on(need.date)) is some(gap) and gap.compare(worst) > 0 {
-      worst = gap
-    }
+    total = total.add(trial.set_aside(ledger.needs[at].date, ledger.unmet[at]))
   }
 
-  worst
+  total
 }
 
 // This is the only place where an amount is rounded.
