@@ -122,7 +122,7 @@ pub fn Ledger.feed(edit self, need: Size, ahead_of: Label? = none) {
 
   while not @unmet[need].is_zero() {
     lot = @first_to_expire(@needs[need].date) else return
-    if ahead_of is some(label) and not is_used_before(@lots[lot].label(), label) { return }
+    if ahead_of is some(label) and is_used_before(label, @lots[lot].label()) { return }
     @draw(need, lot)
   }
 }

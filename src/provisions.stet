@@ -63,7 +63,7 @@ pub fn provide(wants: [Want], stores: [Stock], boats: [Date], case: Case) -> Pro
   per_unit = common_denominator(amounts)
   request = Request {
     needs: wants.map(want => Need { date: want.date, amount: in_grains(want.amount, per_unit) }),
-    stores: stores.map(stock => {
+    stocks: stores.map(stock => {
       Lot { arrives: none, use_by: stock.use_by, amount: in_grains(stock.amount, per_unit) }
     }),
     boats: copy boats,

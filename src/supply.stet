@@ -1,22 +1,24 @@
-// Decides how many cases of one food each boat carries.
+// Decides how many cases of one food each open boat carries.
 //
-// A meal orders from the last boat before it, which brings the freshest food. Each boat in turn
-// carries the fewest cases that see its meals through, after what's left from before.
+// A meal orders from the last open boat before it, which brings the freshest food. Each boat in
+// turn carries the fewest cases that see its meals through, after the stores, the sent cargo and
+// what's left from before. Meals that none can reach are stranded, and their share is kept back.
 import big { Nat }
 import time { Date }
 import ./catalog { Days }
 import ./ledger { Ledger, Lot, Need }
 
-// The amounts are all in one unit. The needs and the boats are in order of date.
+// The amounts are all in one unit. The needs and the boats are in order of date. `stocks` are the
+// stores and the sent cargo, and `boats` are the open ones.
 pub data Request {
   needs: List<Need>,
-  stores: List<Lot>,
+  stocks: List<Lot>,
   boats: List<Date>,
   case: Nat,
   keeps: Days?,
 } where not case.is_zero()
 
-// `cases` has a count for each boat. The ledger's lots are the stores, and then one for each boat.
+// `cases` has a count for each boat. The ledger's lots are the stocks, and then one for each boat.
 pub data Supply { cases: List<Nat>, ledger: Ledger }
 
 // Says whether a lot is just what this boat brings in this many cases.
@@ -29,24 +31,24 @@ spec fn is_cargo(lot: Lot, request: Request, boat: Date, cases: Nat) -> Bool {
 pub fn order(request: Request) -> Supply {
   proved require request.needs.map(need => need.date).is_sorted() and request.boats.is_sorted()
 
-  // The ledger is for these meals, and holds nothing but the stores and the cases that are ordered.
+  // The ledger is for these meals, and holds nothing but the stocks and the cases that are ordered.
   claim result.ledger.needs == request.needs
   claim result.cases.size == request.boats.size
-  claim result.ledger.lots.size == request.stores.size + request.boats.size
-  claim result.ledger.lots[..request.stores.size] == request.stores
+  claim result.ledger.lots.size == request.stocks.size + request.boats.size
+  claim result.ledger.lots[..request.stocks.size] == request.stocks
   claim every at, boat in request.boats {
-    is_cargo(result.ledger.lots[request.stores.size + at], request, boat, result.cases[at])
+    is_cargo(result.ledger.lots[request.stocks.size + at], request, boat, result.cases[at])
   }
 
   // Every case is opened: less than one is left of each boat's cargo.
   claim every at in 0..request.boats.size {
-    result.ledger.left[request.stores.size + at].value() < request.case.value()
+    result.ledger.left[request.stocks.size + at].value() < request.case.value()
   }
 
-  var ledger = Ledger(request.needs, request.stores), cases = List<Nat>()
+  var ledger = Ledger(request.needs, request.stocks), cases = List<Nat>()
   var needs_by_boat = List.filled(request.boats.size, List<Size>())
-
-  // Meals that no boat can reach get the first call on the stores, since the others can order more.
+  var stranded = List<Size>(), fed: Size = 0
+  first_sent = request.stocks.filter_map(lot => lot.arrives).min()
   for at, need in request.needs {
     invariant every boat, needs in needs_by_boat {
       are_reached(request.needs, needs, request.boats[boat], request.use_by(request.boats[boat]))
@@ -55,26 +57,38 @@ pub fn order(request: Request) -> Supply {
 
     if request.boat_for(need.date) is some(boat) {
       needs_by_boat[boat].push(at)
+    } else if first_sent is some(arrival) and arrival < need.date {
+      // Fed now, it might take stores that an earlier meal could use, where sent cargo would do.
+      stranded.push(at)
     } else {
+      // It has only the stores, and gets the first call on them, since the others can order more.
       ledger.feed(at)
     }
   }
 
   for at, boat in request.boats {
     invariant ledger.needs == request.needs and cases.size == at
-    invariant ledger.lots.size == request.stores.size + at
-      and ledger.lots[..request.stores.size] == request.stores
+    invariant ledger.lots.size == request.stocks.size + at
+      and ledger.lots[..request.stocks.size] == request.stocks
     invariant every earlier in 0..at {
       is_cargo(
-        ledger.lots[request.stores.size + earlier],
+        ledger.lots[request.stocks.size + earlier],
         request,
         request.boats[earlier],
         cases[earlier],
-      ) and ledger.left[request.stores.size + earlier].value() < request.case.value()
+      ) and ledger.left[request.stocks.size + earlier].value() < request.case.value()
     }
 
-    cases.push(deliver(edit ledger, needs_by_boat[at], boat, request.use_by(boat), request.case))
+    while fed < stranded.size and request.needs[stranded[fed]].date <= boat {
+      ledger.feed(stranded[fed])
+      fed += 1
+    }
+
+    (needs, use_by) = (needs_by_boat[at], request.use_by(boat))
+    cases.push(deliver(edit ledger, needs, stranded[fed..], boat, use_by, request.case))
   }
+
+  for need in stranded[fed..] { ledger.feed(need) }
 
   Supply { cases, ledger }
 }
@@ -96,7 +110,15 @@ spec fn lacking(ledger: Ledger, needs: [Size]) -> Int {
 }
 
 // Receives the cases that a boat's meals need, feeds those meals, and returns the count of cases.
-fn deliver(edit ledger: Ledger, needs: [Size], boat: Date, use_by: Date?, case: Nat) -> Nat {
+// They leave enough for the stranded meals, which all come after the cargo expires.
+fn deliver(
+  edit ledger: Ledger,
+  needs: [Size],
+  stranded: [Size],
+  boat: Date,
+  use_by: Date?,
+  case: Nat,
+) -> Nat {
   spec last = (old ledger).lots.size
   require not case.is_zero()
   proved require are_reached(ledger.needs, needs, boat, use_by)
@@ -111,7 +133,7 @@ fn deliver(edit ledger: Ledger, needs: [Size], boat: Date, use_by: Date?, case: 
 
   // The cargo can only be for what's still lacking when its turn comes.
   for need in needs { ledger.feed(need, ahead_of: (boat, use_by)) }
-  count = cases_for(shortfall(ledger, needs), case)
+  count = cases_for(shortfall(ledger, needs, stranded), case)
   ledger.receive(Lot { arrives: boat, use_by, amount: count.mul(case) })
   spec full = ledger
   for done, need in needs {
@@ -139,12 +161,16 @@ fn Request.boat_for(self, date: Date) -> Size? {
   if @use_by(@boats[last]) is some(expiry) and expiry < date { none } else { last }
 }
 
-// Returns how much more these needs take than the ledger can give them.
-fn shortfall(ledger: Ledger, needs: [Size]) -> Nat {
+// Returns how much more these needs take than the ledger can give them, once the later stranded
+// meals have their share.
+fn shortfall(ledger: Ledger, needs: [Size], stranded: [Size]) -> Nat {
   proved require every at in needs { at < ledger.needs.size }
   claim result.value() <= lacking(ledger, needs)
 
   var trial = ledger.trial(), total = Nat.zero()
+
+  // What these can't find is a shortage, which no order can mend.
+  for at in reverse stranded { _ = trial.set_aside(ledger.needs[at].date, ledger.unmet[at]) }
   for done, at in reverse needs {
     invariant total.value() <= lacking(ledger, needs[done..])
 
