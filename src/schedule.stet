@@ -9,8 +9,9 @@ import ./units { Measure, Mismatch, Unit }
 pub data Dish { place: Place, date: Date, meal: Text, recipe: Text, per_head: Measure }
 pub data Boat { date: Date, name: Text }
 
-// `amount` is in the unit of the item's case, and `use_by` is none for what keeps forever.
-pub data Stock { item: ItemId, amount: Fraction, use_by: Date? }
+// Food that needs no order. `amount` is in the unit of the item's case. `arrives` is a sent boat's
+// date, or none for the stores, and `use_by` is none for what keeps forever.
+pub data Stock { item: ItemId, amount: Fraction, arrives: Date?, use_by: Date? }
 
 pub fn read_crew(source: Source, edit mistakes: List<Problem>) -> Map<Date, u64> {
   var crew = Map<Date, u64>()
@@ -79,11 +80,11 @@ fn read_stock(row: Row, foods: Catalog) -> Stock {
   :bought(case) = item.supply
     else fail row.place.problem("\"{name}\" has no case in the catalog, so it isn't kept in stores")
   amount = catalog.convert(row.place, item.name, item.conversions, row.measure("amount"), case.unit)
-  Stock { item: id, amount, use_by: read_use_by(row) }
+  Stock { item: id, amount, arrives: none, use_by: read_use_by(row) }
 }
 
 // An empty cell is refused, so that forgetting a date can't make food keep forever.
-fn read_use_by(row: Row) -> Date? {
+pub fn read_use_by(row: Row) -> Date? {
   if row.cell("use_by").equals_no_case_ascii("forever") { return none }
   Date.parse(row.cell("use_by"))
     else fail row.invalid("use_by", "a date such as 2027-03-01, or \"forever\"")

@@ -9,18 +9,21 @@ pub data Source { name: Text, text: Text }
 pub type Row { pub readonly place: Place, cells: Map<Text, Text> }
 
 // Passes each row to `handle`, and collects what it fails with. An unknown column is a mistake,
-// since it may be a misspelling of an optional one.
+// since it may be a misspelling of an optional one. With `cites_header`, a mistake in the columns
+// gives the header's line as well as the file.
 pub fn each_row(
   source: Source,
   required: [Str],
   optional: [Str],
   edit mistakes: List<Problem>,
   handle: fn(Row) fails Problem,
+  cites_header: Bool = false,
 ) {
   {
     var reader = csv.named_reader(source.text, ',')
     reader.rename_columns(name => name.trim().lower_ascii())
-    wrong = header_mistakes(Place { file: source.name }, reader.names, required, optional)
+    header = Place { file: source.name, line: if cites_header { reader.line } else { none } }
+    wrong = header_mistakes(header, reader.names, required, optional)
     if not wrong.is_empty() {
       mistakes.append(wrong)
       return

@@ -1,0 +1,62 @@
+// Reads the orders that are already sent, whose boats bring just what their files list.
+import big { Nat }
+import csv
+import time { Date }
+import ./catalog { Catalog }
+import ./fraction { Positive }
+import ./problems { Problem }
+import ./schedule { Stock }
+import ./tables { Row, Source }
+import ./units { Measure }
+
+// One row of a sent order. `case` is as the row gives it, and `per_case` is that in the unit of the
+// catalog's case.
+pub type Cargo {
+  pub readonly cases: Nat,
+  pub readonly case: Measure,
+  pub readonly per_case: Positive,
+  pub readonly stock: Stock,
+}
+  // It comes by boat, and is exactly its cases.
+  claim @stock.arrives is not none
+  claim @stock.amount.equals(@cases.value() * @per_case.top(), @per_case.bottom())
+
+fn read_order(
+  source: Source,
+  boat: Date,
+  foods: Catalog,
+  edit mistakes: List<Problem>,
+) -> List<Cargo> {
+  var rows = List<Cargo>()
+  columns: [Str; 6] = ["date", "boat", "ingredient", "cases", "case", "use_by"]
+  tables.each_row(source, columns, [], edit mistakes, row => {
+    rows.push(read_row(row, boat, foods))
+  }, cites_header: true)
+
+  rows
+}
+
+fn read_row(row: Row, boat: Date, foods: Catalog) -> Cargo {
+  // The cargo comes with its boat, and each case is just as much as the row says.
+  claim if succeeds {
+    result.stock.arrives == boat
+      and foods.items.get(Int(result.stock.item)) is some(food)
+      and food.supply is :bought(usual)
+      and food.conversions.is_same_amount(result.case, result.per_case, usual.unit)
+  }
+
+  // An order marks a name that a spreadsheet would take for a formula.
+  name = row.name("ingredient")
+  id = foods.find(csv.unescape_formula(name))
+    else fail row.place.problem("\"{name}\" isn't in the catalog")
+  item = foods.items[id]
+  :bought(usual) = item.supply
+    else fail row.place.problem("\"{name}\" has no case in the catalog, so no boat carries it")
+  cases = Nat.parse_decimal(row.cell("cases")) else fail row.invalid("cases", "a whole number")
+  case = row.measure("case")
+  per_case = Positive.of(catalog.convert(row.place, item.name, item.conversions, case, usual.unit))
+    else fail row.invalid("case", "more than zero")
+  amount = fraction.whole(cases).times(per_case)
+  stock = Stock { item: id, amount, arrives: boat, use_by: schedule.read_use_by(row) }
+  Cargo { cases, case, per_case, stock }
+}
