@@ -1,6 +1,9 @@
 // Reads the cook's folder.
 import io
 import ./plan { Sources }
+import ./problems { Problem }
+import ./schedule
+import ./sent
 import ./tables { Source }
 
 pub fn read(folder: Path) -> Sources {
@@ -10,13 +13,32 @@ pub fn read(folder: Path) -> Sources {
     recipes.push(Source { name: "recipes/{name}", text: read_text("{folder}/recipes/{name}") })
   }
 
-  Sources {
+  var sources = Sources {
     recipes,
     catalog: read_table(folder, "catalog.csv"),
     menu: read_table(folder, "menu.csv"),
     crew: read_table(folder, "crew.csv"),
     stores: read_table(folder, "stores.csv"),
     boats: read_table(folder, "boats.csv"),
+  }
+
+  // Only the files that boats name are read. Making the plan reports the mistakes in boats.csv.
+  var mistakes = List<Problem>()
+  for boat in schedule.read_boats(sources.boats, edit mistakes) {
+    if boat.sent is some(file) { sources.sent[file.name] = read_sent(folder, file.name) }
+  }
+
+  sources
+}
+
+fn read_sent(folder: Path, name: Str) -> sent.File {
+  path: Path = "{folder}/sent/{name}"
+  {
+    source = Source { name: "sent/{name}", text: read_text(path) }
+    stat = io.stat(path) else fail io.error(path, :missing)
+    sent.File.found(source, (stat.device, stat.inode))
+  } catch e {
+    :unreadable(e.unquoted())
   }
 }
 

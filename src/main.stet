@@ -12,8 +12,9 @@ const exit_not_saved = 3
 
 // Scales a menu to the crew, and writes kitchen sheets and an order for each supply boat.
 data Options {
-  folder: cli.File,  // holds recipes/, catalog.csv, menu.csv, crew.csv, stores.csv and boats.csv
-  out: cli.File,     // the folder to write, which replaces an earlier plan
+  // holds recipes/, catalog.csv, menu.csv, crew.csv, stores.csv, boats.csv and sent/
+  folder: cli.File,
+  out: cli.File,  // the folder to write, which replaces an earlier plan
 }
 
 Options is cli.Cli { folder as "FOLDER", out as "OUT" }

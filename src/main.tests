@@ -1,5 +1,6 @@
 // These tests run the real main on a simulated machine.
 import csv
+import file_details
 import sim
 import server/scenarios {
   CommandResult, main_host, check_all_or_nothing, check_concurrent, read_file, run_command,
@@ -166,6 +167,147 @@ test "a direction may measure one of its recipe's ingredients" with scenarios {
     dish = recipe_text("Dish", "10 servings", ["500|g|Flour", "250|g|Butter; soft"])
     foods = "Flour,1 kg,forever,\nButter,1 kg,60,"
     expect run_dish(foods, with_directions(dish, "  Add 2 tb butter.")) == order_of(2, 8)
+  })
+}
+
+// Bread takes 100 g of flour a head, and custard 200 ml of milk. A meal is a day, its head count
+// and its dishes.
+fn write_lunches(meals: [(Int, Int, Str)], boats: [Text], milk_keeps: Int = 7) {
+  write_file(
+    "in/recipes/a.mmf",
+    recipe_text("Bread", "10", ["1|kg|Flour"]) + recipe_text("Custard", "10", ["2|l|Milk"]),
+  )
+  write_table("catalog", "ingredient,case,keeps,also", [
+    "Flour,10 kg,forever,Plain flour",
+    "Milk,12 l,{milk_keeps},",
+  ])
+  write_table(
+    "menu",
+    "date,meal,recipe",
+    meals.flat_map(((on, _, dishes)) => dishes.words().map(dish => "{day(on)},Lunch,{dish}")),
+  )
+  write_table("crew", "date,heads", meals.map(((on, heads, _)) => "{day(on)},{heads}"))
+  write_table("stores", "ingredient,amount,use_by", [])
+  write_table("boats", "date,boat,sent", boats)
+}
+
+// Each row starts at the ingredient.
+fn write_sent(name: Str, rows: [Str]) {
+  header = "\u{feff}date,boat,ingredient,cases,case,use_by"
+  write_table("sent/{name}", header, rows.map(row => "2027-03-01,Skua,{row}"))
+}
+
+fn printed(lines: [Str]) -> CommandResult { CommandResult { stdout: lines.join("\n") + "\n" } }
+
+test "a sent boat brings what its file lists, and gets no order" with scenarios {
+  with_galley(() => {
+    expect run_command("in out").exit_code == 0
+    write_lunches(
+      [(2, 100, "Bread Custard"), (6, 250, "Bread Custard")],
+      ["2027-03-01,Skua,a.csv", "2027-03-05,Tern,"],
+    )
+    write_sent("a", ["Flour,2,10 kg,forever", "Milk,2,12 l,2027-03-08"])
+    write_file("in/sent/old.csv", "not an order\n")
+    write_file("in/sent/older/a.csv", "nor this\n")
+    expect run_command("in out") == printed([
+      "Planned 2 meals.\n",
+      "Date        Boat         Foods  Cases",
+      "2027-03-01  Skua (sent)      2      4",
+      "2027-03-05  Tern             2      6",
+    ])
+    expect read_file("out/order-2027-03-01.csv") is none
+    expect read_file("out/order-2027-03-05.csv") is not none
+    expect read_file("out/kitchen-2027-03-06.txt")
+        ?.contains("4 l  Milk   from boat of 2027-03-01, use by 2027-03-08")
+      == true
+  })
+}
+
+test "an open boat counts the sent cargo that comes after it" with scenarios {
+  with_galley(() => {
+    write_lunches(
+      [(2, 100, "Bread"), (6, 450, "Bread")],
+      ["2027-03-01,Skua,", "2027-03-03,Gannet,empty.csv", "2027-03-05,Tern,a.csv"],
+    )
+    write_sent("empty", [])
+    write_sent("a", ["Flour,3,10 kg,forever"])
+    expect run_command("in out") == printed([
+      "Planned 2 meals.\n",
+      "Date        Boat           Foods  Cases",
+      "2027-03-01  Skua               1      3",
+      "2027-03-03  Gannet (sent)      0      0",
+      "2027-03-05  Tern (sent)        1      3",
+    ])
+  })
+}
+
+test "sent milk is kept for the meal that the open boat's won't reach" with scenarios {
+  with_galley(() => {
+    write_lunches(
+      [(4, 150, "Custard"), (10, 100, "Custard")],
+      ["2027-03-01,Skua,a.csv", "2027-03-03,Tern,"],
+      milk_keeps: 2,
+    )
+    write_sent("a", ["Milk,2,12 l,2027-03-20"])
+    expect run_command("in out") == printed([
+      "Planned 2 meals.\n",
+      "Date        Boat         Foods  Cases",
+      "2027-03-01  Skua (sent)      1      2",
+      "2027-03-03  Tern             1      3",
+    ])
+  })
+}
+
+test "a shortage says so if the last boat before the meal is sent" with scenarios {
+  with_galley(() => {
+    write_lunches(
+      [(1, 5, "Custard"), (2, 121, "Custard"), (5, 5, "Custard"), (13, 5, "Custard")],
+      ["2027-03-01,Skua,a.csv", "2027-03-05,Tern,"],
+    )
+    write_sent("a", ["Milk,2,12 l,2027-03-08"])
+    is_sent = "the order for the boat of 2027-03-01 is already sent"
+    expect run_command("in out") == refusal(1, [
+      "2027-03-01 Lunch is short of Milk by 1 l: no boat comes before that day",
+      "2027-03-02 Lunch is short of Milk by 200 ml: {is_sent}",
+      "2027-03-05 Lunch is short of Milk by 1 l: {is_sent}",
+      "2027-03-13 Lunch is short of Milk by 1 l: it won't keep from the boat of 2027-03-05",
+      "nothing was written: change the menu, the stores or the boats",
+    ])
+  })
+}
+
+test "a mistake in a sent order is reported, even for food that no meal needs" with scenarios {
+  with_galley(() => {
+    write_lunches([(2, 100, "Bread")], ["2027-03-01,Skua,a.csv"])
+    write_sent("a", ["Flour,1,10 kg,forever", "Milk,2,12 kg,2027-03-08"])
+    expect run_command("in out") == refusal(2, [
+      "sent/a.csv:3: can't convert \"Milk\" from kg to l without a density in the catalog",
+      "nothing was written",
+    ])
+  })
+}
+
+test "each sent boat has to name a file of its own in sent/" with scenarios {
+  with_galley(() => {
+    (name, message) = each(
+      ("a.csv", "sent/a.csv is also the order of the boat at boats.csv:2"),
+      ("link.csv", "sent/link.csv is also the order of the boat at boats.csv:2"),
+      ("b.csv", "can't read in/sent/b.csv: no such file or folder"),
+      (
+        "../menu.csv",
+        "sent should be the name of a file in sent/, with no slash, but is \"../menu.csv\"",
+      ),
+    )
+
+    write_lunches([(6, 200, "Bread")], ["2027-03-01,Skua,a.csv", "2027-03-05,Tern,{name}"])
+    write_sent("a", ["Flour,1,10 kg,forever"])
+    main_host().edit_disk(disk => {
+      with Fs, Disk, FileInfo, FileControl = edit disk {
+        file_details.make_symlink("a.csv", "in/sent/link.csv")
+      }
+    })
+
+    expect run_command("in out") == refusal(2, ["boats.csv:3: {message}", "nothing was written"])
   })
 }
 

@@ -5,6 +5,7 @@ import unicode
 import ./amounts
 import ./catalog { name_key }
 import ./plan { Order, Plan }
+import ./schedule { Boat }
 import ./units { Measure }
 
 // Without this, Excel garbles accented letters.
@@ -30,10 +31,16 @@ pub fn order_form(plan: Plan, order: Order) -> Text {
 
 pub fn summary(plan: Plan) -> Text {
   var text = "Planned {plan.services.size.with_noun("meal", "meals")}.\n"
-  if not plan.orders.is_empty() {
+  boats = plan.orders.map(order_row) + plan.sent_boats.map(boat => sent_row(plan, boat))
+  if not boats.is_empty() {
     rows: List<List<Text>> = [["Date", "Boat", "Foods", "Cases"]]
     text.add(
-      "\n" + unicode.format_table(rows + plan.orders.map(order_row), [:left, :left, :right, :right])
+      "\n" + unicode.format_table(rows + boats.sorted_by(row => row[0][..]), [
+        :left,
+        :left,
+        :right,
+        :right,
+      ])
     )
   }
 
@@ -50,6 +57,17 @@ fn order_row(order: Order) -> List<Text> {
   var cases = Nat.zero()
   for line in order.lines { cases = cases.add(line.cases) }
   ["{order.boat.date}", order.boat.name, "{order.lines.size}", "{cases}"]
+}
+
+fn sent_row(plan: Plan, boat: Boat) -> List<Text> {
+  var cases = Nat.zero(), foods = Set<catalog.ItemId>()
+  for row in plan.cargo {
+    if row.stock.arrives != boat.date or row.cases.is_zero() { continue }
+    cases = cases.add(row.cases)
+    foods.add(row.stock.item)
+  }
+
+  ["{boat.date}", "{boat.name} (sent)", "{foods.size}", "{cases}"]
 }
 
 // Returns each ingredient that has no quantity, with the recipes that it's in.

@@ -17,6 +17,7 @@ import ./rules {
   taken_by,
 }
 import ./schedule { Boat, Stock }
+import ./sent { Cargo }
 import ./tables { Source }
 import ./units { Measure }
 
@@ -27,6 +28,7 @@ pub data Sources {
   crew: Source,
   stores: Source,
   boats: Source,
+  sent: Map<Text, sent.File> = Map(),
 }
 
 // Food that a meal takes out. `arrives` is its boat's date, or none if it was already in stores.
@@ -35,13 +37,16 @@ pub data OrderLine { item: ItemId, cases: Nat, case: Case, use_by: Date? }
 pub data Order { boat: Boat, lines: List<OrderLine> = [] }
 pub data Service { meal: Meal, pulls: List<Pull> = [] }
 
-// Services and orders are by date, and their pulls and lines are by the food's name.
+// Services and orders are by date, and their pulls and lines are by the food's name. The orders
+// are those of the open boats. The cargo is that of the sent ones, by date and then by row.
 pub type Plan {
   pub readonly foods: Catalog,
   pub readonly book: Cookbook,
   pub readonly stores: List<Stock>,
   pub readonly services: List<Service>,
   pub readonly orders: List<Order>,
+  pub readonly sent_boats: List<Boat>,
+  pub readonly cargo: List<Cargo>,
 }
   // No recipe that's used has a mistake, and none of the ingredients that were read is left out.
   claim @book.is_complete(@foods)
@@ -52,11 +57,15 @@ pub type Plan {
   // What a meal takes out of each food adds up to exactly what it needs, so nothing is unmet.
   claim every item: ItemId { is_fed(@services, item) }
 
-  // No food is counted twice: the meals take no more from a boat than is on its order, and no more
-  // from the stores than they hold, with just the use-by dates that the sheets give.
-  claim every item: ItemId { is_covered(@services, @orders, @stores, item) }
+  // No food is counted twice: the meals take no more from a boat than is on its order, open or
+  // sent, and no more from the stores than they hold, with just the use-by dates that the sheets
+  // give.
+  claim every item: ItemId {
+    is_covered(@services, @orders, @stores + @cargo.map(row => row.stock), item)
+  }
+  claim every stock in @stores { stock.arrives is none }
 
-  // The meals open every case: what they take from a boat is within a case of what it carries.
+  // The meals open every case that's ordered: they take all but less than one of each line.
   // - That they couldn't have done with fewer, by using other food, is only tested.
   claim every item: ItemId { is_all_opened(@services, @orders, item) }
 
@@ -69,8 +78,7 @@ pub type Plan {
 // A plan that's being filled in, one food at a time.
 type Draft { services: List<Service>, orders: List<Order>, shortages: List<Shortage> = [] }
 
-// `last_boat` is the last one before the meal, whose cargo doesn't keep for long enough.
-pub data Shortage { meal: Size, food: Text, missing: Measure, last_boat: Date? }
+pub data Shortage { meal: Size, food: Text, missing: Measure }
 
 pub type Refusal = mistakes(List<Problem>) | shortages(List<Text>)
 
@@ -85,12 +93,13 @@ pub fn make(sources: Sources) -> Plan {
   if not mistakes.is_empty() { fail Refusal.mistakes(mistakes) }
 
   stores = schedule.read_stores(sources.stores, foods, edit mistakes)
+  cargo = sent.read_cargo(boats, sources.sent, foods, edit mistakes)
   all = sources.recipes.flat_map(source => recipes.read_file(source.name, source.text))
   book = cookbook.link(menu, all, foods, edit mistakes)
   scaled = meals.scale(book, crew, edit mistakes)
   if not mistakes.is_empty() { fail Refusal.mistakes(mistakes) }
 
-  Plan(foods, book, scaled, stores, boats)
+  Plan(foods, book, scaled, stores, boats, cargo)
 }
 
 fn Plan.new(
@@ -99,22 +108,29 @@ fn Plan.new(
   take scaled: List<Meal>,
   stores: [Stock],
   boats: [Boat],
+  cargo: [Cargo],
 ) -> Plan {
   proved require book.is_complete(foods)
+  proved require every stock in stores { stock.arrives is none }
   proved require scaled.map(meal => meal.date).is_sorted()
     and boats.map(boat => boat.date).is_sorted()
 
-  // The plan is for all of these meals, stores and boats.
+  // The plan is for all of these meals, stores, boats and cargo.
   claim if succeeds {
     result.services.size == (old scaled).size
       and every at, service in result.services { identical(service.meal, (old scaled)[at]) }
   }
 
   claim if succeeds {
-    result.stores == stores and result.orders.map(order => order.boat) == boats
+    result.stores == stores
+      and result.orders.map(order => order.boat) == boats.filter(boat => boat.sent is none)
+      and result.sent_boats == boats.filter(boat => boat.sent is not none)
+      and result.cargo == cargo
   }
 
-  var draft = Draft { services: [], orders: boats.map(boat => Order { boat }) }
+  stocks = stores + cargo.map(row => row.stock)
+  open_boats = boats.filter(boat => boat.sent is none)
+  var draft = Draft { services: [], orders: open_boats.map(boat => Order { boat }) }
   for meal in take scaled { draft.services.push(Service { meal }) }
   wanted = wants_by_food(draft.services)
   ids = wanted.keys().sorted_by(id => name_key(foods.items[id].name))
@@ -130,32 +146,40 @@ fn Plan.new(
       if draft.shortages.is_empty() { is_fed(draft.services, item) }
     }
 
-    invariant every item in ids[..at] { is_covered(draft.services, draft.orders, stores, item) }
+    invariant every item in ids[..at] { is_covered(draft.services, draft.orders, stocks, item) }
     invariant every item in ids[..at] { is_all_opened(draft.services, draft.orders, item) }
     invariant are_in_case_units(draft.services, foods)
 
     prove not ids[..at].has(id)
 
-    draft.provide(id, foods, wanted[id], stores)
+    draft.provide(id, foods, wanted[id], stocks)
   }
 
   if not draft.shortages.is_empty() {
     fail Refusal.shortages(
-      draft.shortages.sorted_by(short => short.meal).map(short => draft.explain(short))
+      draft.shortages.sorted_by(short => short.meal).map(short => draft.explain(short, boats))
     )
   }
 
   prove every item: ItemId {
     if not wanted.has(item) {
       is_fed(draft.services, item)
-        and is_covered(draft.services, draft.orders, stores, item)
+        and is_covered(draft.services, draft.orders, stocks, item)
         and is_all_opened(draft.services, draft.orders, item)
     }
   } by {
-    unused_is_covered(draft, stores, item)
+    unused_is_covered(draft, stocks, item)
   }
 
-  Plan { foods, book, stores: copy stores, services: draft.services, orders: draft.orders }
+  Plan {
+    foods,
+    book,
+    stores: copy stores,
+    services: draft.services,
+    orders: draft.orders,
+    sent_boats: boats.filter(boat => boat.sent is not none),
+    cargo: copy cargo,
+  }
 }
 
 fn wants_by_food(services: [Service]) -> Map<ItemId, List<Want>> {
@@ -182,7 +206,7 @@ fn wants_by_food(services: [Service]) -> Map<ItemId, List<Want>> {
 }
 
 // Adds one food's pulls, order lines and shortages.
-fn Draft.provide(edit self, item: ItemId, foods: Catalog, wants: [Want], stores: [Stock]) {
+fn Draft.provide(edit self, item: ItemId, foods: Catalog, wants: [Want], stocks: [Stock]) {
   proved require are_wants_of(wants, @services, item) and @is_without(item) and @is_by_date()
   claim every other: ItemId {
     if other != item and (old self).is_without(other) { @is_without(other) }
@@ -195,11 +219,11 @@ fn Draft.provide(edit self, item: ItemId, foods: Catalog, wants: [Want], stores:
   }
 
   claim every other: ItemId {
-    if other != item and is_covered(old @services, old @orders, stores, other) {
-      is_covered(@services, @orders, stores, other)
+    if other != item and is_covered(old @services, old @orders, stocks, other) {
+      is_covered(@services, @orders, stocks, other)
     }
   } by {
-    others_stay_covered(self, old self, stores, item, other)
+    others_stay_covered(self, old self, stocks, item, other)
   }
 
   claim every other: ItemId {
@@ -210,7 +234,7 @@ fn Draft.provide(edit self, item: ItemId, foods: Catalog, wants: [Want], stores:
     others_stay_opened(self, old self, item, other)
   }
 
-  claim is_covered(@services, @orders, stores, item) and is_all_opened(@services, @orders, item)
+  claim is_covered(@services, @orders, stocks, item) and is_all_opened(@services, @orders, item)
   claim if are_in_case_units(old @services, foods) { are_in_case_units(@services, foods) }
   claim if @shortages.is_empty() { (old @shortages).is_empty() and is_fed(@services, item) }
   claim have_same_meals(@services, old @services) and have_same_boats(@orders, old @orders)
@@ -220,30 +244,24 @@ fn Draft.provide(edit self, item: ItemId, foods: Catalog, wants: [Want], stores:
   :bought(case) = foods.items[item].supply else panic("a meal only needs what's bought")
   boat_dates = @orders.map(order => order.boat.date)
   provision =
-    provisions.provide(wants, stores.filter(stock => stock.item == item), boat_dates, case)
+    provisions.provide(wants, stocks.filter(stock => stock.item == item), boat_dates, case)
   record_pulls(edit @services, item, case, wants, provision)
   record_lines(edit @orders, item, case, provision)
   proof feeds(self, old self, item, wants, provision)
-  proof covers(self, old self, stores, item, case, wants, provision)
+  proof covers(self, old self, stocks, item, case, wants, provision)
   proof opens(
     self,
     old self,
-    stores.filter(stock => stock.item == item),
+    stocks.filter(stock => stock.item == item),
     item,
     case,
     wants,
     provision,
   )
-  @shortages.append(shortages_of(foods.items[item].name, case, wants, provision, boat_dates))
+  @shortages.append(shortages_of(foods.items[item].name, case, wants, provision))
 }
 
-fn shortages_of(
-  food: Str,
-  case: Case,
-  wants: [Want],
-  provision: Provision,
-  boat_dates: [Date],
-) -> List<Shortage> {
+fn shortages_of(food: Str, case: Case, wants: [Want], provision: Provision) -> List<Shortage> {
   claim result.size == provision.supply.ledger.unmet.count(unmet => not unmet.is_zero())
 
   var shortages = List<Shortage>()
@@ -253,7 +271,6 @@ fn shortages_of(
       meal: wants[at].meal,
       food,
       missing: Measure { amount: provision.in_units(unmet), unit: case.unit },
-      last_boat: boat_dates.last_where(date => date < wants[at].date),
     })
   }
 
@@ -303,12 +320,12 @@ fn record_lines(edit orders: List<Order>, item: ItemId, case: Case, provision: P
   }
 }
 
-fn Draft.explain(self, shortage: Shortage) -> Text {
+fn Draft.explain(self, shortage: Shortage, boats: [Boat]) -> Text {
   meal = @services[shortage.meal].meal
-  reason = if shortage.last_boat is some(date) {
-    "it won't keep from the boat of {date}"
-  } else {
-    "no boat comes before that day"
+  reason = match boats.last_where(boat => boat.date < meal.date) {
+    some(boat) if boat.sent is none => "it won't keep from the boat of {boat.date}"
+    some(boat) => "the order for the boat of {boat.date} is already sent"
+    none => "no boat comes before that day"
   }
 
   "{meal.date} {meal.name} is short of {shortage.food} by {amounts.tidy(shortage.missing)}: {reason}"

@@ -25,20 +25,20 @@ pub spec fn Provision.has_needs(self, wants: [Want]) -> Bool {
   }
 }
 
-// Its first lots are exactly the stores. The rest are each boat's whole cases, which keep for as
-// long as the catalog says.
-pub spec fn Provision.has_lots(self, stores: [Stock], boats: [Date], case: Case) -> Bool {
+// Its first lots are exactly the stocks. The rest are each open boat's whole cases, which keep for
+// as long as the catalog says.
+pub spec fn Provision.has_lots(self, stocks: [Stock], boats: [Date], case: Case) -> Bool {
   (lots, per_unit) = (@supply.ledger.lots, @grains_per_unit.value())
-  lots.size == stores.size + boats.size
+  lots.size == stocks.size + boats.size
     and @supply.cases.size == boats.size
-    and (every at, stock in stores {
-      lots[at].arrives is none
+    and (every at, stock in stocks {
+      lots[at].arrives == stock.arrives
         and lots[at].use_by == stock.use_by
         and stock.amount.equals(lots[at].amount.value(), per_unit)
     })
     and (any size: Nat { case.amount.equals(size.value(), per_unit) })
     and every at, boat in boats {
-      cargo = lots[stores.size + at]
+      cargo = lots[stocks.size + at]
       cargo.arrives == boat
         and cargo.use_by == (if case.keeps is some(days) { boat.plus_days(days) } else { none })
         and case.amount.equals(cargo.amount.value(), @supply.cases[at].value() * per_unit)
@@ -53,18 +53,22 @@ pub spec fn Provision.opens_every_case(self, case: Case) -> Bool {
   }
 }
 
-pub fn provide(wants: [Want], stores: [Stock], boats: [Date], case: Case) -> Provision {
+pub fn provide(wants: [Want], stocks: [Stock], boats: [Date], case: Case) -> Provision {
   proved require wants.map(want => want.date).is_sorted() and boats.is_sorted()
   claim result.has_needs(wants)
-  claim result.has_lots(stores, boats, case)
+  claim result.has_lots(stocks, boats, case)
   claim result.opens_every_case(case)
 
-  amounts = wants.map(want => want.amount) + stores.map(stock => stock.amount) + [case.amount]
+  amounts = wants.map(want => want.amount) + stocks.map(stock => stock.amount) + [case.amount]
   per_unit = common_denominator(amounts)
   request = Request {
     needs: wants.map(want => Need { date: want.date, amount: in_grains(want.amount, per_unit) }),
-    stocks: stores.map(stock => {
-      Lot { arrives: none, use_by: stock.use_by, amount: in_grains(stock.amount, per_unit) }
+    stocks: stocks.map(stock => {
+      Lot {
+        arrives: stock.arrives,
+        use_by: stock.use_by,
+        amount: in_grains(stock.amount, per_unit),
+      }
     }),
     boats: copy boats,
     case: in_grains(case.amount, per_unit),

@@ -90,8 +90,8 @@ pub spec fn taken(services: [Service], item: ItemId, label: Label, per_unit: Int
   services.sum(service => taken_by(service, item, label, per_unit))
 }
 
-pub spec fn stocked(stores: [Stock], item: ItemId, label: Label, per_unit: Int) -> Int {
-  stores.sum(stock => if stock.item == item and label.0 is none and label.1 == stock.use_by {
+pub spec fn stocked(stocks: [Stock], item: ItemId, label: Label, per_unit: Int) -> Int {
+  stocks.sum(stock => if stock.item == item and (stock.arrives, stock.use_by) == label {
     grains(stock.amount, per_unit)
   } else {
     0
@@ -115,24 +115,24 @@ pub spec fn shipped(orders: [Order], item: ItemId, label: Label, per_unit: Int) 
 pub spec fn is_within_supply(
   services: [Service],
   orders: [Order],
-  stores: [Stock],
+  stocks: [Stock],
   item: ItemId,
   per_unit: Int,
 ) -> Bool {
   is_whole(services, item, per_unit) and every label: Label {
     taken(services, item, label, per_unit)
-      <= stocked(stores, item, label, per_unit) + shipped(orders, item, label, per_unit)
+      <= stocked(stocks, item, label, per_unit) + shipped(orders, item, label, per_unit)
   }
 }
 
 pub spec fn is_covered(
   services: [Service],
   orders: [Order],
-  stores: [Stock],
+  stocks: [Stock],
   item: ItemId,
 ) -> Bool {
   any per_unit: Nat {
-    is_within_supply(services, orders, stores, item, per_unit.value())
+    is_within_supply(services, orders, stocks, item, per_unit.value())
   }
 }
 

@@ -7,7 +7,12 @@ import ./tables { Row, Source }
 import ./units { Measure, Mismatch, Unit }
 
 pub data Dish { place: Place, date: Date, meal: Text, recipe: Text, per_head: Measure }
-pub data Boat { date: Date, name: Text }
+
+// `sent` is none for a boat that's still open to orders.
+pub data Boat { date: Date, name: Text, sent: SentFile? = none }
+
+// The name of a file in sent/, and the place where a boat gives it.
+pub data SentFile { place: Place, name: Text }
 
 // Food that needs no order. `amount` is in the unit of the item's case. `arrives` is a sent boat's
 // date, or none for the stores, and `use_by` is none for what keeps forever.
@@ -52,19 +57,31 @@ pub fn read_boats(source: Source, edit mistakes: List<Problem>) -> List<Boat> {
   claim result.map(boat => boat.date).is_sorted()
 
   var boats = List<Boat>(), dates = Set<Date>()
-  tables.each_row(source, ["date", "boat"], [], edit mistakes, row => {
+  tables.each_row(source, ["date", "boat"], ["sent"], edit mistakes, row => {
     date = row.date("date")
     if not dates.add(date) {
       fail row.place.problem("{date} already has a boat: list only the one that carries food")
     }
 
-    boats.push(Boat { date, name: row.name("boat") })
+    boats.push(Boat { date, name: row.name("boat"), sent: read_sent(row) })
   })
 
   boats.sorted_by(boat => boat.date)
 }
 
+fn read_sent(row: Row) -> SentFile? {
+  name = row.cell("sent")
+  if name.is_empty() { return none }
+  if name.has('/') {
+    fail row.invalid("sent", "the name of a file in sent/, with no slash")
+  }
+
+  SentFile { place: row.place, name }
+}
+
 pub fn read_stores(source: Source, foods: Catalog, edit mistakes: List<Problem>) -> List<Stock> {
+  claim every stock in result { stock.arrives is none }
+
   var stores = List<Stock>()
   tables.each_row(source, ["ingredient", "amount", "use_by"], [], edit mistakes, row => {
     stores.push(read_stock(row, foods))

@@ -4,8 +4,8 @@ import csv
 import time { Date }
 import ./catalog { Catalog }
 import ./fraction { Positive }
-import ./problems { Problem }
-import ./schedule { Stock }
+import ./problems { Place, Problem }
+import ./schedule { Boat, Stock }
 import ./tables { Row, Source }
 import ./units { Measure }
 
@@ -20,6 +20,35 @@ pub type Cargo {
   // It comes by boat, and is exactly its cases.
   claim @stock.arrives is not none
   claim @stock.amount.equals(@cases.value() * @per_case.top(), @per_case.bottom())
+
+// A file that a boat names. `id` is its device and inode, which are the same under any name.
+pub type File = found(source: Source, id: (Int, Int)) | unreadable(reason: Text)
+
+// Returns the rows of the sent boats, in the boats' order. `files` has each one that they name.
+pub fn read_cargo(
+  boats: [Boat],
+  files: Map<Text, File>,
+  foods: Catalog,
+  edit mistakes: List<Problem>,
+) -> List<Cargo> {
+  var cargo = List<Cargo>(), named_at = Map<(Int, Int), Place>()
+  for boat in boats {
+    named = boat.sent else continue
+    match files[named.name] {
+      :unreadable(reason) => mistakes.push(named.place.problem("can't read {reason}"))
+      :found(source, id) => if named_at.get(id) is some(other) {
+        mistakes.push(
+          named.place.problem("{source.name} is also the order of the boat at {other.text()}")
+        )
+      } else {
+        named_at[id] = named.place
+        cargo.append(read_order(source, boat.date, foods, edit mistakes))
+      }
+    }
+  }
+
+  cargo
+}
 
 fn read_order(
   source: Source,

@@ -93,9 +93,9 @@ proof fn none_taken(draft: Draft, item: ItemId, label: Label, per_unit: Int) {
   claim every order in draft.orders { carried(order, item, label, per_unit) == 0 }
 }
 
-proof fn unused_is_covered(draft: Draft, stores: [Stock], item: ItemId) {
+proof fn unused_is_covered(draft: Draft, stocks: [Stock], item: ItemId) {
   require draft.is_without(item)
-  claim is_covered(draft.services, draft.orders, stores, item)
+  claim is_covered(draft.services, draft.orders, stocks, item)
   claim is_all_opened(draft.services, draft.orders, item)
 
   one = Nat.from_u64(1).value()
@@ -106,19 +106,19 @@ proof fn unused_is_covered(draft: Draft, stores: [Stock], item: ItemId) {
     none_taken(draft, item, label, one)
   }
 
-  prove every label: Label { stocked(stores, item, label, one) >= 0 }
-  prove is_within_supply(draft.services, draft.orders, stores, item, one)
+  prove every label: Label { stocked(stocks, item, label, one) >= 0 }
+  prove is_within_supply(draft.services, draft.orders, stocks, item, one)
 }
 
-proof fn others_stay_covered(now: Draft, was: Draft, stores: [Stock], item: ItemId, other: ItemId) {
+proof fn others_stay_covered(now: Draft, was: Draft, stocks: [Stock], item: ItemId, other: ItemId) {
   require only_gained(now.services, was.services, item),
     only_gained_lines(now.orders, was.orders, item)
-  require other != item, is_covered(was.services, was.orders, stores, other)
-  claim is_covered(now.services, now.orders, stores, other)
+  require other != item, is_covered(was.services, was.orders, stocks, other)
+  claim is_covered(now.services, now.orders, stocks, other)
 
   prove every per_unit: Nat {
-    if is_within_supply(was.services, was.orders, stores, other, per_unit.value()) {
-      is_within_supply(now.services, now.orders, stores, other, per_unit.value())
+    if is_within_supply(was.services, was.orders, stocks, other, per_unit.value()) {
+      is_within_supply(now.services, now.orders, stocks, other, per_unit.value())
     }
   } by {
     prove every label: Label {
@@ -173,17 +173,17 @@ proof fn same_carried(now: Order, was: Order, other: ItemId, label: Label, per_u
   claim carried(now, other, label, per_unit) == carried(was, other, label, per_unit)
 }
 
-proof fn holds_stores(lots: [Lot], stores: [Stock], item: ItemId, label: Label, per_unit: Int) {
-  spec own = stores.filter(stock => stock.item == item)
+proof fn holds_stocks(lots: [Lot], stocks: [Stock], item: ItemId, label: Label, per_unit: Int) {
+  spec own = stocks.filter(stock => stock.item == item)
 
   require lots.size == own.size,
     every at, stock in own {
-      lots[at].arrives is none
+      lots[at].arrives == stock.arrives
         and lots[at].use_by == stock.use_by
         and stock.amount.equals(lots[at].amount.value(), per_unit)
     }
 
-  claim held_as(lots, label) == stocked(stores, item, label, per_unit)
+  claim held_as(lots, label) == stocked(stocks, item, label, per_unit)
 
   prove every at, stock in own { grains(stock.amount, per_unit) == lots[at].amount.value() }
   prove held_as(lots, label) == stocked(own, item, label, per_unit)
@@ -326,7 +326,7 @@ proof fn feeds(now: Draft, was: Draft, item: ItemId, wants: [Want], provision: P
 proof fn covers(
   now: Draft,
   was: Draft,
-  stores: [Stock],
+  stocks: [Stock],
   item: ItemId,
   case: Case,
   wants: [Want],
@@ -334,14 +334,14 @@ proof fn covers(
 ) {
   spec books = provision.supply.ledger
   spec per_unit = provision.grains_per_unit.value()
-  spec own = stores.filter(stock => stock.item == item)
+  spec own = stocks.filter(stock => stock.item == item)
 
   require was.is_without(item),
     provision.has_lots(own, was.orders.map(order => order.boat.date), case)
   require gained_draws(now.services, was.services, item, wants, provision, books.draws)
   require gained_cases(now.orders, was.orders, item, case, provision)
 
-  claim is_covered(now.services, now.orders, stores, item)
+  claim is_covered(now.services, now.orders, stocks, item)
 
   prove every label: Label { taken(was.services, item, label, per_unit) == 0 }
 
@@ -352,9 +352,9 @@ proof fn covers(
   }
 
   prove every label: Label {
-    held_as(books.lots[..own.size], label) == stocked(stores, item, label, per_unit)
+    held_as(books.lots[..own.size], label) == stocked(stocks, item, label, per_unit)
   } by {
-    holds_stores(books.lots[..own.size], stores, item, label, per_unit)
+    holds_stocks(books.lots[..own.size], stocks, item, label, per_unit)
   }
 
   prove every label: Label {
@@ -374,7 +374,7 @@ proof fn covers(
       == held_as(books.lots[..own.size], label) + held_as(books.lots[own.size..], label)
   }
 
-  prove is_within_supply(now.services, now.orders, stores, item, per_unit)
+  prove is_within_supply(now.services, now.orders, stocks, item, per_unit)
 }
 
 proof fn opens(
