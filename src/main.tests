@@ -258,6 +258,67 @@ test "sent milk is kept for the meal that the open boat's won't reach" with scen
   })
 }
 
+test "a delayed boat's food keeps no longer, and what's never opened is listed" with scenarios {
+  with_galley(() => {
+    write_lunches(
+      [(7, 100, "Custard"), (8, 100, "Custard"), (9, 100, "Custard")],
+      ["2027-03-07,Skua,a.csv", "2027-03-05,Tern,"],
+    )
+    write_sent("a", ["Milk,4,12 l,2027-03-08", "Flour,1,25 kg,forever"])
+    expect run_command("in out") == printed([
+      "Planned 3 meals.\n",
+      "Date        Boat         Foods  Cases",
+      "2027-03-05  Tern             1      4",
+      "2027-03-07  Skua (sent)      2      5\n",
+      "Sent, but never opened:",
+      "2027-03-07 Skua: 2 x 12 l Milk, use by 2027-03-08",
+      "2027-03-07 Skua: 1 x 25 kg Flour",
+    ])
+  })
+}
+
+test "on a tie the stores are used first, and then the earlier row" with scenarios {
+  with_galley(() => {
+    write_lunches([(2, 300, "Bread")], ["2027-03-01,Skua,a.csv"])
+    write_table("stores", "ingredient,amount,use_by", ["Flour,5 kg,forever"])
+    write_sent("a", [
+      "Flour,1,50 lb,forever",
+      "Milk,0,12 l,2027-03-08",
+      "Plain flour,6,5 kg,forever",
+    ])
+    expect run_command("in out") == printed([
+      "Planned 1 meal.\n",
+      "Date        Boat         Foods  Cases",
+      "2027-03-01  Skua (sent)      1      7\n",
+      "Sent, but never opened:",
+      "2027-03-01 Skua: 5 x 5 kg Flour",
+    ])
+  })
+}
+
+test "unopened cases go by date, in their own units, and before what has no quantity"
+    with scenarios {
+  with_galley(() => {
+    write_lunches(
+      [(6, 100, "Bread")],
+      ["2027-03-04,Te\u{1b}rn,a.csv", "2027-03-02,Skua,", "2027-03-03,Auk,b.csv"],
+    )
+    write_file("in/recipes/a.mmf", recipe_text("Bread", "10", ["1|kg|Flour", "||Salt"]))
+    write_sent("a", ["Flour,2,2.5 lb,forever", "Flour,1,10 kg,2027-03-03"])
+    write_sent("b", ["Flour,21,500g,forever"])
+    expect run_command("in out").stdout.ends_with("""
+      Sent, but never opened:
+      2027-03-03 Auk: 1 x 500 g Flour
+      2027-03-04 Te\u{fffd}rn: 2 x 2 1/2 lb Flour
+      2027-03-04 Te\u{fffd}rn: 1 x 10 kg Flour, use by 2027-03-03
+
+      These have no quantity, so nothing was ordered for them. Check them by hand.
+      Salt  in Bread
+
+      """)
+  })
+}
+
 test "a shortage says so if the last boat before the meal is sent" with scenarios {
   with_galley(() => {
     write_lunches(

@@ -1,6 +1,7 @@
 // Writes each boat's order, and the summary of them all.
 import big { Nat }
 import csv
+import printf
 import unicode
 import ./amounts
 import ./catalog { name_key }
@@ -44,6 +45,9 @@ pub fn summary(plan: Plan) -> Text {
     )
   }
 
+  unopened = plan.sent_boats.map(boat => unopened_lines(plan, boat)).join("")
+  if not unopened.is_empty() { text.add("\nSent, but never opened:\n{unopened}") }
+
   unmeasured = unmeasured_rows(plan)
   if not unmeasured.is_empty() {
     text.add("\nThese have no quantity, so nothing was ordered for them. Check them by hand.\n")
@@ -68,6 +72,19 @@ fn sent_row(plan: Plan, boat: Boat) -> List<Text> {
   }
 
   ["{boat.date}", "{boat.name} (sent)", "{foods.size}", "{cases}"]
+}
+
+fn unopened_lines(plan: Plan, boat: Boat) -> Text {
+  var lines = ""
+  for at, row in plan.cargo {
+    if row.stock.arrives != boat.date or plan.unopened[at].is_zero() { continue }
+    food =
+      "{plan.unopened[at]} x {amounts.in_full(row.case)} {plan.foods.items[row.stock.item].name}"
+    expiry = if row.stock.use_by is some(date) { ", use by {date}" } else { "" }
+    lines.add(printf.replace_control_chars("{boat.date} {boat.name}: {food}{expiry}") + "\n")
+  }
+
+  lines
 }
 
 // Returns each ingredient that has no quantity, with the recipes that it's in.

@@ -6,6 +6,7 @@ import time { Date }
 import ./amounts
 import ./catalog { Case, Catalog, ItemId, name_key }
 import ./cookbook { Cookbook }
+import ./fraction { Fraction }
 import ./ledger { Draw, Label, Lot, drawn_as, held_as }
 import ./meals { Meal }
 import ./problems { Problem }
@@ -47,6 +48,9 @@ pub type Plan {
   pub readonly orders: List<Order>,
   pub readonly sent_boats: List<Boat>,
   pub readonly cargo: List<Cargo>,
+
+  // The whole cases that the meals leave of each row of the cargo.
+  pub readonly unopened: List<Nat>,
 }
   // No recipe that's used has a mistake, and none of the ingredients that were read is left out.
   claim @book.is_complete(@foods)
@@ -75,8 +79,13 @@ pub type Plan {
   // An order is for the catalog's cases, which keep for as long as it says from that boat's date.
   claim follow_catalog(@orders, @foods)
 
-// A plan that's being filled in, one food at a time.
-type Draft { services: List<Service>, orders: List<Order>, shortages: List<Shortage> = [] }
+// A plan that's being filled in, one food at a time. `left` is what the meals leave of each stock.
+type Draft {
+  services: List<Service>,
+  orders: List<Order>,
+  left: List<Fraction>,
+  shortages: List<Shortage> = [],
+}
 
 pub data Shortage { meal: Size, food: Text, missing: Measure }
 
@@ -130,7 +139,12 @@ fn Plan.new(
 
   stocks = stores + cargo.map(row => row.stock)
   open_boats = boats.filter(boat => boat.sent is none)
-  var draft = Draft { services: [], orders: open_boats.map(boat => Order { boat }) }
+  var draft = Draft {
+    services: [],
+    orders: open_boats.map(boat => Order { boat }),
+    left: stocks.map(stock => stock.amount),
+  }
+
   for meal in take scaled { draft.services.push(Service { meal }) }
   wanted = wants_by_food(draft.services)
   ids = wanted.keys().sorted_by(id => name_key(foods.items[id].name))
@@ -179,6 +193,7 @@ fn Plan.new(
     orders: draft.orders,
     sent_boats: boats.filter(boat => boat.sent is not none),
     cargo: copy cargo,
+    unopened: List.filled_by(cargo.size, at => cargo[at].cases_in(draft.left[stores.size + at])),
   }
 }
 
@@ -247,6 +262,7 @@ fn Draft.provide(edit self, item: ItemId, foods: Catalog, wants: [Want], stocks:
     provisions.provide(wants, stocks.filter(stock => stock.item == item), boat_dates, case)
   record_pulls(edit @services, item, case, wants, provision)
   record_lines(edit @orders, item, case, provision)
+  record_left(edit @left, item, stocks, provision)
   proof feeds(self, old self, item, wants, provision)
   proof covers(self, old self, stocks, item, case, wants, provision)
   proof opens(
@@ -317,6 +333,16 @@ fn record_lines(edit orders: List<Order>, item: ItemId, case: Case, provision: P
   for at, cases in provision.supply.cases {
     if cases.is_zero() { continue }
     orders[at].lines.push(OrderLine { item, cases, case, use_by: cargoes[at].use_by })
+  }
+}
+
+// The ledger's first lots are this food's stocks, in order.
+fn record_left(edit left: List<Fraction>, item: ItemId, stocks: [Stock], provision: Provision) {
+  var lot = 0
+  for at, stock in stocks {
+    if stock.item != item { continue }
+    left[at] = provision.in_units(provision.supply.ledger.left[lot])
+    lot += 1
   }
 }
 

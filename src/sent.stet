@@ -3,7 +3,7 @@ import big { Nat }
 import csv
 import time { Date }
 import ./catalog { Catalog }
-import ./fraction { Positive }
+import ./fraction { Fraction, Positive }
 import ./problems { Place, Problem }
 import ./schedule { Boat, Stock }
 import ./tables { Row, Source }
@@ -20,6 +20,16 @@ pub type Cargo {
   // It comes by boat, and is exactly its cases.
   claim @stock.arrives is not none
   claim @stock.amount.equals(@cases.value() * @per_case.top(), @per_case.bottom())
+
+// Returns how many whole cases are in what's left of this row.
+pub fn Cargo.cases_in(self, left: Fraction) -> Nat {
+  claim result.value() == left.top() * @per_case.bottom() / (left.bottom() * @per_case.top())
+
+  division = left.numerator.mul(@per_case.denominator)
+      .div_rem(left.denominator.mul(@per_case.numerator))
+    else panic("a case isn't empty")
+  division.quotient
+}
 
 // A file that a boat names. `id` is its device and inode, which are the same under any name.
 pub type File = found(source: Source, id: (Int, Int)) | unreadable(reason: Text)
