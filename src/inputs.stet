@@ -31,6 +31,20 @@ pub fn read(folder: Path) -> Sources {
   sources
 }
 
+// Says whether a path leads to where the sent orders are read from. Neither has to exist.
+pub fn is_sent_folder(path: Path, folder: Path) -> Bool {
+  sent_folder: Path = "{folder}/sent"
+  if not io.is_within(path, folder) { return false }
+
+  // No order is read through a link that leaves the cook's folder, or goes round in a circle.
+  (io.is_within(path, sent_folder) and io.is_within(sent_folder, path)) catch io.Error {
+    reason: :denied | :invalid,
+    ..,
+  } {
+    false
+  }
+}
+
 fn read_sent(folder: Path, name: Str) -> sent.File {
   path: Path = "{folder}/sent/{name}"
   {

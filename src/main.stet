@@ -44,7 +44,7 @@ fn refuse(refusal: Refusal) -> u8 {
 fn main() -> u8 {
   // Nothing is written but a plan that was made without a mistake or a shortage.
   claim never uses files except [files.read, output.save]
-  claim before output.save(_, _) { plan.make returned _ }
+  claim before output.save(_, _, _) { plan.make returned _ }
 
   // A refusal or a failed save is never passed off as a success.
   claim if plan.make failed _ { result == exit_shortage or result == exit_bad_input }
@@ -62,9 +62,10 @@ fn main() -> u8 {
   }
 
   made = plan.make(sources) catch refusal { return refuse(refusal) }
-  output.save(made, options.out.path()) catch e {
+  output.save(made, options.out.path(), options.folder.path()) catch e {
     reason = match e {
       output.ForeignFile(file) => "it holds {file.name}, which isn't part of a plan"
+      output.SentFolder(_) => "that folder is for the orders that are already sent"
       else => "{e}"
     }
 

@@ -417,6 +417,26 @@ test "a folder with the cook's own files isn't replaced" with scenarios {
   })
 }
 
+test "sent/ is never the output folder, whatever it holds" with scenarios {
+  with_galley(() => {
+    out = each("in/sent", "in/sent/", "./in/recipes/../sent")
+    refused = refusal(3, [
+      "can't save the plan in {out}: that folder is for the orders that are already sent",
+    ])
+    expect run_command("in {out}") == refused
+
+    // The cook has copied a whole plan there, so it looks like one that may be replaced.
+    expect run_command("in in/plan").exit_code == 0
+    for name in ["galley-summary.txt", "order-2027-03-01.csv"] {
+      write_file("in/sent/{name}", read_file("in/plan/{name}") else panic("it's in the plan"))
+    }
+
+    write_table("boats", "date,boat,sent", ["2027-03-01,Skua,order-2027-03-01.csv"])
+    expect run_command("in {out}") == refused
+    expect read_file("in/sent/order-2027-03-01.csv") is not none
+  })
+}
+
 // The last check follows the last sheet. A file that's added after it is lost, as NOTES.md says.
 test "a file that the cook adds while the plan is being written is kept" with scenarios {
   with_galley(() => {

@@ -4,6 +4,7 @@ import file_trees
 import io
 import system
 import time { Date }
+import ./inputs
 import ./orders
 import ./plan { Plan }
 import ./sheets
@@ -11,10 +12,15 @@ import ./sheets
 const summary_name = "galley-summary.txt"
 
 pub data ForeignFile { name: Text }
+pub data SentFolder {}
 
-pub fn save(plan: Plan, folder: Path) {
+pub fn save(plan: Plan, folder: Path, input: Path) {
   // The folder is only replaced once it's been found to hold nothing of the cook's.
   claim before file_trees.save_tree_with(target, _, _) { check_replaceable(target) returned _ }
+  claim before file_trees.save_tree_with(target, _, _) {
+    inputs.is_sent_folder(target, input) returned false
+  }
+
   claim never uses files except [
     files.read,
     file_trees.save_tree_with,
@@ -22,6 +28,7 @@ pub fn save(plan: Plan, folder: Path) {
   ]
   claim if succeeds { file_trees.save_tree_with returned _ }
 
+  if inputs.is_sent_folder(folder, input) { fail SentFolder {} }
   check_replaceable(folder)
   options = system.TreeOptions {
     max_total_bytes: Size.largest(),

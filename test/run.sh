@@ -42,6 +42,19 @@ expect_exit 0 "$PROGRAM" in/ plan/
 expect_exit 3 "$PROGRAM" in .
 expect_text err "isn't part of a plan"
 
+# With no boat marked, it doesn't matter what sent is.
+for target in ../plan sent; do
+  ln -s $target in/sent
+  expect_exit 0 "$PROGRAM" in plan
+  expect_exit 0 "$PROGRAM" in in/plan
+  rm in/sent
+done
+
+ln -s plan in/sent
+expect_exit 3 "$PROGRAM" in in/plan
+expect_text err 'already sent'
+rm in/sent
+
 printf 'date,boat\n2027-03-02,Skua\n' > in/boats.csv
 expect_exit 1 "$PROGRAM" in plan
 expect_text err 'short of Rolled oats by 5.1 kg'
