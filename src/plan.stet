@@ -67,7 +67,10 @@ pub type Plan {
   claim every item: ItemId {
     is_covered(@services, @orders, @stores + @cargo.map(row => row.stock), item)
   }
+
+  // The stores are on board, and sent cargo isn't until its boat comes.
   claim every stock in @stores { stock.arrives is none }
+  claim sent.come_with(@cargo, @sent_boats)
 
   // The meals open every case that's ordered: they take all but less than one of each line.
   // - That they couldn't have done with fewer, by using other food, is only tested.
@@ -121,6 +124,7 @@ fn Plan.new(
 ) -> Plan {
   proved require book.is_complete(foods)
   proved require every stock in stores { stock.arrives is none }
+  proved require sent.come_with(cargo, boats)
   proved require scaled.map(meal => meal.date).is_sorted()
     and boats.map(boat => boat.date).is_sorted()
 

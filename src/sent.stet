@@ -34,6 +34,13 @@ pub fn Cargo.cases_in(self, left: Fraction) -> Nat {
 // A file that a boat names. `id` is its device and inode, which are the same under any name.
 pub type File = found(source: Source, id: (Int, Int)) | unreadable(reason: Text)
 
+// Says whether each row arrives on the date of one of these boats that's sent.
+pub spec fn come_with(cargo: [Cargo], boats: [Boat]) -> Bool {
+  every row in cargo {
+    any boat in boats { boat.sent is not none and row.stock.arrives == boat.date }
+  }
+}
+
 // Returns the rows of the sent boats, in the boats' order. `files` has each one that they name.
 pub fn read_cargo(
   boats: [Boat],
@@ -41,6 +48,8 @@ pub fn read_cargo(
   foods: Catalog,
   edit mistakes: List<Problem>,
 ) -> List<Cargo> {
+  claim come_with(result, boats)
+
   var cargo = List<Cargo>(), named_at = Map<(Int, Int), Place>()
   for boat in boats {
     named = boat.sent else continue
@@ -66,6 +75,8 @@ fn read_order(
   foods: Catalog,
   edit mistakes: List<Problem>,
 ) -> List<Cargo> {
+  claim every row in result { row.stock.arrives == boat }
+
   var rows = List<Cargo>()
   columns: [Str; 6] = ["date", "boat", "ingredient", "cases", "case", "use_by"]
   tables.each_row(source, columns, [], edit mistakes, row => {

@@ -79,7 +79,10 @@ pub fn order(request: Request) -> Supply {
       ) and ledger.left[request.stocks.size + earlier].value() < request.case.value()
     }
 
+    spec before = ledger
     while fed < stranded.size and request.needs[stranded[fed]].date <= boat {
+      invariant ledger.was_drawn_from(before)
+
       ledger.feed(stranded[fed])
       fed += 1
     }
