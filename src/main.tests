@@ -640,3 +640,82 @@ test "the saved sheets and orders feed the menu" (galley: Galley) with scenarios
     }
   })
 }
+
+// Copies the orders of these boats into sent/, and marks them. They come this many days late.
+fn Galley.send(self, boats: [Int], delay: Int = 0) {
+  var rows = List<Text>()
+  for on in @boat_days() {
+    if boats.has(on) {
+      write_file("in/sent/{on}.csv", read_order(on) else panic("each open boat has an order"))
+      rows.push("{day(on + delay)},Boat {on},{on}.csv")
+    } else if not boats.has(on - delay) {
+      rows.push("{day(on)},Boat {on},")
+    }
+  }
+
+  write_table("boats", "date,boat,sent", rows)
+}
+
+fn read_order(on: Int) -> Text? { read_file("out/order-{day(on)}.csv") }
+
+test "marking a plan's own orders as sent leaves the others as they were" (
+  galley: Galley,
+  is_sent: [Bool; 7],
+) with scenarios {
+  scenarios.run(main, autostart: false, () => {
+    galley.write()
+    if run_command("in out").exit_code != 0 { return }
+    expected = galley.boat_days().map(on => if is_sent[on] { none } else { read_order(on) })
+    galley.send(galley.boat_days().filter(on => is_sent[on]))
+    run = run_command("in out")
+    expect run.exit_code == 0 and not run.stdout.contains("never opened")
+    expect galley.boat_days().map(read_order) == expected
+  })
+}
+
+test "after a delay and new head counts, the sheets keep to what was sent, and the rest is listed" (
+  galley: Galley,
+  is_sent: [Bool; 7],
+  delay: Pick,
+  heads: [Some; 7],
+) with scenarios {
+  scenarios.run(main, autostart: false, () => {
+    galley.write()
+    if run_command("in out").exit_code != 0 { return }
+    sent_boats = galley.boat_days().filter(on => is_sent[on]).sorted()
+    galley.send(sent_boats, delay)
+    write_table("crew", "date,heads", List.filled_by(7, on => "{day(on)},{heads[on]}"))
+    run = run_command("in out")
+    if run.exit_code != 0 {
+      expect run.exit_code == 1 and run.stderr.contains("is short of")
+      return
+    }
+
+    taken = [2, 3, 4, 5, 6].flat_map(read_sheet)
+    for row in taken { expect (row.boat else 0) < row.on <= row.use_by }
+    var unopened = ""
+    for on in sent_boats {
+      var own = taken.filter(row => row.boat == on + delay)
+      form = read_file("in/sent/{on}.csv") else panic("it was sent")
+      for cells in csv.rows(form, ',')[1..] {
+        [_, _, name, count, case, use_by] = cells else panic("an order has six columns")
+        food = name[1..].to_int() else panic("it's a food")
+        halves = own
+          .filter(row => row.food == food and row.use_by == day_of(use_by))
+          .sum(row => row.halves)
+        own.retain(row => row.food != food or row.use_by != day_of(use_by))
+        left =
+          (count.to_int() else panic("it's a count")) - halves.ceil_div(2 * galley.foods[food].case)
+        expect left >= 0
+        if left > 0 {
+          unopened.add("{day(on + delay)} Boat {on}: {left} x {case} {name}, use by {use_by}\n")
+        }
+      }
+
+      expect own == []
+    }
+
+    expect (run.stdout.cut_text("Sent, but never opened:\n").1 else "").starts_with(unopened)
+    expect run.stdout.count(" x ") == unopened.count(" x ")
+  })
+}

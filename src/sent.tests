@@ -1,4 +1,7 @@
-import ./helpers { catalog_of, day, measure }
+import ./helpers { catalog_of, day, measure, recipe_text, sources_of }
+import ./orders
+import ./plan
+import ./units { Unit }
 
 const header = "date,boat,ingredient,cases,case,use_by"
 
@@ -37,6 +40,44 @@ test "an order may have no rows" { expect read_text("{header}\r\n") == ([], []) 
 test "the mark that an order puts before a formula isn't part of the name" {
   expect read_text("{header}\n,,{each("'=Mix", "=Mix")},1,1 kg,forever").0[0].stock.item
     == foods().find("=Mix")
+}
+
+// Plans a meal of one food, and expects its order to read back as it was planned.
+fn expect_read_back(name: Str, case: Str) {
+  unit = measure(case).unit
+  var sources = sources_of(
+    recipe_text("Soup", "1", ["7|ea|Food"]),
+    "",
+    "{day(4)},Tea,Soup",
+    "{day(4)},9",
+    "",
+    "{day(3)},=Skua",
+  )
+  pieces = if unit.dimension is :count { "" } else { "ea = 3 {unit.label}" }
+  sources.catalog.text = "ingredient,case,keeps,pieces,also\n\"{name}\",{case},5,{pieces},Food"
+  made = plan.make(sources)
+  var mistakes = List<Problem>()
+  form = Source { name: "s", text: orders.order_form(made, made.orders[0]) }
+  rows = read_order(form, day(3), made.foods, edit mistakes)
+  expect mistakes == []
+  expect rows.map(row => (row.stock.item, row.cases, row.per_case, row.stock.use_by))
+    == made.orders[0].lines.map(line => (line.item, line.cases, line.case.amount, line.use_by))
+  expect rows.size == 1
+}
+
+test "an order reads back exactly, whatever its case" {
+  for unit in Unit.all {
+    for size in ["1", "24", "1/2", "2 1/3", "0.45359", "22/17"] {
+      expect_read_back("Peas", "{size} {unit.label}")
+    }
+  }
+}
+
+test "an order reads back exactly, whatever the food's name" {
+  expect_read_back(
+    each("=Mix", "'=Mix", "'Nduja", "+ salt", "Peas, -split; @home", "007", "Crème \"\"A\"\""),
+    "1 kg",
+  )
 }
 
 test "each bad row is reported with its line, even if it has no cases" {

@@ -1,15 +1,18 @@
 #!/usr/bin/env python3
 # Plans a year for a large platform with the built program, $PROGRAM, and then follows the orders
-# day by day in Python's own fractions. It runs in an empty folder.
+# day by day in Python's own fractions. Then it marks half of them as sent, and plans again. It runs
+# in an empty folder.
 import csv
 import os
 import random
+import shutil
 import subprocess
 import time
 from collections import Counter
 from datetime import date, timedelta
 from fractions import Fraction
 from functools import cache
+from pathlib import Path
 
 FOODS, RECIPES, BASICS, DAYS = 600, 2000, 200, 365
 GRAMS = {"g": Fraction(1), "oz": Fraction("28.349523125"), "lb": Fraction("453.59237")}
@@ -55,9 +58,14 @@ write_table("boats", "date boat", [(day, "Skua") for day in boats])
 write_table("stores", "ingredient amount use_by",
             [(f"Food {n}", f"{kg} kg", last) for n, (kg, last) in enumerate(stores)])
 
-started = time.monotonic()
-subprocess.run([os.environ["PROGRAM"], "in", "out"], check=True, stdout=subprocess.DEVNULL)
-print(f"planned in {time.monotonic() - started:.1f} s")
+
+def plan(out):
+    started = time.monotonic()
+    subprocess.run([os.environ["PROGRAM"], "in", out], check=True, stdout=subprocess.DEVNULL)
+    print(f"planned in {time.monotonic() - started:.1f} s")
+
+
+plan("out")
 assert len(os.listdir("out")) == DAYS + len(boats) + 1
 
 
@@ -107,3 +115,16 @@ for boat in boats:
             fewer = [[lot[0], lot[1] - (case if lot is cargo else 0)] for lot in held]
             assert not feed(fewer), f"{boat} has a spare case of food {food}"
         assert feed(held), f"food {food} runs out after {boat}"
+
+# With every other boat sent, each open one has to look ahead to the most meals that it can't reach.
+sent = {boat: f"order-{boat}.csv" for boat in boats[1::2]}
+shutil.copytree("out", "in/sent")
+write_table("boats", "date boat sent", [(day, "Skua", sent.get(day, "")) for day in boats])
+plan("again")
+assert "never opened" not in Path("again/galley-summary.txt").read_text()
+for boat in boats:
+    before, after = (Path(f"{out}/order-{boat}.csv") for out in ["out", "again"])
+    if boat in sent:
+        assert not after.exists(), f"{boat} is sent, but has an order"
+    else:
+        assert after.read_bytes() == before.read_bytes(), f"the order for {boat} has changed"
