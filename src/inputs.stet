@@ -37,10 +37,9 @@ pub fn is_sent_folder(path: Path, folder: Path) -> Bool {
   if not io.is_within(path, folder) { return false }
 
   // No order is read through a link that leaves the cook's folder, or goes round in a circle.
-  (io.is_within(path, sent_folder) and io.is_within(sent_folder, path)) catch io.Error {
-    reason: :denied | :invalid,
-    ..,
-  } {
+  {
+    io.is_within(path, sent_folder) and io.is_within(sent_folder, path)
+  } catch io.Error { reason: :denied | :invalid, .. } {
     false
   }
 }

@@ -181,10 +181,12 @@ fn lesser(one: Nat, other: Nat) -> read Nat {
 // in order of arrival.
 pub type Trial { lots: List<Lot> }
 
-pub fn Ledger.trial(self) -> Trial {
+// Starts a trial for meals that come after this date.
+pub fn Ledger.trial(self, after: Date) -> Trial {
   var lots = List<Lot>()
   for at, lot in @lots {
-    if not @left[at].is_zero() { lots.push(Lot { ..lot, amount: @left[at] }) }
+    if @left[at].is_zero() or (lot.use_by is some(expiry) and expiry <= after) { continue }
+    lots.push(Lot { ..lot, amount: @left[at] })
   }
 
   lots.sort_with((one, other) => arrives_before(one.arrives, other.arrives))

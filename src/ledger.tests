@@ -36,7 +36,7 @@ test "feeding can stop where a boat's cargo would have its turn" {
 }
 
 test "a trial leaves the food that arrives first for the earlier meals" {
-  var trial = Ledger([], [lot(4, 9, 3), lot(none, 6, 3)]).trial()
+  var trial = Ledger([], [lot(4, 9, 3), lot(none, 6, 3)]).trial(day(1))
   expect trial.set_aside(day(5), Nat.from_u64(4)).is_zero()
   expect trial.set_aside(day(2), Nat.from_u64(3)) == Nat.from_u64(1)
 }

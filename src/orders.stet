@@ -35,14 +35,8 @@ pub fn summary(plan: Plan) -> Text {
   boats = plan.orders.map(order_row) + plan.sent_boats.map(boat => sent_row(plan, boat))
   if not boats.is_empty() {
     rows: List<List<Text>> = [["Date", "Boat", "Foods", "Cases"]]
-    text.add(
-      "\n" + unicode.format_table(rows + boats.sorted_by(row => row[0][..]), [
-        :left,
-        :left,
-        :right,
-        :right,
-      ])
-    )
+    by_date = boats.sorted_by(row => row[0][..])
+    text.add("\n" + unicode.format_table(rows + by_date, [:left, :left, :right, :right]))
   }
 
   unopened = plan.sent_boats.map(boat => unopened_lines(plan, boat)).join("")

@@ -136,7 +136,7 @@ fn deliver(
 
   // The cargo can only be for what's still lacking when its turn comes.
   for need in needs { ledger.feed(need, ahead_of: (boat, use_by)) }
-  count = cases_for(shortfall(ledger, needs, stranded), case)
+  count = cases_for(shortfall(ledger, boat, needs, stranded), case)
   ledger.receive(Lot { arrives: boat, use_by, amount: count.mul(case) })
   spec full = ledger
   for done, need in needs {
@@ -164,13 +164,14 @@ fn Request.boat_for(self, date: Date) -> Size? {
   if @use_by(@boats[last]) is some(expiry) and expiry < date { none } else { last }
 }
 
-// Returns how much more these needs take than the ledger can give them, once the later stranded
+// Returns how much more a boat's needs take than the ledger can give them, once the later stranded
 // meals have their share.
-fn shortfall(ledger: Ledger, needs: [Size], stranded: [Size]) -> Nat {
+fn shortfall(ledger: Ledger, boat: Date, needs: [Size], stranded: [Size]) -> Nat {
   proved require every at in needs { at < ledger.needs.size }
   claim result.value() <= lacking(ledger, needs)
 
-  var trial = ledger.trial(), total = Nat.zero()
+  if needs.all(at => ledger.unmet[at].is_zero()) { return Nat.zero() }
+  var trial = ledger.trial(boat), total = Nat.zero()
 
   // What these can't find is a shortage, which no order can mend.
   for at in reverse stranded { _ = trial.set_aside(ledger.needs[at].date, ledger.unmet[at]) }
