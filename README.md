@@ -10,13 +10,13 @@ That prints a summary, and fills tmp/plan with `kitchen-DATE.txt`, `order-DATE.c
 The exit code is 1 if a meal would go short, 2 for mistakes in the input, and 3 if the plan couldn't be saved. Shortages and mistakes are listed, and nothing is written.
 
 ## The input folder
-[example/](example) has one of everything. Each CSV file has a header row, and may have a `note` column. Dates are written 2027-03-01, and numbers as 2, 0.5 or 1 1/2.
+[example/](example) has one of everything but a sent order. Each CSV file has a header row, and may have a `note` column. Dates are written 2027-03-01, and numbers as 2, 0.5 or 1 1/2.
 
 | File | Columns, with the optional ones in italics |
 |-|-|
 | menu.csv | date, meal, recipe, *per_head*. That's 1 serving unless it says otherwise, as in `1/2`, `250 ml` or `2 ea`. |
 | crew.csv | date, heads |
-| boats.csv | date, boat. List only the boats that you can still order for. |
+| boats.csv | date, boat, *sent*. A boat is open, so that you can still order for it, unless `sent` names its order. |
 | stores.csv | ingredient, amount such as `12 kg`, use_by (a date or `forever`) |
 | catalog.csv | ingredient, case, keeps, *density*, *pieces*, *also* |
 
@@ -50,13 +50,35 @@ Three kinds of line are reported, where reading them would be a guess:
 | `6 Rolls` | The number is above 1, and the yield of Rolls doesn't count pieces. | Give the line a unit, or Rolls a yield such as `12 rolls`. |
 | `Scant 2 lb beef.` | It opens a paragraph of directions with its number and unit in the columns, and beef is bought but isn't among that recipe's ingredients. | List the beef as an ingredient. |
 
+## Replanning around orders that are sent
+1. When an order goes ashore, copy it into a folder sent/ in the input folder.
+
+       mkdir -p example/sent
+       cp tmp/plan/order-2027-03-01.csv example/sent/
+
+2. Put the file's name in that boat's `sent` cell. Files that no boat names are ignored.
+
+       date,boat,sent
+       2027-03-01,Northern Skua,order-2027-03-01.csv
+       2027-03-05,Sea Tern,
+
+3. Change the head counts or the menu, and run Galley again. For a delay, change the date in boats.csv only. The food keeps no longer for it.
+4. **Once a boat's cargo is counted in stores.csv, take the boat off the list,** or its food is counted twice.
+
+A sent boat brings exactly its file's rows, which you may edit, or annotate under `note`. A row is `cases` times its own `case`, and can be used from the day after the date in boats.csv through its `use_by`. The file's `date` and `boat` cells are ignored. A food may go by any of its names and have several rows, `cases` may be 0, and a file may have only its header.
+
+A sent boat gets no order file, and sent/ can't be the output folder. The summary marks the boat "(sent)", and lists any whole cases that the sheets leave unopened:
+
+    Sent, but never opened:
+    2027-03-03 Skua: 2 x 12 l Milk, use by 2027-03-08
+
 ## Limits
 - Nothing in a note or a direction is ordered. "Salt, pepper" orders only salt, "Butter; plus 2 tb for the tin" leaves out the 2 tb, and "Topping: 2 Eggs" orders no eggs.
 - "1 Roll" is a whole batch unless the yield counts pieces.
-- Stores are only what's already on board. Cargo that's still at sea can't be listed.
+- Stores are only what's already on board. Galley can't tell if they include the cargo of a boat that's still listed.
 
 ## How it orders
-Cargo can be used from the day after its boat through its last day. A meal orders from the last boat before it, and food that expires first is used first. Stores are kept back for meals that no boat can reach, so follow each sheet's "Take out" list. Each boat in turn carries the fewest cases that will do. [NOTES.md](NOTES.md) has the finer rules.
+Cargo can be used from the day after its boat through its last day. A meal orders from the last open boat before it, and food that expires first is used first: on a tie the stores, then the earlier boat, then the earlier row. Stores and sent cargo are kept back for meals that no open boat can reach, so follow each sheet's "Take out" list. Each open boat in turn carries the fewest cases that will do, counting the stores and all sent cargo, even what comes after it. [NOTES.md](NOTES.md) has the finer rules.
 
 ## What's proved and what's tested
 The numbers are those of the rules in [NOTES.md](NOTES.md).
@@ -64,27 +86,32 @@ The numbers are those of the rules in [NOTES.md](NOTES.md).
 Proved of every plan, by the claims on `Plan` in src/plan.stet:
 - No meal takes out food that arrives on its day or later, or that expires before it (1).
 - What a meal takes out of each food adds up to exactly the amount that was worked out for it. So there's no plan if a meal would go short (2).
-- The meals take no more from a boat than is on that boat's order, and no more from the stores than they hold, with the same use-by dates (1, 2).
-- An order is for the catalog's cases, with use-by dates that count from its own boat. Less than one case of each line goes unused, so its cases are what the meals take from that boat, rounded up once (3, part of 6).
+- The meals take no more from a boat than is on that boat's order, open or sent, and no more from the stores than they hold, with the same use-by dates (1, 2, 10).
+- Each sent row is exactly its cases, and arrives on the date of a sent boat (10).
+- An open boat's order is for the catalog's cases, with use-by dates that count from its own boat. Less than one case of each line goes unused, so its cases are what the meals take from that boat, rounded up once (3, part of 6).
 
-Those proofs begin with each meal's needs, the stores, the boats and the catalog as they were read. They end at the plan in memory, before it's written as text. They tell boats apart by date, and that no two share one is only tested.
+Those proofs begin with each meal's needs, the stores, the boats, the sent rows and the catalog as they were read. They end at the plan in memory, before it's written as text. They tell boats apart by date, and that no two share one is only tested.
 
 Also proved:
 - Adding, multiplying and dividing fractions is exact. That a common factor divides evenly is checked on every call (3).
 - A unit conversion gives exactly the same amount of food, by the table of units and that food's density and piece sizes (3). It refuses to go between weight and volume without a density, even by way of a piece, and a catalog row's density is only read from a cell that has one (4).
 - Unless a mistake is reported, each dish is linked to a recipe, and each ingredient that was read of a linked recipe is accounted for. A bought amount is the exact conversion of the quantity that was read, unless its unit is `x`, and an ingredient that has a quantity is only passed over if it was matched to a food on tap (3, 5).
+- A sent row's case is the exact conversion of the one that was read (3, 4).
 - When a line with a number and no unit is linked to a recipe whose yield doesn't count pieces, it comes to exactly that share of a batch, and never to more than one (9). Reading the number and finding the recipe's yield are only tested.
 - The command only writes to disk by saving a plan that it made, and once it has begun to read the files, it only exits with 0 if that plan was saved. The output folder is only replaced after it was found missing, empty, or holding a summary and only files with a plan's kind of name (7).
 
 Only tested:
-- Reading the files, the sizes in the table of units, and matching each name to the right food or recipe. That includes telling ingredients from notes and directions, which goes by rules of thumb: sample lines are moved through the columns, and have to be read or reported each time (5).
+- Reading the files, giving each sent file to its own boat and no other, the sizes in the table of units, and matching each name to the right food or recipe. That includes telling ingredients from notes and directions, which goes by rules of thumb: sample lines are moved through the columns, and have to be read or reported each time (5).
 - That a line is reported just when its note turns its name into another. Generated catalogs and lines are compared with a plain model (8).
 - That a direction which opens by measuring a food that its recipe lacks is reported, and that other directions aren't (5).
 - Amounts per serving (`x`), how many batches a dish or any other nested line comes to, and that a number up to 1 is accepted (2, 3, 9).
 - Expanding nested recipes, and scaling them to the crew. These are compared with plain models (2, 3, 5).
 - That a mistake in any file stops the plan, and that no meal is dropped between the cookbook and the plan (2, 5).
-- That a meal goes short only if it must, and that no boat could carry a case less if the meals used other food. These are compared with an exhaustive model on small cases (6). No proof says that a plan is ever made.
+- That a meal goes short only if it must, and that no open boat could carry a case less if the meals used other food. These are compared with an exhaustive model on small cases, with and without sent cargo (6). No proof says that a plan is ever made.
+- Which food is used first, and which sent cases are never opened. These are compared with plain models.
+- That marking a plan's own orders as sent leaves the others as they were, on generated galleys and on the year below (11).
+- That sent/ is refused as the output folder (7).
 - Writing the plan as sheets and orders. The saved files of generated galleys are read back, and compared with a model.
 - Which names are a plan's, that a crash or a second run leaves one whole plan, and that a file which is added while the sheets are written is kept (7). One that's added after that, just before the swap, is lost.
 
-test/year.py plans a year of 2,000 recipes and 600 foods, which takes 6 to 15 seconds and about 360 MB, and checks every order by separate arithmetic.
+test/year.py plans a year of 2,000 recipes and 600 foods, which takes 6 to 15 seconds and about 360 MB, and checks every order by separate arithmetic. Planning it again with every other boat sent takes about as long.
