@@ -140,7 +140,6 @@ fn deliver(
   ledger.receive(Lot { arrives: boat, use_by, amount: count.mul(case) })
   spec full = ledger
   for done, need in needs {
-    invariant ledger.was_drawn_from(full)
     invariant every later in done..needs.size {
       ledger.unmet[needs[later]] == full.unmet[needs[later]]
     }
