@@ -1,4 +1,3 @@
-import arrays
 import random
 import ./helpers { day }
 
@@ -188,7 +187,7 @@ fn Sketch.check_use(self) {
   expect ints(supply.ledger.unmet) == @served_by_date(List.filled(supply.cases.size, 99)).0
 }
 
-fn Sketch.check_sending(self, is_sent: [Bool; 10]) {
+fn Sketch.check_sending(self, is_sent: [Bool]) {
   (cases, unmet) = @outcome()
   var marked = Sketch { ..self, boats: [] }, others = List<Int>()
   for at, boat in @boat_days() {
@@ -234,6 +233,6 @@ test "all of that holds in crowded weeks" {
 
     sketch.check_orders()
     sketch.check_use()
-    sketch.check_sending(arrays.map([0; 10], _ => rng.below(2) == 0))
+    sketch.check_sending(List.filled_by(10, _ => rng.below(2) == 0))
   }
 }
