@@ -1,7 +1,7 @@
 # Notes
 
 ## Open questions
-None.
+Does an open boat's food keep any longer if the boat is late? `--late N` is meant to order what moving every boat's date on by N days would. But that also moves each use-by date on, and if the boat then comes on time, a meal may be given expired food, against rule 1. So `keeps` still counts from the date in boats.csv. With `--late 2`, milk that keeps 4 days from the boat of 1 March feeds 4 and 5 March, where moving the dates would also use it on 6 and 7 March. The cases only differ from the moved dates' where those would rely on expired food. Then another boat carries more, or the meal is reported short.
 
 ## Rules that must always hold
 1. No meal relies on food that arrives after it or expires before it.
@@ -9,13 +9,15 @@ None.
 3. Quantities stay exact until they're rounded up to whole cases.
 4. Weight and volume are never converted unless I supplied a density.
 5. No ingredient of a dish goes missing, whether it's on a continued line or in a nested recipe. A line that can't be understood is reported.
-6. No open boat carries a case that the meals could do without. That's the fewest cases on each open boat in turn, and not over the whole menu.
+6. No open boat carries a case that the meals could do without. That's the fewest cases on each open boat in turn, and not over the whole menu. With `--late N`, the meals have to be fed whether each boat is on time or up to N days late.
 7. The output folder holds one whole plan, and a run never destroys my other files. Nothing else writes in that folder during a run.
 8. A line whose name, with its note's opening words put in front, is another food or recipe that I've listed is never ordered on a guess.
 9. A number with no unit only comes to more than one batch when the nested recipe's yield counts pieces.
 10. Meals never take more from a sent boat than its file lists, nor before it has come or after a row's use-by date.
 11. Marking any of a plan's own orders as sent, with nothing else changed, leaves every other order as it was.
 12. With no boat marked, every answer is as it was before orders could be marked, and as quick. The one exception is that sent/ is refused as the output folder.
+13. With `--late N`, no meal takes anything from a boat until more than N days after that boat's date.
+14. Without `--late`, or with 0, every plan and every shortage is as it was before there was such an option.
 
 ## Other rules
 Recipes
@@ -58,3 +60,7 @@ Sent orders
 - Two names that lead to one file count as one file named by two boats. A file that can't be read is reported as a missing one is, at its boat's line.
 - Each row is its own line on a sheet, even if another has the same food and dates.
 - sent/ is refused as the output folder by any path that leads to it, even if it's missing or no boat is marked.
+
+Late boats
+- With `--late N`, a boat only counts as coming before a meal, in the rules for planning, if it does so by more than N days.
+- A shortage in the N days after a boat's date says that the boat may be late, even if it's sent, or if it wouldn't have helped by being on time. The boat's own day isn't one of those days.
