@@ -3,9 +3,13 @@
 import big { Nat }
 import time { Date }
 
+// How many days after its date any boat may come.
+pub type Lateness = Int where 0 <= it <= 30
+
 pub data Need { date: Date, amount: Nat }
 
-// `arrives` is none for what's already in stores, and `use_by` is none for what keeps forever.
+// `arrives` is its boat's date, or none for what's already in stores. `use_by` is none for what
+// keeps forever.
 pub data Lot { arrives: Date?, use_by: Date?, amount: Nat }
 
 // A lot's arrival and use-by dates, which are all that a sheet says of it.
@@ -15,6 +19,7 @@ pub type Label = (Date?, Date?)
 pub data Draw { need: Size, lot: Size, amount: Nat }
 
 pub type Ledger {
+  pub readonly late: Lateness,
   pub readonly needs: List<Need>,
   pub readonly lots: List<Lot>,
   pub readonly draws: List<Draw>,
@@ -26,8 +31,8 @@ pub type Ledger {
   claim @unmet.size == @needs.size and @left.size == @lots.size
   claim every draw in @draws { draw.need < @needs.size and draw.lot < @lots.size }
 
-  // No meal relies on food that arrives on its day or after, or that expires before it.
-  claim every draw in @draws { is_safe(@lots[draw.lot], @needs[draw.need].date) }
+  // No meal relies on food that may arrive on its day or after, or that expires before it.
+  claim every draw in @draws { is_safe(@lots[draw.lot], @needs[draw.need].date, @late) }
 
   // A need's draws add up to it, apart from what's recorded as unmet.
   claim every at in 0..@needs.size {
@@ -39,9 +44,12 @@ pub type Ledger {
     drawn_from(@draws, at) + @left[at].value() == @lots[at].amount.value()
   }
 
-pub spec fn is_safe(lot: Lot, meal: Date) -> Bool {
-  (if lot.arrives is some(arrival) { arrival < meal } else { true })
-    and (if lot.use_by is some(expiry) { meal <= expiry } else { true })
+pub spec fn is_safe(lot: Lot, meal: Date, late: Int) -> Bool {
+  (if lot.arrives is some(arrival) {
+    arrival.day_number() + late < meal.day_number()
+  } else {
+    true
+  }) and (if lot.use_by is some(expiry) { meal <= expiry } else { true })
 }
 
 pub spec fn drawn_for(draws: [Draw], need: Int) -> Int {
@@ -76,22 +84,28 @@ pub proof fn Ledger.not_overdrawn(self, count: Int, label: Label) {
 
 // Says whether the only change is that food was drawn.
 pub spec fn Ledger.was_drawn_from(self, was: Ledger) -> Bool {
-  @needs == was.needs
+  @late == was.late
+    and @needs == was.needs
     and @lots == was.lots
     and (every at in 0..@lots.size { @left[at].value() <= was.left[at].value() })
 }
 
-// Boats have no times, so cargo isn't relied on until the day after it arrives.
-pub fn Lot.is_good_on(self, date: Date) -> Bool {
-  if @arrives is some(arrival) and date <= arrival { return false }
+// Boats have no times, so cargo isn't relied on until the day after the last on which it may come.
+pub fn has_come(boat: Date, date: Date, late: Lateness) -> Bool {
+  date.day_number() - boat.day_number() > late
+}
+
+pub fn Lot.is_good_on(self, date: Date, late: Lateness) -> Bool {
+  if @arrives is some(arrival) and not has_come(arrival, date, late) { return false }
   if @use_by is some(expiry) and expiry < date { return false }
   true
 }
 
-pub fn Ledger.new(needs: [Need], stores: [Lot]) -> Ledger {
-  claim result.needs == needs and result.lots == stores
+pub fn Ledger.new(needs: [Need], stores: [Lot], late: Lateness = 0) -> Ledger {
+  claim result.needs == needs and result.lots == stores and result.late == late
 
   Ledger {
+    late,
     needs: copy needs,
     lots: copy stores,
     draws: [],
@@ -101,7 +115,7 @@ pub fn Ledger.new(needs: [Need], stores: [Lot]) -> Ledger {
 }
 
 pub fn Ledger.receive(edit self, lot: Lot) {
-  claim @needs == old @needs and @lots == old @lots + [lot]
+  claim @late == old @late and @needs == old @needs and @lots == old @lots + [lot]
   claim @unmet == old @unmet and @left == old @left + [lot.amount]
 
   @lots.push(lot)
@@ -117,7 +131,7 @@ pub fn Ledger.feed(edit self, need: Size, ahead_of: Label? = none) {
 
   // A need only goes unmet once all the food that's good for it is gone.
   claim ahead_of is not none or @unmet[need].is_zero() or every at, lot in @lots {
-    if is_safe(lot, @needs[need].date) { @left[at].is_zero() }
+    if is_safe(lot, @needs[need].date, @late) { @left[at].is_zero() }
   }
 
   while not @unmet[need].is_zero() {
@@ -128,16 +142,16 @@ pub fn Ledger.feed(edit self, need: Size, ahead_of: Label? = none) {
 }
 
 fn Ledger.first_to_expire(self, date: Date) -> Size? {
-  claim if result is some(at) { at < @lots.size and is_safe(@lots[at], date) }
+  claim if result is some(at) { at < @lots.size and is_safe(@lots[at], date, @late) }
   claim if result is none {
     every at, lot in @lots {
-      if is_safe(lot, date) { @left[at].is_zero() }
+      if is_safe(lot, date, @late) { @left[at].is_zero() }
     }
   }
 
   var best: Size? = none
   for at, lot in @lots {
-    if @left[at].is_zero() or not lot.is_good_on(date) { continue }
+    if @left[at].is_zero() or not lot.is_good_on(date, @late) { continue }
     if best is some(other) and not is_used_before(lot.label(), @lots[other].label()) { continue }
     best = at
   }
@@ -161,7 +175,9 @@ fn arrives_before(one: Date?, other: Date?) -> Bool {
 
 // Meets as much of a need as it can from one lot.
 pub fn Ledger.draw(edit self, need: Size, lot: Size) {
-  proved require need < @needs.size and lot < @lots.size and is_safe(@lots[lot], @needs[need].date)
+  proved require need < @needs.size
+    and lot < @lots.size
+    and is_safe(@lots[lot], @needs[need].date, @late)
   claim @was_drawn_from(old self)
   claim every other in 0..@needs.size { other == need or @unmet[other] == (old @unmet)[other] }
   claim @left[lot].value() == max((old @left)[lot].value() - (old @unmet)[need].value(), 0)
@@ -179,7 +195,7 @@ fn lesser(one: Nat, other: Nat) -> read Nat {
 
 // What's left of the lots, to try out a way of sharing them without drawing anything. The lots are
 // in order of arrival.
-pub type Trial { lots: List<Lot> }
+pub type Trial { lots: List<Lot>, late: Lateness }
 
 // Starts a trial for meals that come after this date.
 pub fn Ledger.trial(self, after: Date) -> Trial {
@@ -190,7 +206,7 @@ pub fn Ledger.trial(self, after: Date) -> Trial {
   }
 
   lots.sort_with((one, other) => arrives_before(one.arrives, other.arrives))
-  Trial { lots }
+  Trial { lots, late: @late }
 }
 
 // Sets food aside for a meal, and returns how much of the amount it couldn't find. Meals have to
@@ -202,7 +218,7 @@ pub fn Trial.set_aside(edit self, date: Date, amount: Nat) -> Nat {
   for at in reverse 0..@lots.size {
     if missing.is_zero() { break }
     edit lot = @lots[at]
-    if lot.amount.is_zero() or not lot.is_good_on(date) { continue }
+    if lot.amount.is_zero() or not lot.is_good_on(date, @late) { continue }
     found = copy lesser(missing, lot.amount)
     missing = missing.checked_sub(found) else panic("it's the lesser of the two")
     lot.amount = lot.amount.checked_sub(found) else panic("it's the lesser of the two")

@@ -4,8 +4,8 @@ fn lot(arrives: Int?, use_by: Int?, amount: u64) -> Lot {
   Lot { arrives: arrives.map(day), use_by: use_by.map(day), amount: Nat.from_u64(amount) }
 }
 
-fn fed_on_day_five(amount: u64, lots: [Lot]) -> Ledger {
-  var ledger = Ledger([Need { date: day(5), amount: Nat.from_u64(amount) }], [])
+fn fed_on_day_five(amount: u64, lots: [Lot], late: Lateness = 0) -> Ledger {
+  var ledger = Ledger([Need { date: day(5), amount: Nat.from_u64(amount) }], [], late)
   for delivery in lots { ledger.receive(delivery) }
   ledger.feed(0)
   ledger
@@ -14,6 +14,12 @@ fn fed_on_day_five(amount: u64, lots: [Lot]) -> Ledger {
 test "food is good from the day after it arrives through its use-by date" {
   expect fed_on_day_five(3, [each(lot(4, 5, 9), lot(none, none, 3))]).unmet[0].is_zero()
   expect fed_on_day_five(3, [each(lot(5, 9, 9), lot(6, none, 9), lot(none, 4, 9))]).draws == []
+}
+
+test "cargo that may be late is good that much later, and no longer" {
+  expect fed_on_day_five(3, [each(lot(2, 5, 9), lot(none, 5, 3))], late: 2).unmet[0].is_zero()
+  expect fed_on_day_five(3, [each(lot(3, 9, 9), lot(4, none, 9), lot(1, 4, 9))], late: 2).draws
+    == []
 }
 
 test "what expires first is used first" {

@@ -3,10 +3,13 @@
 // A meal orders from the last open boat before it, which brings the freshest food. Each boat in
 // turn carries the fewest cases that see its meals through, after the stores, the sent cargo and
 // what's left from before. Meals that none can reach are stranded, and their share is kept back.
+//
+// A boat that may be late only counts as before a meal if it's sure to have come by then. Its cargo
+// keeps no longer for that, since the boat may as well be on time.
 import big { Nat }
 import time { Date }
 import ./catalog { Days }
-import ./ledger { Ledger, Lot, Need }
+import ./ledger { Lateness, Ledger, Lot, Need, has_come }
 
 // The amounts are all in one unit. The needs and the boats are in order of date. `stocks` are the
 // stores and the sent cargo, and `boats` are the open ones.
@@ -16,6 +19,7 @@ pub data Request {
   boats: List<Date>,
   case: Nat,
   keeps: Days?,
+  late: Lateness = 0,
 } where not case.is_zero()
 
 // `cases` has a count for each boat. The ledger's lots are the stocks, and then one for each boat.
@@ -32,7 +36,7 @@ pub fn order(request: Request) -> Supply {
   proved require request.needs.map(need => need.date).is_sorted() and request.boats.is_sorted()
 
   // The ledger is for these meals, and holds nothing but the stocks and the cases that are ordered.
-  claim result.ledger.needs == request.needs
+  claim result.ledger.needs == request.needs and result.ledger.late == request.late
   claim result.cases.size == request.boats.size
   claim result.ledger.lots.size == request.stocks.size + request.boats.size
   claim result.ledger.lots[..request.stocks.size] == request.stocks
@@ -45,19 +49,24 @@ pub fn order(request: Request) -> Supply {
     result.ledger.left[request.stocks.size + at].value() < request.case.value()
   }
 
-  var ledger = Ledger(request.needs, request.stocks), cases = List<Nat>()
+  var ledger = Ledger(request.needs, request.stocks, request.late), cases = List<Nat>()
   var needs_by_boat = List.filled(request.boats.size, List<Size>())
   var stranded = List<Size>(), fed: Size = 0
   first_sent = request.stocks.filter_map(lot => lot.arrives).min()
   for at, need in request.needs {
     invariant every boat, needs in needs_by_boat {
-      are_reached(request.needs, needs, request.boats[boat], request.use_by(request.boats[boat]))
-        and every earlier in needs { earlier < at }
+      are_reached(
+        request.needs,
+        needs,
+        request.boats[boat],
+        request.use_by(request.boats[boat]),
+        request.late,
+      ) and every earlier in needs { earlier < at }
     }
 
     if request.boat_for(need.date) is some(boat) {
       needs_by_boat[boat].push(at)
-    } else if first_sent is some(arrival) and arrival < need.date {
+    } else if first_sent is some(arrival) and has_come(arrival, need.date, request.late) {
       // Fed now, it might take stores that an earlier meal could use, where sent cargo would do.
       stranded.push(at)
     } else {
@@ -67,7 +76,7 @@ pub fn order(request: Request) -> Supply {
   }
 
   for at, boat in request.boats {
-    invariant ledger.needs == request.needs and cases.size == at
+    invariant ledger.needs == request.needs and ledger.late == request.late and cases.size == at
     invariant ledger.lots.size == request.stocks.size + at
       and ledger.lots[..request.stocks.size] == request.stocks
     invariant every earlier in 0..at {
@@ -80,7 +89,8 @@ pub fn order(request: Request) -> Supply {
     }
 
     spec before = ledger
-    while fed < stranded.size and request.needs[stranded[fed]].date <= boat {
+    while fed < stranded.size
+        and not has_come(boat, request.needs[stranded[fed]].date, request.late) {
       invariant ledger.was_drawn_from(before)
 
       ledger.feed(stranded[fed])
@@ -97,10 +107,10 @@ pub fn order(request: Request) -> Supply {
 }
 
 // Says whether these are positions of needs, in order, that a boat's cargo is good for.
-spec fn are_reached(all: [Need], needs: [Size], boat: Date, use_by: Date?) -> Bool {
+spec fn are_reached(all: [Need], needs: [Size], boat: Date, use_by: Date?, late: Int) -> Bool {
   (every at in needs {
     at < all.size
-      and boat < all[at].date
+      and boat.day_number() + late < all[at].date.day_number()
       and (if use_by is some(expiry) { all[at].date <= expiry } else { true })
   })
     and every later in 0..needs.size {
@@ -124,9 +134,10 @@ fn deliver(
 ) -> Nat {
   spec last = (old ledger).lots.size
   require not case.is_zero()
-  proved require are_reached(ledger.needs, needs, boat, use_by)
+  proved require are_reached(ledger.needs, needs, boat, use_by, ledger.late)
 
-  claim ledger.needs == (old ledger).needs
+  claim ledger.late == (old ledger).late
+    and ledger.needs == (old ledger).needs
     and ledger.lots.size == last + 1
     and ledger.lots[..last] == (old ledger).lots
   claim ledger.lots[last].arrives == boat and ledger.lots[last].use_by == use_by
@@ -157,9 +168,9 @@ fn deliver(
 // Returns none if the cargo keeps forever, or until after the calendar ends.
 fn Request.use_by(self, boat: Date) -> Date? { boat.plus_days(try @keeps) }
 
-// Returns the last boat before this date, unless its cargo would have expired by then.
+// Returns the last boat that has come by this date, unless its cargo would have expired by then.
 fn Request.boat_for(self, date: Date) -> Size? {
-  last = try Size.of(@boats.partition_point(boat => boat < date) - 1)
+  last = try Size.of(@boats.partition_point(boat => has_come(boat, date, @late)) - 1)
   if @use_by(@boats[last]) is some(expiry) and expiry < date { none } else { last }
 }
 

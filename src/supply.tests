@@ -6,6 +6,7 @@ import ./helpers { day }
 type Day = Int where 1 <= it <= 9
 type Amount = Int where 1 <= it <= 12
 type Keeps = Int where 1 <= it <= 6
+type Delay = Int where 0 <= it <= 3
 type Entries = List<(Day, Amount)> where it.size <= 6
 
 data Sketch {
@@ -15,6 +16,7 @@ data Sketch {
   boats: List<Day>,
   case: Amount,
   keeps: Keeps?,
+  late: Delay = 0,
 }
 
 fn nat(number: Int) -> Nat { Nat.from_u64(u64(number)) }
@@ -36,6 +38,7 @@ fn Sketch.supply(self) -> Supply {
     boats: @boat_days().map(on => day(on)),
     case: nat(@case),
     keeps: @keeps.map(days => Days(days)),
+    late: @late,
   })
 }
 
@@ -109,6 +112,19 @@ test "cargo that's only good between two meals feeds neither" {
   }.outcome() == ([6], [0, 0])
 }
 
+test "the meals that a late boat may miss order from the boat before" {
+  sketch = Sketch { needs: [(4, 1), (6, 1), (7, 1), (8, 1)], boats: [1, 5], case: 1, keeps: none }
+  expect Sketch { ..sketch, late: 1 }.outcome() == ([2, 2], [0, 0, 0, 0])
+  expect Sketch { ..sketch, late: 2 }.outcome() == ([3, 1], [0, 0, 0, 0])
+  expect Sketch { ..sketch, late: 3 }.outcome() == ([3, 0], [1, 0, 0, 0])
+}
+
+test "food keeps no longer for a boat that may be late" {
+  sketch = Sketch { needs: [(4, 1), (5, 1), (6, 1)], boats: [1], case: 1, keeps: 4, late: 2 }
+  expect sketch.outcome() == ([2], [0, 0, 1])
+  expect Sketch { ..sketch, keeps: 2 }.outcome() == ([0], [1, 1, 1])
+}
+
 // The least that any way of sharing out the food leaves unmet. By Hall's theorem, that's the most
 // by which any set of meals needs more than all the food that's good for one of them.
 fn Sketch.least_unmet(self, cases: [Int]) -> Int {
@@ -125,11 +141,11 @@ fn Sketch.least_unmet(self, cases: [Int]) -> Int {
     }
 
     for (boat, last, amount) in @sent {
-      if chosen.any(need => boat < need.0 <= (last else 9)) { gap -= amount }
+      if chosen.any(need => boat + @late < need.0 <= (last else 9)) { gap -= amount }
     }
 
     for at, boat in @boat_days() {
-      if chosen.any(need => need.0 > boat and need.0 - boat <= (@keeps else 99)) {
+      if chosen.any(need => need.0 > boat + @late and need.0 - boat <= (@keeps else 99)) {
         gap -= cases[at] * @case
       }
     }
@@ -140,13 +156,14 @@ fn Sketch.least_unmet(self, cases: [Int]) -> Int {
   worst
 }
 
-// Feeds the meals by date, a unit at a time, from the lot that's first by its last day, its boat's
-// day and its place. Returns what each meal lacks, and what's left of each lot.
+// Feeds the meals by date, a unit at a time, from the lot that's first by its last day, the last
+// day on which its boat may come, and its place. Returns what each meal lacks, and what's left of
+// each lot.
 fn Sketch.served_by_date(self, cases: [Int]) -> (List<Int>, List<Int>) {
   var lots = @stores.map(((last, amount)) => (Int(last), 0, Int(amount)))
-  for (boat, last, amount) in @sent { lots.push((last else 99, boat, amount)) }
+  for (boat, last, amount) in @sent { lots.push((last else 99, boat + @late, amount)) }
   for at, boat in @boat_days() {
-    lots.push((@keeps.map(days => boat + days) else 99, boat, cases[at] * @case))
+    lots.push((@keeps.map(days => boat + days) else 99, boat + @late, cases[at] * @case))
   }
 
   var unmet = List<Int>()
@@ -203,9 +220,26 @@ fn Sketch.check_sending(self, is_sent: [Bool]) {
   expect marked.outcome() == (others, unmet)
 }
 
+// The orders are those for boats that are moved on by `late` days, unless meals would go short on
+// those orders when the boats come on time and their food expires sooner.
+fn Sketch.check_moving(self) {
+  moved = Sketch {
+    ..self,
+    sent: @sent.filter_map(((boat, last, amount)) => (try Day.of(boat + @late), last, amount)),
+    boats: @boats.filter_map(boat => Day.of(boat + @late)),
+    late: 0,
+  }
+
+  // A boat that's moved past the last day has no meal to carry for.
+  (cases, unmet) = moved.outcome()
+  all_cases = cases + List.filled(@boat_days().size - cases.size, 0)
+  if @keeps is none or @least_unmet(all_cases) == unmet.sum() { expect @outcome().0 == all_cases }
+}
+
 test "meals go short only if they must, and no boat could carry less" (sketch: Sketch) {
   sketch.check_orders()
   Sketch { ..sketch, sent: [] }.check_orders()
+  Sketch { ..sketch, late: 0 }.check_orders()
 }
 
 test "what's used is what expires first, and it's the later meals that go short" (sketch: Sketch) {
@@ -219,11 +253,23 @@ test "sending any of the orders leaves the others as they were" (
   sketch.check_sending(is_sent)
 }
 
+test "allowing for late boats orders what moving them would, where that's safe" (sketch: Sketch) {
+  sketch.check_moving()
+}
+
 // Generated values lean toward the ends of their ranges, where lots and meals seldom overlap.
 test "all of that holds in crowded weeks" {
   var rng = random.new(1)
+  late = each(0, 1, 2)
   for _ in 0..2000 {
-    var sketch = Sketch { needs: [], boats: [], case: 1 + rng.below(4), keeps: 1 + rng.below(4) }
+    var sketch = Sketch {
+      needs: [],
+      boats: [],
+      case: 1 + rng.below(4),
+      keeps: 1 + late + rng.below(4),
+      late,
+    }
+
     for _ in 0..5 { sketch.needs.push((2 + rng.below(8), 1 + rng.below(5))) }
     for _ in 0..2 { sketch.stores.push((1 + rng.below(9), 1 + rng.below(6))) }
     for _ in 0..3 {
@@ -233,6 +279,7 @@ test "all of that holds in crowded weeks" {
 
     sketch.check_orders()
     sketch.check_use()
+    sketch.check_moving()
     sketch.check_sending(List.filled_by(10, _ => rng.below(2) == 0))
   }
 }
