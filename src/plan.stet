@@ -7,7 +7,7 @@ import ./amounts
 import ./catalog { Case, Catalog, ItemId, name_key }
 import ./cookbook { Cookbook }
 import ./fraction { Fraction }
-import ./ledger { Draw, Label, Lot, drawn_as, held_as }
+import ./ledger { Draw, Label, Lateness, Lot, drawn_as, has_come, held_as }
 import ./meals { Meal }
 import ./problems { Problem }
 import ./provisions { Provision, Want }
@@ -41,6 +41,7 @@ pub data Service { meal: Meal, pulls: List<Pull> = [] }
 // Services and orders are by date, and their pulls and lines are by the food's name. The orders
 // are those of the open boats. The cargo is that of the sent ones, by date and then by row.
 pub type Plan {
+  pub readonly late: Lateness,
   pub readonly foods: Catalog,
   pub readonly book: Cookbook,
   pub readonly stores: List<Stock>,
@@ -84,6 +85,7 @@ pub type Plan {
 
 // A plan that's being filled in, one food at a time. `left` is what the meals leave of each stock.
 type Draft {
+  late: Lateness,
   services: List<Service>,
   orders: List<Order>,
   left: List<Fraction>,
@@ -94,7 +96,7 @@ pub data Shortage { meal: Size, food: Text, missing: Measure }
 
 pub type Refusal = mistakes(List<Problem>) | shortages(List<Text>)
 
-pub fn make(sources: Sources) -> Plan {
+pub fn make(sources: Sources, late: Lateness = 0) -> Plan {
   var mistakes = List<Problem>()
   foods = catalog.read_catalog(sources.catalog, edit mistakes)
   menu = schedule.read_menu(sources.menu, edit mistakes)
@@ -111,7 +113,7 @@ pub fn make(sources: Sources) -> Plan {
   scaled = meals.scale(book, crew, edit mistakes)
   if not mistakes.is_empty() { fail Refusal.mistakes(mistakes) }
 
-  Plan(foods, book, scaled, stores, boats, cargo)
+  Plan(foods, book, scaled, stores, boats, cargo, late)
 }
 
 fn Plan.new(
@@ -121,6 +123,7 @@ fn Plan.new(
   stores: [Stock],
   boats: [Boat],
   cargo: [Cargo],
+  late: Lateness,
 ) -> Plan {
   proved require book.is_complete(foods)
   proved require every stock in stores { stock.arrives is none }
@@ -144,6 +147,7 @@ fn Plan.new(
   stocks = stores + cargo.map(row => row.stock)
   open_boats = boats.filter(boat => boat.sent is none)
   var draft = Draft {
+    late,
     services: [],
     orders: open_boats.map(boat => Order { boat }),
     left: stocks.map(stock => stock.amount),
@@ -190,6 +194,7 @@ fn Plan.new(
   }
 
   Plan {
+    late,
     foods,
     book,
     stores: copy stores,
@@ -263,7 +268,7 @@ fn Draft.provide(edit self, item: ItemId, foods: Catalog, wants: [Want], stocks:
   :bought(case) = foods.items[item].supply else panic("a meal only needs what's bought")
   boat_dates = @orders.map(order => order.boat.date)
   provision =
-    provisions.provide(wants, stocks.filter(stock => stock.item == item), boat_dates, case)
+    provisions.provide(wants, stocks.filter(stock => stock.item == item), boat_dates, case, @late)
   record_pulls(edit @services, item, case, wants, provision)
   record_lines(edit @orders, item, case, provision)
   record_left(edit @left, item, stocks, provision)
@@ -353,6 +358,7 @@ fn record_left(edit left: List<Fraction>, item: ItemId, stocks: [Stock], provisi
 fn Draft.explain(self, shortage: Shortage, boats: [Boat]) -> Text {
   meal = @services[shortage.meal].meal
   reason = match boats.last_where(boat => boat.date < meal.date) {
+    some(boat) if not has_come(boat.date, meal.date, @late) => "the boat of {boat.date} may be late"
     some(boat) if boat.sent is none => "it won't keep from the boat of {boat.date}"
     some(boat) => "the order for the boat of {boat.date} is already sent"
     none => "no boat comes before that day"

@@ -36,6 +36,38 @@ test "every shortage is explained, and there's no plan" {
   ])
 }
 
+test "a shortage in the days after a boat's date names the last boat that may be late" {
+  sources = porridge([1, 2, 3, 4, 5, 6, 7], "Oats,99 kg,forever", [1, 2], milk: "Milk,12 l,4,")
+  expect make(sources, late: 3) fails Refusal.shortages([
+    "2027-03-01 Breakfast is short of Milk by 10 l: no boat comes before that day",
+    "2027-03-02 Breakfast is short of Milk by 10 l: the boat of 2027-03-01 may be late",
+    "2027-03-03 Breakfast is short of Milk by 10 l: the boat of 2027-03-02 may be late",
+    "2027-03-04 Breakfast is short of Milk by 10 l: the boat of 2027-03-02 may be late",
+    "2027-03-07 Breakfast is short of Milk by 10 l: it won't keep from the boat of 2027-03-02",
+  ])
+}
+
+// Moving the boat to day 3 would feed these meals, with milk that's off if it comes on day 1.
+test "a boat that may be late may also be on time, so its food keeps no longer" {
+  expect make(porridge([4, 5], "", [1]), late: 2) fails Refusal.shortages([
+    "2027-03-05 Breakfast is short of Milk by 10 l: it won't keep from the boat of 2027-03-01",
+  ])
+  expect make(porridge([4], "", [1]), late: 2).orders[0].lines[0].use_by == day(4)
+}
+
+test "a boat may be late past the calendar's end" {
+  sources = sources_of(
+    recipe_text("Porridge", "4", ["400|g|Oats"]),
+    "Oats,25 kg,forever,",
+    "9999-12-31,Breakfast,Porridge",
+    "9999-12-31,40",
+    "",
+    "9999-11-30,Skua\n9999-12-30,Tern",
+  )
+
+  expect make(sources, late: 30).orders.map(order => order.lines.size) == [1, 0]
+}
+
 test "milk that's bought by weight needs a density" {
   expect make(porridge([2], "", [1], milk: "Milk,10 kg,3,")) fails :mistakes([_])
   expect "{make(porridge([2], "", [1], milk: "Milk,10 kg,3,1.03 g/ml")).orders[0].lines[0].cases}"
@@ -49,6 +81,7 @@ test "a shelf life that outlasts the calendar is forever" {
 
 type Day = Int where 1 <= it <= 9
 type Keeps = Int where 1 <= it <= 9
+type Delay = Int where 0 <= it <= 3
 
 // This judges the finished plan by the test's own numbers, without the ledger.
 test "each meal's milk is in date, adds up, and was ordered or in stores" (
@@ -56,12 +89,14 @@ test "each meal's milk is in date, adds up, and was ordered or in stores" (
   boats: Set<Day>,
   stores: Map<Day, u8>,
   keeps: Keeps,
+  delay: Delay,
 ) {
+  late = each(0, Int(delay))
   rows = stores.map((last, litres) => "Milk,{litres} l,{day(last)}\n").join("")
   sources = porridge(days.keys(), "Oats,99 kg,forever\n{rows}", boats.keys(), "Milk,7/3 l,{keeps},")
-  plan = make(sources) catch refusal {
+  plan = make(sources, late) catch refusal {
     expect refusal is :shortages(_)
-    expect days.any(on => not boats.any(boat => boat < on <= boat + keeps))
+    expect days.any(on => not boats.any(boat => boat + late < on <= boat + keeps))
     return
   }
 
@@ -79,7 +114,7 @@ test "each meal's milk is in date, adds up, and was ordered or in stores" (
   for service in plan.services {
     var total = fraction.of(0)
     for pull in service.pulls.filter(pull => pull.measure.unit is :litre) {
-      if pull.arrives is some(arrival) { expect arrival < service.meal.date }
+      if pull.arrives is some(arrival) { expect day(arrival.day + late) < service.meal.date }
       expect pull.use_by is some(expiry) and service.meal.date <= expiry
       total = total.plus(pull.measure.amount)
       edit so_far = taken.get_or_insert((pull.arrives, pull.use_by), fraction.of(0))

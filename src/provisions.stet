@@ -6,7 +6,7 @@ import big { Nat }
 import time { Date }
 import ./catalog { Case }
 import ./fraction { Fraction }
-import ./ledger { Ledger, Lot, Need }
+import ./ledger { Lateness, Ledger, Lot, Need }
 import ./schedule { Stock }
 import ./supply { Request, Supply }
 
@@ -53,11 +53,18 @@ pub spec fn Provision.opens_every_case(self, case: Case) -> Bool {
   }
 }
 
-pub fn provide(wants: [Want], stocks: [Stock], boats: [Date], case: Case) -> Provision {
+pub fn provide(
+  wants: [Want],
+  stocks: [Stock],
+  boats: [Date],
+  case: Case,
+  late: Lateness = 0,
+) -> Provision {
   proved require wants.map(want => want.date).is_sorted() and boats.is_sorted()
   claim result.has_needs(wants)
   claim result.has_lots(stocks, boats, case)
   claim result.opens_every_case(case)
+  claim result.supply.ledger.late == late
 
   amounts = wants.map(want => want.amount) + stocks.map(stock => stock.amount) + [case.amount]
   per_unit = common_denominator(amounts)
@@ -73,6 +80,7 @@ pub fn provide(wants: [Want], stocks: [Stock], boats: [Date], case: Case) -> Pro
     boats: copy boats,
     case: in_grains(case.amount, per_unit),
     keeps: case.keeps,
+    late,
   }
 
   Provision { grains_per_unit: per_unit, supply: supply.order(request) }
