@@ -2,6 +2,7 @@ import cli
 import io
 import printf
 import ./inputs
+import ./ledger { Lateness }
 import ./orders
 import ./output
 import ./plan { Refusal }
@@ -14,10 +15,11 @@ const exit_not_saved = 3
 data Options {
   // holds recipes/, catalog.csv, menu.csv, crew.csv, stores.csv, boats.csv and sent/
   folder: cli.File,
-  out: cli.File,  // the folder to write, which replaces an earlier plan
+  out: cli.File,       // the folder to write, which replaces an earlier plan
+  late: Lateness = 0,  // allow for boats that come up to N days late
 }
 
-Options is cli.Cli { folder as "FOLDER", out as "OUT" }
+Options is cli.Cli { folder as "FOLDER", out as "OUT", late as "--late N" }
 
 fn report(exit_code: u8, lines: [Text]) -> u8 {
   for line in lines {
@@ -61,7 +63,7 @@ fn main() -> u8 {
     return report(exit_bad_input, [e.unquoted()])
   }
 
-  made = plan.make(sources) catch refusal { return refuse(refusal) }
+  made = plan.make(sources, options.late) catch refusal { return refuse(refusal) }
   output.save(made, options.out.path(), options.folder.path()) catch e {
     reason = match e {
       output.ForeignFile(file) => "it holds {file.name}, which isn't part of a plan"

@@ -372,6 +372,100 @@ test "each sent boat has to name a file of its own in sent/" with scenarios {
   })
 }
 
+// Bread for 100 on each of these days, with Skua on day 1 and Tern on day 5.
+fn write_bread_days(days: [Int], tern_sent: Str = "") {
+  write_lunches(days.map(on => (on, 100, "Bread")), [
+    "2027-03-01,Skua,",
+    "2027-03-05,Tern,{tern_sent}",
+  ])
+}
+
+// The summary of four meals, whose boats each carry one food or none.
+fn late_summary(allowance: Str?, skua: Int, tern: Int) -> CommandResult {
+  second = if allowance is some(days) { "Allows for boats up to {days} late.\n" } else { "" }
+  printed([
+    "Planned 4 meals.\n{second}",
+    "Date        Boat  Foods  Cases",
+    "2027-03-01  Skua      {min(skua, 1)}      {skua}",
+    "2027-03-05  Tern      {min(tern, 1)}      {tern}",
+  ])
+}
+
+test "with --late, an earlier boat carries for the days that the next may miss" with scenarios {
+  with_galley(() => {
+    write_bread_days([4, 6, 7, 8])
+    expect run_command("in out") == late_summary(none, 1, 3)
+    expect run_command("--late 0 in out") == late_summary(none, 1, 3)
+    expect run_command("--late 1 in out") == late_summary("1 day", 2, 2)
+    expect run_command("--late 2 in out") == late_summary("2 days", 3, 1)
+    expect read_file("out/galley-summary.txt") == late_summary("2 days", 3, 1).stdout
+  })
+}
+
+test "with --late, the orders and the sheets keep the dates in boats.csv" with scenarios {
+  with_galley(() => {
+    write_lunches(
+      [3, 4, 7, 8].map(on => (on, 100, "Custard")),
+      ["2027-03-01,Skua,", "2027-03-05,Tern,"],
+      milk_keeps: 10,
+    )
+    write_table("stores", "ingredient,amount,use_by", ["Milk,25 l,2027-03-04"])
+    expect run_command("--late 2 in out") == late_summary("2 days", 3, 2)
+    expect read_order(5)?.ends_with("\n2027-03-05,Tern,Milk,2,12 l,2027-03-15\r\n") == true
+    expect read_order(7) is none
+    expect read_file("out/kitchen-2027-03-08.txt")
+        ?.contains("19 l  Milk  from boat of 2027-03-05, use by 2027-03-15")
+      == true
+  })
+}
+
+test "a sent boat may be late too" with scenarios {
+  with_galley(() => {
+    write_bread_days([4, 6, 7, 8], tern_sent: "a.csv")
+    write_sent("a", ["Flour,3,10 kg,forever"])
+    expect run_command("--late 2 in out") == printed([
+      "Planned 4 meals.",
+      "Allows for boats up to 2 days late.\n",
+      "Date        Boat         Foods  Cases",
+      "2027-03-01  Skua             1      3",
+      "2027-03-05  Tern (sent)      1      3\n",
+      "Sent, but never opened:",
+      "2027-03-05 Tern: 2 x 10 kg Flour",
+    ])
+  })
+}
+
+test "a shortage says so if a boat may be late, whether it's open or sent" with scenarios {
+  with_galley(() => {
+    write_bread_days([3, 4, 6, 7, 8])
+    write_table("boats", "date,boat,sent", [
+      "2027-03-01,Skua,{each("", "a.csv")}",
+      "2027-03-05,Tern,",
+    ])
+    write_sent("a", ["Flour,9,10 kg,forever"])
+    expect run_command("--late 2 in out") == refusal(1, [
+      "2027-03-03 Lunch is short of Flour by 10 kg: the boat of 2027-03-01 may be late",
+      "nothing was written: change the menu, the stores or the boats",
+    ])
+    expect read_file("out/galley-summary.txt") is none
+  })
+}
+
+test "--late takes a whole number from 0 to 30" with scenarios {
+  with_galley(() => {
+    write_bread_days([4, 6, 7, 8])
+    write_table("stores", "ingredient,amount,use_by", ["Flour,40 kg,forever"])
+    for days in ["31", "-1", "1.5", "two", "2d", "99999999999999999999", ""] {
+      run = run_command("in out --late {days}")
+      expect run.exit_code == 2 and run.stdout == "" and run.stderr.contains("--late")
+      expect read_file("out/galley-summary.txt") is none
+    }
+
+    expect run_command("--late 30 in out") == late_summary("30 days", 0, 0)
+    expect run_command("--help").stdout.contains("--late N")
+  })
+}
+
 test "reads Latin-1, and UTF-8 with a byte-order mark" with scenarios {
   with_galley(() => {
     text = recipe_text("Porridge", "4", ["1|l|Crème"])
@@ -582,16 +676,22 @@ fn read_sheet(on: Int) -> List<Taken> {
   rows
 }
 
+fn run_late(late: Int) -> CommandResult {
+  run_command(if late == 0 { "in out" } else { "--late {late} in out" })
+}
+
 // This covers what the claims on a Plan don't: reading, scaling and the files that are written.
 test "the saved sheets and orders feed the menu" (galley: Galley) with scenarios {
   scenarios.run(main, autostart: false, () => {
     galley.write()
-    exit_code = run_command("in out").exit_code
+    late = each(0, 1)
+    exit_code = run_late(late).exit_code
     if exit_code != 0 {
       expect exit_code == 1 and galley.menu.any(((on, _, dish)) => {
         [0, 1, 2].any(food => {
           galley.per_batch(dish, food) > 0
-            and not galley.boat_days().any(boat => boat < on <= boat + galley.foods[food].keeps)
+            and not galley.boat_days()
+              .any(boat => boat + late < on <= boat + galley.foods[food].keeps)
         })
       })
 
@@ -602,6 +702,7 @@ test "the saved sheets and orders feed the menu" (galley: Galley) with scenarios
     for row in taken {
       expect (row.boat else 0) < row.on <= row.use_by
       if row.boat is some(boat) {
+        expect boat + late < row.on
         expect galley.boat_days().has(boat) and row.use_by == boat + galley.foods[row.food].keeps
       }
     }
@@ -664,10 +765,11 @@ test "marking a plan's own orders as sent leaves the others as they were" (
 ) with scenarios {
   scenarios.run(main, autostart: false, () => {
     galley.write()
-    if run_command("in out").exit_code != 0 { return }
+    late = each(0, 1)
+    if run_late(late).exit_code != 0 { return }
     expected = galley.boat_days().map(on => if is_sent[on] { none } else { read_order(on) })
     galley.send(galley.boat_days().filter(on => is_sent[on]))
-    run = run_command("in out")
+    run = run_late(late)
     expect run.exit_code == 0 and not run.stdout.contains("never opened")
     expect galley.boat_days().map(read_order) == expected
   })

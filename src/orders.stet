@@ -32,6 +32,10 @@ pub fn order_form(plan: Plan, order: Order) -> Text {
 
 pub fn summary(plan: Plan) -> Text {
   var text = "Planned {plan.services.size.with_noun("meal", "meals")}.\n"
+  if plan.late > 0 {
+    text.add("Allows for boats up to {plan.late.with_noun("day", "days")} late.\n")
+  }
+
   boats = plan.orders.map(order_row) + plan.sent_boats.map(boat => sent_row(plan, boat))
   if not boats.is_empty() {
     rows: List<List<Text>> = [["Date", "Boat", "Foods", "Cases"]]

@@ -39,6 +39,11 @@ expect_text plan/order-2027-03-01.csv 'Skua,Rolled oats,2,5 kg,2027-03-31'
 expect_text plan/kitchen-2027-03-02.txt '6.1 kg  Rolled oats'
 expect_exit 0 "$PROGRAM" in/ plan/
 
+expect_exit 1 "$PROGRAM" --late 1 in plan
+expect_text err 'the boat of 2027-03-01 may be late'
+expect_exit 2 "$PROGRAM" --late 31 in refused
+test ! -e refused
+
 expect_exit 3 "$PROGRAM" in .
 expect_text err "isn't part of a plan"
 
