@@ -1,7 +1,7 @@
 #!/usr/bin/env python3
 # Plans a year for a large platform with the built program, $PROGRAM, and then follows the orders
-# day by day in Python's own fractions. Then it marks half of them as sent, and plans again. It runs
-# in an empty folder.
+# day by day in Python's own fractions. Then it marks half of them as sent, and plans again, with and
+# without late boats. It runs in an empty folder.
 import csv
 import os
 import random
@@ -40,6 +40,12 @@ def write_table(name, header, rows):
         csv.writer(file).writerows([header.split(), *rows])
 
 
+def write_catalog(shelf_lives):
+    write_table("catalog", "ingredient case keeps density",
+                [(f"Food {n}", f"{case_kg[n]} kg", shelf_lives[n], f"{grams_per_litre[n]} g/l")
+                 for n in range(FOODS)])
+
+
 os.makedirs("in/recipes")
 with open("in/recipes/all.mmf", "w") as file:
     for n in range(RECIPES):
@@ -48,9 +54,7 @@ with open("in/recipes/all.mmf", "w") as file:
         file.writelines(f"{q:>7} {u:2} Food\n{'':11}-{food}\n" for q, u, food in foods[n])
         file.writelines(f"{1:7} c  Recipe {basic}\n" for basic in basics[n])
         file.write("\n  Cook it.\nMMMMM\n")
-write_table("catalog", "ingredient case keeps density",
-            [(f"Food {n}", f"{case_kg[n]} kg", keeps[n], f"{grams_per_litre[n]} g/l")
-             for n in range(FOODS)])
+write_catalog(keeps)
 write_table("menu", "date meal recipe per_head",
             [(day, meal, f"Recipe {n}", "1/3") for day, meal, n in menu])
 write_table("crew", "date heads", crew.items())
@@ -59,9 +63,10 @@ write_table("stores", "ingredient amount use_by",
             [(f"Food {n}", f"{kg} kg", last) for n, (kg, last) in enumerate(stores)])
 
 
-def plan(out):
+def plan(out, *options):
     started = time.monotonic()
-    subprocess.run([os.environ["PROGRAM"], "in", out], check=True, stdout=subprocess.DEVNULL)
+    subprocess.run([os.environ["PROGRAM"], *options, "in", out], check=True,
+                   stdout=subprocess.DEVNULL)
     print(f"planned in {time.monotonic() - started:.1f} s")
 
 
@@ -128,3 +133,13 @@ for boat in boats:
         assert not after.exists(), f"{boat} is sent, but has an order"
     else:
         assert after.read_bytes() == before.read_bytes(), f"the order for {boat} has changed"
+
+# Boats that are due 30 days sooner, with food that keeps 30 days longer, are good for just the same
+# meals if they may be 30 days late. So only the date on each order changes.
+due = {boat: boat - timedelta(30) for boat in boats}
+write_catalog([life + 30 for life in keeps])
+write_table("boats", "date boat sent", [(due[day], "Skua", sent.get(day, "")) for day in boats])
+plan("late", "--late", "30")
+for boat in boats[::2]:
+    expected = Path(f"out/order-{boat}.csv").read_text().replace(f"{boat},Skua", f"{due[boat]},Skua")
+    assert Path(f"late/order-{due[boat]}.csv").read_text() == expected, f"{boat} differs when late"
