@@ -92,6 +92,8 @@ pub spec fn Ledger.was_drawn_from(self, was: Ledger) -> Bool {
 
 // Boats have no times, so cargo isn't relied on until the day after the last on which it may come.
 pub fn has_come(boat: Date, date: Date, late: Lateness) -> Bool {
+  claim result == (boat.day_number() + late < date.day_number())
+
   // Comparing dates is quicker than counting the days between them.
   boat < date and (late == 0 or date.day_number() - boat.day_number() > late)
 }

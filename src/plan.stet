@@ -56,8 +56,9 @@ pub type Plan {
   // No recipe that's used has a mistake, and none of the ingredients that were read is left out.
   claim @book.is_complete(@foods)
 
-  // No meal takes out food that arrives on its day or after, or that expires before it.
-  claim are_in_date(@services)
+  // No meal takes out food that arrives on its day or after, or that expires before it, whether its
+  // boat is on time or up to `late` days late.
+  claim are_in_date(@services, 0) and are_in_date(@services, @late)
 
   // What a meal takes out of each food adds up to exactly what it needs, so nothing is unmet.
   claim every item: ItemId { is_fed(@services, item) }
@@ -97,6 +98,8 @@ pub data Shortage { meal: Size, food: Text, missing: Measure }
 pub type Refusal = mistakes(List<Problem>) | shortages(List<Text>)
 
 pub fn make(sources: Sources, late: Lateness = 0) -> Plan {
+  claim if succeeds { result.late == late }
+
   var mistakes = List<Problem>()
   foods = catalog.read_catalog(sources.catalog, edit mistakes)
   menu = schedule.read_menu(sources.menu, edit mistakes)
@@ -131,7 +134,7 @@ fn Plan.new(
   proved require scaled.map(meal => meal.date).is_sorted()
     and boats.map(boat => boat.date).is_sorted()
 
-  // The plan is for all of these meals, stores, boats and cargo.
+  // The plan is for all of these meals, stores, boats and cargo, and allows for that much lateness.
   claim if succeeds {
     result.services.size == (old scaled).size
       and every at, service in result.services { identical(service.meal, (old scaled)[at]) }
@@ -142,6 +145,7 @@ fn Plan.new(
       and result.orders.map(order => order.boat) == boats.filter(boat => boat.sent is none)
       and result.sent_boats == boats.filter(boat => boat.sent is not none)
       and result.cargo == cargo
+      and result.late == late
   }
 
   stocks = stores + cargo.map(row => row.stock)
@@ -159,7 +163,9 @@ fn Plan.new(
   spec blank = draft
   prove blank.is_by_date()
   for at, id in ids {
-    invariant are_in_date(draft.services) and follow_catalog(draft.orders, foods)
+    invariant draft.late == late
+      and are_in_date(draft.services, late)
+      and follow_catalog(draft.orders, foods)
     invariant every item: ItemId {
       if not ids[..at].has(item) { draft.is_without(item) }
     }
@@ -262,7 +268,8 @@ fn Draft.provide(edit self, item: ItemId, foods: Catalog, wants: [Want], stocks:
   claim if are_in_case_units(old @services, foods) { are_in_case_units(@services, foods) }
   claim if @shortages.is_empty() { (old @shortages).is_empty() and is_fed(@services, item) }
   claim have_same_meals(@services, old @services) and have_same_boats(@orders, old @orders)
-  claim if are_in_date(old @services) { are_in_date(@services) }
+  claim @late == old @late
+  claim if are_in_date(old @services, @late) { are_in_date(@services, @late) }
   claim if follow_catalog(old @orders, foods) { follow_catalog(@orders, foods) }
 
   :bought(case) = foods.items[item].supply else panic("a meal only needs what's bought")
@@ -309,9 +316,10 @@ fn record_pulls(
   wants: [Want],
   provision: Provision,
 ) {
+  spec late = provision.supply.ledger.late
   proved require are_dated(wants, services) and provision.has_needs(wants)
   claim gained_draws(services, old services, item, wants, provision, provision.supply.ledger.draws)
-  claim if are_in_date(old services) { are_in_date(services) }
+  claim if are_in_date(old services, late) { are_in_date(services, late) }
   claim every at, service in services {
     every added in (old services)[at].pulls.size..service.pulls.size {
       service.pulls[added].measure.unit == case.unit

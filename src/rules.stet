@@ -9,11 +9,14 @@ import ./ledger { Label }
 import ./plan { Order, Service }
 import ./schedule { Stock }
 
-pub spec fn are_in_date(services: [Service]) -> Bool {
+pub spec fn are_in_date(services: [Service], late: Int) -> Bool {
   every service in services {
     every pull in service.pulls {
-      (if pull.arrives is some(arrival) { arrival < service.meal.date } else { true })
-        and (if pull.use_by is some(expiry) { service.meal.date <= expiry } else { true })
+      (if pull.arrives is some(arrival) {
+        arrival.day_number() + late < service.meal.date.day_number()
+      } else {
+        true
+      }) and (if pull.use_by is some(expiry) { service.meal.date <= expiry } else { true })
     }
   }
 }
