@@ -72,25 +72,34 @@ A sent boat gets no order file, and sent/ can't be the output folder. The summar
     Sent, but never opened:
     2027-03-03 Skua: 2 x 12 l Milk, use by 2027-03-08
 
+## Allowing for late boats
+    galley --late 2 FOLDER OUT
+
+`--late N` plans for every boat, open or sent, to come on its date or up to N days after it. N is a whole number from 0 to 30, and anything else is refused with exit code 2. With `--late 2`, cargo from the boat of 5 March is first used on 8 March, and the meals of 6 and 7 March are fed from the stores or an earlier boat. If they can't be, the shortage says "the boat of 2027-03-05 may be late".
+
+Every boat's date is shown as it is in boats.csv, and the summary adds "Allows for boats up to 2 days late."
+
+The cases are those that you'd get by moving every boat's date on by N days, except that **food keeps no longer for it,** since the boat may be on time. Milk that keeps 4 days from the boat of 5 March is only used on 8 and 9 March, and food that keeps N days or less is never ordered.
+
 ## Limits
 - Nothing in a note or a direction is ordered. "Salt, pepper" orders only salt, "Butter; plus 2 tb for the tin" leaves out the 2 tb, and "Topping: 2 Eggs" orders no eggs.
 - "1 Roll" is a whole batch unless the yield counts pieces.
 - Stores are only what's already on board. Galley can't tell if they include the cargo of a boat that's still listed.
 
 ## How it orders
-Cargo can be used from the day after its boat through its last day. A meal orders from the last open boat before it, and food that expires first is used first: on a tie the stores, then the earlier boat, then the earlier row. Stores and sent cargo are kept back for meals that no open boat can reach, so follow each sheet's "Take out" list. Each open boat in turn carries the fewest cases that will do, counting the stores and all sent cargo, even what comes after it. [NOTES.md](NOTES.md) has the finer rules.
+Cargo can be used from the day after its boat, or N days after that with `--late N`, through its last day. A meal orders from the last open boat whose cargo has come by then, and food that expires first is used first: on a tie the stores, then the earlier boat, then the earlier row. Stores and sent cargo are kept back for meals that no open boat can reach, so follow each sheet's "Take out" list. Each open boat in turn carries the fewest cases that will do, counting the stores and all sent cargo, even what comes after it. [NOTES.md](NOTES.md) has the finer rules.
 
 ## What's proved and what's tested
 The numbers are those of the rules in [NOTES.md](NOTES.md).
 
 Proved of every plan, by the claims on `Plan` in src/plan.stet:
-- No meal takes out food that arrives on its day or later, or that expires before it (1).
+- No meal takes out food that arrives on its day or later, or that expires before it (1). With `--late N`, none takes anything from a boat until more than N days after that boat's date (13).
 - What a meal takes out of each food adds up to exactly the amount that was worked out for it. So there's no plan if a meal would go short (2).
 - The meals take no more from a boat than is on that boat's order, open or sent, and no more from the stores than they hold, with the same use-by dates (1, 2, 10).
 - Each sent row is exactly its cases, and arrives on the date of a sent boat (10).
 - An open boat's order is for the catalog's cases, with use-by dates that count from its own boat. Less than one case of each line goes unused, so its cases are what the meals take from that boat, rounded up once (3, part of 6).
 
-Those proofs begin with each meal's needs, the stores, the boats, the sent rows and the catalog as they were read. They end at the plan in memory, before it's written as text. They tell boats apart by date, and that no two share one is only tested.
+Those proofs begin with each meal's needs, the stores, the boats, the sent rows, the catalog and `--late` as they were read. They end at the plan in memory, before it's written as text. They tell boats apart by date, and that no two share one is only tested.
 
 Also proved:
 - Adding, multiplying and dividing fractions is exact. That a common factor divides evenly is checked on every call (3).
@@ -107,11 +116,13 @@ Only tested:
 - Amounts per serving (`x`), how many batches a dish or any other nested line comes to, and that a number up to 1 is accepted (2, 3, 9).
 - Expanding nested recipes, and scaling them to the crew. These are compared with plain models (2, 3, 5).
 - That a mistake in any file stops the plan, and that no meal is dropped between the cookbook and the plan (2, 5).
-- That a meal goes short only if it must, and that no open boat could carry a case less if the meals used other food. These are compared with an exhaustive model on small cases, with and without sent cargo (6). No proof says that a plan is ever made.
+- That a meal goes short only if it must, and that no open boat could carry a case less if the meals used other food. These are compared with an exhaustive model on small cases, with and without sent cargo and late boats (6). No proof says that a plan is ever made.
 - Which food is used first, and which sent cases are never opened. These are compared with plain models.
 - That marking a plan's own orders as sent leaves the others as they were, on generated galleys and on the year below (11).
+- That `--late` orders what moving the boats would, wherever that relies on no expired food, and that 0 changes nothing (14).
+- The reason that's given for a shortage.
 - That sent/ is refused as the output folder (7).
 - Writing the plan as sheets and orders. The saved files of generated galleys are read back, and compared with a model.
 - Which names are a plan's, that a crash or a second run leaves one whole plan, and that a file which is added while the sheets are written is kept (7). One that's added after that, just before the swap, is lost.
 
-test/year.py plans a year of 2,000 recipes and 600 foods, which takes 6 to 15 seconds and about 360 MB, and checks every order by separate arithmetic. Planning it again with every other boat sent takes about as long.
+test/year.py plans a year of 2,000 recipes and 600 foods, which takes 6 to 15 seconds and about 360 MB, and checks every order by separate arithmetic. Planning it again with every other boat sent takes about as long, with or without `--late 30`.
