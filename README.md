@@ -95,28 +95,29 @@ The numbers are those of the rules in [NOTES.md](NOTES.md).
 Proved of every plan, by the claims on `Plan` in src/plan.stet:
 - No meal takes out food that arrives on its day or later, or that expires before it (1). With `--late N`, none takes anything from a boat until more than N days after that boat's date (13).
 - What a meal takes out of each food adds up to exactly the amount that was worked out for it. So there's no plan if a meal would go short (2).
-- The meals take no more from a boat than is on that boat's order, open or sent, and no more from the stores than they hold, with the same use-by dates (1, 2, 10).
-- Each sent row is exactly its cases, and arrives on the date of a sent boat (10).
-- An open boat's order is for the catalog's cases, with use-by dates that count from its own boat. Less than one case of each line goes unused, so its cases are what the meals take from that boat, rounded up once (3, part of 6).
+- The meals take no more than the stores hold, or than is on each boat's order, open or sent. What they take keeps its own use-by date (1, 2, 10).
+- Each row of a sent order brings exactly its cases, on the date of a sent boat (10).
+- An open boat's order is for the catalog's cases, with use-by dates that count from that boat's date. It's what the meals take from that boat, rounded up once to whole cases (3, part of 6).
 
-Those proofs begin with each meal's needs, the stores, the boats, the sent rows, the catalog and `--late` as they were read. They end at the plan in memory, before it's written as text. They tell boats apart by date, and that no two share one is only tested.
+Those proofs cover the planner alone. They begin with what it's given: each meal's needs, the stores, the boats, the sent rows, the catalog and the days allowed for late boats. They end before the plan is written as sheets and orders. It's only tested that the planner is given what your files and `--late` say, and that no two boats share a date. No proof says that a plan is made whenever one is possible.
 
 Also proved:
-- Adding, multiplying and dividing fractions is exact. That a common factor divides evenly is checked on every call (3).
-- A unit conversion gives exactly the same amount of food, by the table of units and that food's density and piece sizes (3). It refuses to go between weight and volume without a density, even by way of a piece, and a catalog row's density is only read from a cell that has one (4).
-- Unless a mistake is reported, each dish is linked to a recipe, and each ingredient that was read of a linked recipe is accounted for. A bought amount is the exact conversion of the quantity that was read, unless its unit is `x`, and an ingredient that has a quantity is only passed over if it was matched to a food on tap (3, 5).
-- A sent row's case is the exact conversion of the one that was read (3, 4).
-- When a line with a number and no unit is linked to a recipe whose yield doesn't count pieces, it comes to exactly that share of a batch, and never to more than one (9). Reading the number and finding the recipe's yield are only tested.
-- The command only writes to disk by saving a plan that it made, and once it has begun to read the files, it only exits with 0 if that plan was saved. The output folder is only replaced after it was found missing, empty, or holding a summary and only files with a plan's kind of name (7).
+- Adding, multiplying and dividing fractions is exact. That reducing one leaves no remainder is checked on every call (3).
+- A unit conversion gives exactly the same amount of food, by the table of units and that food's density and piece sizes (3). It refuses to go between weight and volume without a density, even by way of a piece, and a food has no density if its cell in the catalog is empty (4).
+- Unless a mistake is reported, each dish has a recipe, and each line that was read as one of its ingredients is kept, in nested recipes too. One with a quantity is matched to a bought food, a recipe or a food on tap (5). That it's the right one is only tested.
+- A bought ingredient's quantity is converted exactly, unless its unit is `x`. So is the size of a sent row's case (3, 4).
+- A number with no unit is exactly that share of a nested recipe's batch, and never more than one batch, unless the recipe's yield was read as pieces (9). Reading the number and the yield is only tested. Most words that aren't units count as pieces, so a yield of `2 pans (24 rolls)` makes "6 Rolls" three batches.
+- The command only writes to disk by saving a plan that it made. Once it has begun to read the files, it only exits with 0 if that plan was saved.
+- The output folder is only replaced after it was found missing, empty, or holding a summary and only files that are named like a plan's (7).
 
 Only tested:
-- Reading the files, giving each sent file to its own boat and no other, the sizes in the table of units, and matching each name to the right food or recipe. That includes telling ingredients from notes and directions, which goes by rules of thumb: sample lines are moved through the columns, and have to be read or reported each time (5).
+- Reading the files and `--late`, giving each sent file to its own boat and no other, the sizes in the table of units, and matching each name to the right food or recipe. That includes telling ingredients from notes and directions, which goes by rules of thumb: sample lines are moved through the columns, and have to be read or reported each time (5).
 - That a line is reported just when its note turns its name into another. Generated catalogs and lines are compared with a plain model (8).
 - That a direction which opens by measuring a food that its recipe lacks is reported, and that other directions aren't (5).
 - Amounts per serving (`x`), how many batches a dish or any other nested line comes to, and that a number up to 1 is accepted (2, 3, 9).
 - Expanding nested recipes, and scaling them to the crew. These are compared with plain models (2, 3, 5).
 - That a mistake in any file stops the plan, and that no meal is dropped between the cookbook and the plan (2, 5).
-- That a meal goes short only if it must, and that no open boat could carry a case less if the meals used other food. These are compared with an exhaustive model on small cases, with and without sent cargo and late boats (6). No proof says that a plan is ever made.
+- That a meal goes short only if it must, and that no open boat could carry a case less if the meals used other food. These are compared with an exhaustive model on small cases, with and without sent cargo and late boats (6).
 - Which food is used first, and which sent cases are never opened. These are compared with plain models.
 - That marking a plan's own orders as sent leaves the others as they were, on generated galleys and on the year below (11).
 - That `--late` orders what moving the boats would, wherever that relies on no expired food, and that 0 changes nothing (14).
