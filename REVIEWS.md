@@ -55,3 +55,6 @@ These follow README.md or NOTES.md, or look deliberate, but could hurt. I ran ea
    - "2 beaten eggs" or "2 tbs sugar" in a note, though "2 eggs" is reported
    - a size in a note: `1 cn Tomatoes (2.5 kg)` orders the catalog's 400 g can
 8. **Should a CSV cell be allowed to run over lines?** A ditto mark (`"`) under `note` on two rows of menu.csv makes the second row part of the first one's note, and that meal is never planned.
+9. **Should a run replace an order that you've edited in the output folder?** A line added to `order-2027-03-05.csv` there is gone after the next run, with no warning. Only the copy in sent/ is safe to edit.
+
+README.md also says that a file added to the output folder just before the swap is lost. I couldn't hit that moment: in six tries during a run, the file was kept and the run refused.
