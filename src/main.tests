@@ -112,6 +112,42 @@ test "milk isn't ordered for a line that may mean coconut milk" with scenarios {
   })
 }
 
+fn could_be(line: Str, own: Str, other: Str) -> CommandResult {
+  advice = "rewrite the line, or list its wording under \"also\" in the catalog"
+  mistake_at(6, "\"{line}\" could be \"{own}\" or \"{other}\": {advice}")
+}
+
+test "a shorter name isn't ordered for a line that spells a longer one" with scenarios {
+  with_galley(() => {
+    foods = """
+      Chicken,1 kg,30,
+      Bones,1 kg,30,
+      Pepper,1 kg,30,
+      "Pepper, green",1 kg,30,
+      Flour,1 kg,30,
+      "Flour, self-raising",1 kg,30,
+      """
+    stock = recipe_text("Chicken Stock", "2 kg", ["1|kg|Bones"])
+    (line, own, other) = each(
+      ("Chicken, stock", "Chicken", "Chicken Stock"),
+      ("Pepper, green—chopped", "Pepper", "Pepper, green"),
+      ("Flour, self-\n||-raising", "Flour", "Flour, self-raising"),
+    )
+
+    dish = recipe_text("Dish", "10 servings", "1|kg|{line}".lines())
+    expect run_dish(foods, dish + stock) == could_be(line.replace("\n||-", " "), own, other)
+  })
+}
+
+test "a dash in a Windows file doesn't hide coconut milk" with scenarios {
+  with_galley(() => {
+    dish = recipe_text("Dish", "10 servings", ["1|l|Milk, coconut\u{97}canned"])
+    _ = run_dish("Milk,1 l,7,\nCoconut milk,1 l,forever,", dish)
+    write_file("in/recipes/a.mmf", dish.char_list().map(char => u8(Int(char))))
+    expect run_command("in out") == could_be("Milk, coconut\u{fffd}canned", "Milk", "Coconut milk")
+  })
+}
+
 test "listing a line's wording under either food settles it" with scenarios {
   with_galley(() => {
     foods = """
