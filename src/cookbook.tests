@@ -225,15 +225,20 @@ type Words = List<Word> where 1 <= it.size <= 3
 type Kind = bought | on_tap | titled | made
 type Known = as_itself(Kind) | as_other_name(Kind) | as_rice
 
-// Each key of `fronts` makes a known name when it's put before "rice".
-data Pantry { rice: Kind, fronts: Map<Words, Known> }
+// Each key of `fronts` makes a known name with "rice", which comes last unless `is_rice_first`.
+data Pantry { rice: Kind, fronts: Map<Words, Known>, is_rice_first: Bool, is_hyphenated: Bool }
 
 fn phrase(words: [Word], gap: Str = " ") -> Text { words.map(word => word.name).join(gap) }
 
-// Returns how the catalog or a title spells what "FRONT rice" means.
+fn Pantry.name(self, front: Words) -> Text {
+  words = phrase(front, if @is_hyphenated { "-" } else { " " })
+  if @is_rice_first { "RiCe {words}" } else { "{words} RiCe" }
+}
+
+// Returns how the catalog or a title spells what that name means.
 fn Pantry.owner(self, front: Words) -> Text? {
   match try @fronts.get(front) {
-    :as_itself(_) => "{phrase(front)} RiCe"
+    :as_itself(_) => @name(front)
     :as_other_name(_) => "Grain {phrase(front, "-")}"
     :as_rice => "Rice"
   }
@@ -243,7 +248,7 @@ fn Pantry.owner(self, front: Words) -> Text? {
 fn Pantry.link(self, entries: [Str]) -> (List<Text>, List<Problem>) {
   var listed: List<(Kind, Text, Text)> = [(@rice, "Rice", "")]
   for front, known in @fronts {
-    (owner, name) = (@owner(front) else panic("it's known"), "{phrase(front)} rice")
+    (owner, name) = (@owner(front) else panic("it's known"), @name(front))
     match known {
       :as_itself(kind) => listed.push((kind, owner, ""))
       :as_other_name(kind) => listed.push((kind, owner, name))
@@ -278,7 +283,7 @@ test "a line is reported just when its note may make it something else" (
   note: Words,
   used: Spelling,
 ) {
-  gap = each(" ", "  ", ", ", "\n||-")
+  gap = each(" ", "  ", ", ", "\n||-", "-", "-\n||-", "\u{97}")
   (open, close) = each(("", ""), ("", "."), ("-- ", "—sifted"), ("\"", "\""))
   line = "1|kg|{used.of("Rice", "{open}{phrase(note, gap)}{close}")}"
   (needs, mistakes) = pantry.link(line.lines())
@@ -295,12 +300,62 @@ test "a line is reported just when its note may make it something else" (
   }
 }
 
+fn pilaf_called(title: Str) -> List<Text> { [recipe_text(title, "1 kg", ["1|c|Rice"])] }
+
+// These are ASCII's, those of a Windows file as it's read, Latin-1's, and Unicode's punctuation.
+fn is_mark(char: Char) -> Bool {
+  char is '!'..='/' | ':'..='@' | '['..='`' | '\u{7b}'..='~' | '\u{82}' | '\u{84}'..='\u{89}'
+    | '\u{8b}' | '\u{91}'..='\u{99}' | '\u{9b}' | '¡'..='©' | '«'..='´' | '¶'..='¹' | '»' | '×'
+    | '\u{200b}'..='‧' | '™' | '−' | '、'
+}
+
+test "any mark divides words, in a line and in a known name" {
+  mark = each(List.filled_by(0x3002, code => Char.of(u32(code)) else ' ').filter(is_mark))
+  for (line, title) in [
+    ("Rice, {mark}very{mark}wild{mark}cut", "Rice very wild"),
+    ("Rice, {mark}very{mark}wild{mark}cut", "Very wild rice"),
+    ("Rice, very wild cut", "Rice very{mark}wild"),
+    ("Rice, very wild cut", "Very{mark}wild rice"),
+  ] {
+    expect need_of("2|c|{line}", pilaf_called(title)).contains("could be \"Rice\" or \"{title}\"")
+  }
+}
+
+test "letters and digits make words, however they're encoded" {
+  (written, listed) = each(
+    ("é", "É"),
+    ("e\u{301}", "é"),
+    ("\u{9c}", "Œ"),
+    ("š", "\u{8a}"),
+    ("я", "Я"),
+    ("2", "2"),
+    ("½", "½"),
+  )
+
+  line = "2|c|Rice, wild{written}"
+  (before, after) = each(("Rice ", ""), ("", " rice"))
+  expect need_of(line, pilaf_called("{before}wild{listed}{after}")).contains("could be \"Rice\" or")
+  expect need_of(line, pilaf_called("{before}wild{after}")) == "2/5 of Rice"
+}
+
+test "only a longer name is reported, and only on a line with a quantity that the menu needs" {
+  pilaf = pilaf_called("Rice pilaf")
+  expect need_of("2|{each("", "x", "c")}|Rice, pilaf", pilaf).contains("\"Rice\" or \"Rice pilaf\"")
+  expect need_of("{each("", "0")}||Rice, pilaf", pilaf) == "nothing"
+  expect need_of("2|c|Rice, for pilaf", pilaf + [recipe_text("Sauce", "1 l", ["1|c|Rice, pilaf"])])
+    == "2/5 of Rice"
+
+  // The name that's matched has the same words as this title.
+  expect need_of("1||Pepper (green), cut", pilaf_called("Pepper green")) == "1/5 of Pepper, green"
+}
+
 test "a name with marks or signs in it can be turned round too" {
   (entry, other) = each(
     ("Milk, 2%", "2% milk"),
     ("Milk (\"A\" grade)", "\"A\" grade milk"),
     ("Milk; sugar-free, cold", "Sugar-free milk"),
     ("Milk, raw, whole", "Raw, whole milk"),
+    ("Milk, ½ & ½", "½ & ½ milk"),
     ("Milk (dried), ÉCRÉMÉ", "Écrémé milk, dried"),
   )
 
@@ -312,7 +367,7 @@ test "a name with marks or signs in it can be turned round too" {
 }
 
 test "only whole words are turned round, and only on a line with any kind of quantity" {
-  pilaf = [recipe_text("Wild rice", "1 kg", ["1|c|Rice"])]
+  pilaf = pilaf_called("Wild rice")
   expect need_of("2|c|Rice, {each("wildly stirred", "not wild")}", pilaf) == "2/5 of Rice"
   expect need_of("{each("", "0")}||Rice, wild", pilaf) == "nothing"
   expect need_of("2|{each("", "x", "c")}|Rice, wild", pilaf).contains("\"Rice\" or \"Wild rice\"")

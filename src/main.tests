@@ -161,6 +161,26 @@ test "listing a line's wording under either food settles it" with scenarios {
   })
 }
 
+test "listing a line's wording settles a longer name too, for either food" with scenarios {
+  with_galley(() => {
+    (line, also) = each(
+      ("Chicken, stock", "Chicken, stock"),
+      ("Chicken (stock); hot", "Chicken, stock"),
+      ("Chicken, stock—hot", "Chicken, stock—hot"),
+      ("Chicken, stock-\n||-pot", "Chicken, stock- pot"),
+    )
+
+    (foods, cases) = each(
+      ("Chicken,1 kg,30,\"{also}\"", 10),
+      ("Chicken,1 kg,30,\nChicken Stock,made,,\"{also}\"", 5),
+    )
+
+    dish = recipe_text("Dish", "10 servings", "1|kg|{line}".lines())
+    stock = recipe_text("Chicken Stock", "2 kg", ["1|kg|Bones"])
+    expect run_dish("{foods}\nBones,1 kg,30,", dish + stock) == order_of(1, cases)
+  })
+}
+
 test "six rolls aren't taken for six batches" with scenarios {
   with_galley(() => {
     advice = "give the line a unit, or the recipe a yield in pieces"
