@@ -42,10 +42,11 @@ The files in recipes/ are in Meal-Master's format, with the quantity in columns 
 
 The units are `mg cg dg g kg oz lb`, `ml cb cl dl l dr pn ds t ts T tb fl c pt qt ga` (US sizes), `ea sm md lg cn pk ct bn sl`, and `x` for so many per serving. Yields and CSV files can also spell them out, and use `dozen` and `servings`.
 
-Three kinds of line are reported, where reading them would be a guess:
+These kinds of line are reported, where reading them would be a guess:
 
 | Line | When | What to do |
 |-|-|-|
+| `1 l Chicken, stock` | Chicken Stock is a different food or recipe. Any mark or line break just divides words here and in the next row. | Rewrite it, or list "Chicken, stock" under `also` for the one that you mean. |
 | `1 c Milk, coconut` | Coconut milk is a different food or recipe. | Rewrite it, or list "Milk, coconut" under `also` for the one that you mean. |
 | `6 Rolls` | The number is above 1, and the yield of Rolls doesn't count pieces. | Give the line a unit, or Rolls a yield such as `12 rolls`. |
 | `Scant 2 lb beef.` | It opens a paragraph of directions with its number and unit in the columns, and beef is bought but isn't among that recipe's ingredients. | List the beef as an ingredient. |
@@ -112,7 +113,7 @@ Also proved:
 
 Only tested:
 - Reading the files and `--late`, giving each sent file to its own boat and no other, the sizes in the table of units, and matching each name to the right food or recipe. That includes telling ingredients from notes and directions, which goes by rules of thumb: sample lines are moved through the columns, and have to be read or reported each time (5).
-- That a line is reported just when its note turns its name into another. Generated catalogs and lines are compared with a plain model (8).
+- That a line is reported just when its note's opening words, put before its name or after it, spell another name. Generated catalogs and lines are compared with a plain model (8, 15).
 - That a direction which opens by measuring a food that its recipe lacks is reported, and that other directions aren't (5).
 - Amounts per serving (`x`), how many batches a dish or any other nested line comes to, and that a number up to 1 is accepted (2, 3, 9).
 - Expanding nested recipes, and scaling them to the crew. These are compared with plain models (2, 3, 5).

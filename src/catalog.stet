@@ -16,7 +16,11 @@ pub type Supply = bought(Case) | on_tap | made
 
 pub data Item { place: Place, name: Text, supply: Supply, conversions: Conversions }
 pub type ItemId = index of Catalog.items
-pub type Catalog { pub readonly items: List<Item> = [], ids: Map<Text, ItemId> = Map() }
+
+pub type Catalog {
+  pub readonly items: List<Item> = [],
+  pub readonly ids: Map<Text, ItemId> = Map(),
+}
 
 // These divide the parts of a name, and a name from its note.
 pub const name_marks = ascii_set(",;()")

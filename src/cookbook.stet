@@ -7,6 +7,7 @@ import ./ingredients { Ingredient }
 import ./problems { Place, Problem }
 import ./recipes { Recipe, Yield }
 import ./schedule { Dish }
+import ./spellings { Spellings }
 import ./units { Conversions, Measure }
 
 pub type FormulaId = index of Cookbook.formulas
@@ -64,6 +65,7 @@ type Linker {
 
   // No food's or recipe's name has a key of more bytes than this.
   longest_key: Size,
+  spellings: Spellings,
   book: Cookbook = Cookbook {},
 
   // An entry is none once its recipe's mistakes have been reported.
@@ -108,7 +110,7 @@ pub fn link(menu: [Dish], all: [Recipe], foods: Catalog, edit mistakes: List<Pro
 
   by_title = all.group_by(recipe => recipe_key(foods, recipe.title))
   longest_key = max(foods.longest_key(), by_title.map((key, _) => key.size).max() else 0)
-  var linker = Linker { foods, by_title, longest_key }
+  var linker = Linker { foods, by_title, longest_key, spellings: Spellings(foods, all) }
   for at, dish in menu {
     invariant every formula in linker.book.formulas { formula.is_fresh() }
     invariant if linker.mistakes.is_empty() {
@@ -264,7 +266,7 @@ fn Linker.link_part(edit self, ingredient: Ingredient, makes: Yield) -> Part? {
     )
   }
 
-  if meaning is not none { @check_turned_round(ingredient, note) }
+  if meaning is not none { @check_other_names(ingredient, note) }
   match meaning {
     some(:recipe(title)) => {
       id = try @formula_for(title, place)
@@ -339,39 +341,21 @@ fn Linker.unlisted_foods(self, recipe: Recipe) -> List<Problem> {
   })
 }
 
-// Fails if the note's opening words, put before the name, make the name of something else, as in
-// "Milk, coconut". `note` is what follows a known name in the ingredient's text.
-fn Linker.check_turned_round(self, ingredient: Ingredient, note: Str) {
+// Fails if the note's opening words, put after the name or before it, spell the name of something
+// else, as in "Chicken, stock" or "Milk, coconut". `note` is what follows a known name in the
+// ingredient's text.
+fn Linker.check_other_names(self, ingredient: Ingredient, note: Str) {
   if note.is_empty() or ingredient.quantity is :unmeasured { return }
   written = ingredient.text.trim_suffix(note)
   own = @listed_name(written) else panic("a note follows a known name")
-  name = unicode.trim_where(written, divides_words)
-
-  // Punctuation may be part of the other name, as in "2% milk", or not, as in "sweet, condensed".
-  fronts: List<Text> = [unicode.trim_where(note, divides_words), without_punctuation(note)]
-  turned = fronts.flat_map(front => @name_ends(front).map(end => "{front[..end]} {name}"))
-  for candidate in reverse turned.sorted_by(text => text.size) {
-    if @listed_name(candidate) is some(other) and other != own {
-      fail ingredient.place.problem(
-        "\"{ingredient.text}\" could be \"{own}\" or \"{other}\": rewrite the line, or list its "
-          + "wording under \"also\" in the catalog"
-      )
-    }
-  }
+  other = @spellings.other_than(own, written, note) else return
+  fail ingredient.place.problem(
+    "\"{ingredient.text}\" could be \"{own}\" or \"{other}\": rewrite the line, or list its "
+      + "wording under \"also\" in the catalog"
+  )
 }
 
 fn is_long_dash(char: Char) -> Bool { char is '–' | '—' }
-
-fn divides_words(char: Char) -> Bool {
-  char.is_space() or is_long_dash(char) or (u8.of(Int(char)) is some(byte) and name_marks.has(byte))
-}
-
-fn without_punctuation(text: Str) -> Text {
-  unicode.split_where(text, divides_words)
-    .map(word => unicode.trim_where(word, unicode.is_punctuation_or_symbol))
-    .filter(word => not word.is_empty())
-    .join(" ")
-}
 
 // Returns how the catalog or a title spells what a name means, which is the same for all its names.
 fn Linker.listed_name(self, name: Str) -> Text? {

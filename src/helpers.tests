@@ -27,7 +27,8 @@ pub fn catalog_of(rows: Str) -> Catalog {
 pub fn recipe_text(title: Str, makes: Str, entries: [Str]) -> Text {
   var text = "MMMMM----- Meal-Master\n\nTitle: {title}\nYield: {makes}\n\n"
   for entry in entries {
-    [quantity, unit, name] = entry.split('|').list() else panic("an entry has three parts")
+    (quantity, some(rest)) = entry.cut('|') else panic("an entry has three parts")
+    (unit, some(name)) = rest.cut('|') else panic("an entry has three parts")
     text.add("{quantity.pad_start(7)} {unit.pad_end(2)} {name}\n")
   }
 

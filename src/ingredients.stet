@@ -110,7 +110,7 @@ fn ends_with_digit(text: Str) -> Bool { text.bytes is [.., '0'..='9'] }
 
 fn is_capitalized(text: Str) -> Bool { text.chars.first() is some(char) and unicode.is_upper(char) }
 
-fn is_numeral(char: Char) -> Bool { char is '0'..='9' | '¼'..='¾' | '⅐'..='⅞' }
+pub fn is_numeral(char: Char) -> Bool { char is '0'..='9' | '¼'..='¾' | '⅐'..='⅞' }
 
 // A number may be written 2, .5, ,5 or ½.
 pub fn opens_with_number(text: Str) -> Bool {
