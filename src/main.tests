@@ -181,6 +181,18 @@ test "listing a line's wording settles a longer name too, for either food" with 
   })
 }
 
+test "a supplier's six 5 lb bags aren't taken for 1 1/5 lb" with scenarios {
+  with_galley(() => {
+    dish = recipe_text("Dish", "10 servings", ["3|lb|Chicken"])
+    expect run_dish("Chicken,6/5 lb,30,", dish) == refusal(2, [
+      "catalog.csv:2: case should be the case's whole size, such as 30 lb or 0.5 gal, but is "
+        + "\"6/5 lb\"",
+      "nothing was written",
+    ])
+    expect run_dish("Chicken,30 lb,30,", dish) == order_of(1, 1)
+  })
+}
+
 test "six rolls aren't taken for six batches" with scenarios {
   with_galley(() => {
     advice = "give the line a unit, or the recipe a yield in pieces"
