@@ -63,6 +63,29 @@ test "each bad row is reported with its line" {
   expect mistakes.size == 1 and mistakes[0].starts_with("c:3: {reason}")
 }
 
+type Count = Int where 1 <= it <= 48
+
+test "a case is the size that its supplier means, or is reported" (packs: Count, size: Count) {
+  unit = each(Unit.all)
+  (number, meant) = each(
+    ("{packs}/{size}", none),
+    ("{packs} / {size}", none),
+    ("{packs}/{size}.5", none),
+    ("{packs}", some(fraction.of(u64(packs)))),
+    ("{packs}.5", some(fraction.of(u64(2 * packs + 1), 2))),
+    ("{packs} 1/{size + 1}", some(fraction.of(u64(packs * (size + 1) + 1), u64(size + 1)))),
+    ("0 1/{size + 1}", some(fraction.of(1, u64(size + 1)))),
+  )
+
+  (catalog, mistakes) = read_text("{header}A,{number}{each(" ", "")}{unit.label},5,,,")
+  if meant is some(amount) {
+    expect mistakes == [] and catalog.items[0].supply == :bought(Case { amount, unit, keeps: 5 })
+  } else {
+    expect mistakes.size == 1
+    expect mistakes[0].starts_with("c:2: case should be the case's whole size, such as 30 lb or")
+  }
+}
+
 test "columns are found by name" {
   expect read_text("Keeps, Note ,Ingredient,Case\n5,ripe,Pears,1 kg").1 == []
   expect read_text("ingredient,case,keep\n").1

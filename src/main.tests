@@ -291,6 +291,22 @@ test "a sent boat brings what its file lists, and gets no order" with scenarios 
   })
 }
 
+test "fractions are read in recipes, the stores and sent orders" with scenarios {
+  with_galley(() => {
+    write_lunches([(2, 100, "Dish")], ["2027-02-27,Tern,a.csv", "2027-03-01,Skua,"])
+    write_file("in/recipes/a.mmf", recipe_text("Dish", "10", ["1/2|ga|Milk", "1|kg|Flour"]))
+    write_table("catalog", "ingredient,case,keeps", ["Milk,0.5 gal,30", "Flour,1 1/2 kg,30"])
+    write_table("stores", "ingredient,amount,use_by", ["Flour,1/2 kg,forever"])
+    write_sent("a", ["Milk,4,1/2 gal,2027-03-29"])
+    expect run_command("in out") == printed([
+      "Planned 1 meal.\n",
+      "Date        Boat         Foods  Cases",
+      "2027-02-27  Tern (sent)      1      4",
+      "2027-03-01  Skua             2     13",
+    ])
+  })
+}
+
 test "an open boat counts the sent cargo that comes after it" with scenarios {
   with_galley(() => {
     write_lunches(
