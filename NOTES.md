@@ -42,6 +42,7 @@ Recipes
 
 Units
 - A pinch is 1/16 tsp, a dash is 1/8 tsp and a drop is 0.05 ml. An ounce is always a weight.
+- A catalog's case that's less than one unit, and has no decimal, can be written `0 1/3 l`. An order may still write a case as `1/2 gal`, and is read back as that.
 - Small, medium and large each count as one ordinary piece, unless the catalog gives them sizes.
 - Sheets restate amounts in a handy unit, and mark a rounded one with ~. Orders never use those roundings.
 

@@ -21,7 +21,7 @@ The exit code is 1 if a meal would go short, 2 for mistakes in the input, and 3 
 | catalog.csv | ingredient, case, keeps, *density*, *pieces*, *also* |
 
 In the catalog:
-- `case` is a size such as `25 kg` or `24 cans`. Write `tap` for what's never ordered, such as water, or `made` to give a recipe a density, pieces or other names.
+- `case` is a size such as `25 kg` or `24 cans`. It's the case's whole size, so a supplier's `6/5 lb` is reported, as is any fraction with no whole number before it: write `30 lb`, `0.5 gal` or `1 1/2 kg`. Write `tap` for what's never ordered, such as water, or `made` to give a recipe a density, pieces or other names.
 - `keeps` is in days from the boat's date, or is `forever`.
 - `density` is a weight per volume, such as `1.03 g/ml` or `125 g/cup`.
 - `pieces` gives sizes, such as `ea = 150 g; can = 400 ml`.
@@ -85,6 +85,7 @@ The cases are those that you'd get by moving every boat's date on by N days, exc
 ## Limits
 - Nothing in a note or a direction is ordered. "Salt, pepper" orders only salt, "Butter; plus 2 tb for the tin" leaves out the 2 tb, and "Topping: 2 Eggs" orders no eggs.
 - "1 Roll" is a whole batch unless the yield counts pieces.
+- Only the catalog's `case` refuses `6/5 lb`. Anywhere else, including a sent order's `case`, that's a fraction, and means 1 1/5 lb.
 - Stores are only what's already on board. Galley can't tell if they include the cargo of a boat that's still listed.
 
 ## How it orders

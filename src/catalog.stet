@@ -91,6 +91,9 @@ fn read_supply(row: Row) -> Supply {
   match row.cell("case").lower_ascii() {
     "tap" => :on_tap
     "made" => :made
+    cell if opens_with_ratio(cell) => {
+      fail row.invalid("case", "the case's whole size, such as 30 lb or 0.5 gal")
+    }
     else => {
       size = Measure.parse(row.cell("case"))
         else fail row.invalid("case", "a size such as 12 kg, or \"tap\" or \"made\"")
@@ -98,6 +101,11 @@ fn read_supply(row: Row) -> Supply {
       :bought(Case { amount, unit: size.unit, keeps: read_keeps(row) })
     }
   }
+}
+
+// A supplier writes 6/5 lb for six bags of 5 lb, which can't be told from a fraction.
+fn opens_with_ratio(cell: Str) -> Bool {
+  cell.cut('/') is (count, some(_)) and fraction.parse(count) is not none
 }
 
 fn read_keeps(row: Row) -> Days? {

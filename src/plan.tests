@@ -93,7 +93,8 @@ test "each meal's milk is in date, adds up, and was ordered or in stores" (
 ) {
   late = each(0, Int(delay))
   rows = stores.map((last, litres) => "Milk,{litres} l,{day(last)}\n").join("")
-  sources = porridge(days.keys(), "Oats,99 kg,forever\n{rows}", boats.keys(), "Milk,7/3 l,{keeps},")
+  sources =
+    porridge(days.keys(), "Oats,99 kg,forever\n{rows}", boats.keys(), "Milk,2 1/3 l,{keeps},")
   plan = make(sources, late) catch refusal {
     expect refusal is :shortages(_)
     expect days.any(on => not boats.any(boat => boat + late < on <= boat + keeps))

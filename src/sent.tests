@@ -67,7 +67,7 @@ fn expect_read_back(name: Str, case: Str) {
 
 test "an order reads back exactly, whatever its case" {
   for unit in Unit.all {
-    for size in ["1", "24", "1/2", "2 1/3", "0.45359", "22/17"] {
+    for size in ["1", "24", "0.5", "0 1/3", "2 1/3", "0.45359", "1 5/17"] {
       expect_read_back("Peas", "{size} {unit.label}")
     }
   }
