@@ -193,6 +193,22 @@ test "a supplier's six 5 lb bags aren't taken for 1 1/5 lb" with scenarios {
   })
 }
 
+test "a yield isn't passed over because it's a range, or is under another line" with scenarios {
+  with_galley(() => {
+    (makes, line, message) = each(
+      (
+        "20-24 servings\nServings: 1",
+        4,
+        "can't read the yield \"20-24 servings\": write one amount, such as 8 servings or 2 qt",
+      ),
+      ("10 servings\nSource: Mum\nServings: 5", 6, "this recipe already has a different yield"),
+    )
+
+    expect run_dish("Flour,1 kg,30,", recipe_text("Dish", makes, ["1|kg|Flour"]))
+      == mistake_at(line, message)
+  })
+}
+
 test "six rolls aren't taken for six batches" with scenarios {
   with_galley(() => {
     advice = "give the line a unit, or the recipe a yield in pieces"
