@@ -199,6 +199,70 @@ test "yields that differ are reported, in whatever order they come" {
   expect recipe.mistakes.is_empty() == (parse_yield(first) == parse_yield(second))
 }
 
+table Written   | text: Str      | serves: Int? {
+  four          | "4"            | 4
+  four_servings | "4 servings"   | 4
+  eight         | "8"            | 8
+  range         | "4-6 servings" | none
+  vague         | "about 4"      | none
+  zero          | "0"            | none
+}
+
+table Filler | text: Str {
+  blank      | ""
+  categories | "Categories: Soups"
+  source     | "Source: Mum"
+  story      | "\n  It keeps well.\n"
+  heading    | "-----SOUP-----"
+}
+
+type TopLine = yield(Written) | servings(Written) | filler(Filler)
+type TopLines = List<TopLine> where it.size <= 6
+
+test "a recipe is only read if all the yields before its first ingredient agree" (top: TopLines) {
+  var text = "MMMMM----- Meal-Master\nTitle: A\n", yields = List<(Int, Int?)>()
+  for line in top {
+    if line is :yield(written) | :servings(written) {
+      yields.push((text.count("\n") + 1, written.serves))
+    }
+
+    text.add(match line {
+      :yield(written) => "Yield: {written.text}\n"
+      :servings(written) => "   SERVINGS : {written.text}\n"
+      :filler(filler) => "{filler.text}\n"
+    })
+  }
+
+  first = each("      1 c  Milk", "           Salt", "{" ".repeat(41)}      1 c  Milk")
+  recipe = recipe_of("{text}\n{first}\n\nYield: {each("9", "some")}\n\n      2    Eggs\nMMMMM")
+  for (line, serves) in yields {
+    if serves is none { expect mistake_lines(recipe).has(line) }
+    if recipe.mistakes.is_empty() {
+      expect recipe.makes == Measure.parse("{serves else 0} servings")
+    }
+  }
+
+  // It's read whenever they do agree, so long as one is among the fields under the title.
+  opening = top.first_where(line => line is not :filler(:blank | :categories))
+  if opening is some(:yield(_) | :servings(_))
+      and yields.all(((_, serves)) => serves is not none and serves == yields[0].1) {
+    expect recipe.mistakes == []
+  }
+}
+
+test "a yield that's indented like an ingredient isn't the first ingredient" {
+  expect mistake_lines(with_body("Source: Mum\n\n           Yield: 8\n      1 c  Milk")) == [7]
+}
+
+test "an empty yield only matters among the fields, under one that isn't empty" {
+  for fields in ["Yield:\nServings: 6", "Yield: 6\nSource: Mum\nServings:"] {
+    recipe = recipe_of(pie.replace("Yield: 6 servings", fields))
+    expect recipe.mistakes == [] and recipe.makes == Measure.parse("6 servings")
+  }
+
+  expect mistake_lines(recipe_of(pie.replace("6 servings", "6\nServings:"))) == [7, 2]
+}
+
 test "whichever lines are lost, a recipe doesn't take on the next one's ingredients" {
   soup =
     "MMMMM----- Meal-Master\nTitle: Soup\nCategories: Soups\nYield: 2\n\n      9    Eggs\nMMMMM"
