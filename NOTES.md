@@ -36,7 +36,8 @@ Recipes
 - A nested recipe with a number and no unit means that many pieces if its yield counts pieces, as "12 rolls" and "2 dozen" do. A yield in servings, a weight, a volume, slices, cans, packs, cartons or bunches doesn't. Then a number up to 1 is that share of a batch, and a larger one is reported, with the nested recipe's title.
 - A yield with no unit is in servings, and "12 cup cakes" reads as cups. A dish whose yield isn't in servings needs an amount under per_head, or a size for a serving in the catalog.
 - A yield whose word isn't a unit counts pieces, but one that seems to be a size is reported, as "9 inch crust", "2 qts" and "4 large servings" are. So is one with more to add, such as "1 lb and 8 oz".
-- Two yields that differ are reported. So is a title with another field under it in the middle of a recipe, since two recipes have run together.
+- A recipe's yield has to be among the fields at its top, which end at any other line such as "Source: Mum". An empty Yield or Servings line is ignored, unless it's among those fields and under one that isn't empty. Then it's reported. The first ingredient, after which a yield is only a direction, may be one with no quantity.
+- A title with another field under it in the middle of a recipe is reported, since two recipes have run together.
 - Text between recipes is ignored. But a quantity in the columns after a recipe's end line, and before any other title, is a mistake in that recipe. So is any text there that's followed by a second end line.
 - Every file in recipes/ is read unless its name starts with a dot. A file that isn't UTF-8 is read as Latin-1, though that check knows the extra letters of Windows-1252, such as œ. Tabs stop at every eighth column.
 

@@ -207,7 +207,9 @@ test "each name of a recipe means the same on the menu and in a recipe" {
 
 test "a size in a yield isn't taken for a count of pieces" {
   makes = each("9 inch crust", "2 qts", "4 large servings", "1 lb and 8 oz")
-  expect need_of("1||Sauce", sauce(makes)).starts_with("r:8: this recipe needs one yield")
+  [unread, missing] = need_of("1||Sauce", sauce(makes)).lines() else panic("there are two mistakes")
+  expect unread.starts_with("r:11: can't read the yield \"{makes}\"")
+  expect missing.starts_with("r:8: this recipe needs one yield")
 }
 
 test "a note may measure what's on tap, but not what's bought or made" {

@@ -118,6 +118,7 @@ fn read_recipe(lines: [Line]) -> Recipe {
 
   recipe.check_for_another(lines[at..])
   recipe.read_body(lines[at..])
+  recipe.check_later_yields(lines[at..])
   if recipe.ingredients.is_empty() {
     recipe.mistakes.push(recipe.place.problem("this recipe has no ingredients"))
   }
@@ -139,17 +140,40 @@ fn Recipe.read_field(edit self, line: Line) -> Bool {
   match field {
     :title => @title = value
     :yield | :servings => {
-      makes = parse_yield(value)
-      if @makes is not none and @makes != makes {
-        @mistakes.push(line.place.problem("this recipe already has a different yield"))
-      }
-
-      @makes = makes
+      @check_yield(line.place, value)
+      @makes = parse_yield(value)
     }
     :categories => {}
   }
 
   true
+}
+
+fn Recipe.check_yield(edit self, place: Place, value: Str) {
+  makes = parse_yield(value)
+  if makes is none and not value.is_empty() {
+    @mistakes.push(
+      place.problem(
+        "can't read the yield \"{value}\": write one amount, such as 8 servings or 2 qt"
+      )
+    )
+  } else if @makes is not none and @makes != makes {
+    @mistakes.push(place.problem("this recipe already has a different yield"))
+  }
+}
+
+// A line such as "Source: Mum" ends the fields, but up to the first ingredient a yield still has to
+// agree with theirs. The ingredients have to have been read.
+fn Recipe.check_later_yields(edit self, body: [Line]) {
+  listed_at = Set.of(@ingredients.map(ingredient => ingredient.place.line))
+  for line in body {
+    match field_of(line) {
+      some((:yield | :servings, value)) => if not value.is_empty() {
+        @check_yield(line.place, value)
+      }
+      else => if listed_at.has(line.place.line) { return }
+    }
+  }
 }
 
 // A title alone may be a book's, but with another field under it, it's a recipe's.

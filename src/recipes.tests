@@ -118,7 +118,7 @@ test "a line doesn't continue across a heading" {
 }
 
 test "a recipe needs a yield, an ingredient and an end" {
-  expect mistake_lines(recipe_of(pie.replace("6 servings", "0"))) == [2]
+  expect mistake_lines(recipe_of(pie.replace("6 servings", "0"))) == [6, 2]
   expect mistake_lines(with_body("  Boil it.")) == [1]
   cut_short = pie.trim_suffix("MMMMM")
   expect read_file("a", cut_short + pie + "\n" + cut_short).map(recipe => recipe.mistakes.size)
