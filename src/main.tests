@@ -209,6 +209,24 @@ test "a yield isn't passed over because it's a range, or is under another line" 
   })
 }
 
+// Writes a dish for ten, whose body starts on line 6.
+fn dish_of(body: [Str]) -> Text {
+  recipe_text("Dish", "10 servings", []).replace("\nMMMMM\n", "\n{body.join("\n")}\nMMMMM\n")
+}
+
+test "a continued line doesn't join the other list's ingredient" with scenarios {
+  with_galley(() => {
+    foods = "Chicken,1 kg,30,\nChicken thighs,5 kg,30,\nFlour,1 kg,30,"
+    both = "      1 kg Chicken                             1 kg Flour; sifted"
+    expect run_dish(foods, dish_of([both, "", "           -thighs"])) == mistake_at(
+      8,
+      "can't tell which ingredient this line continues: remove the blank lines between the "
+        + "ingredients",
+    )
+    expect run_dish(foods, dish_of([both, "           -thighs"])) == order_of(2, 12)
+  })
+}
+
 test "six rolls aren't taken for six batches" with scenarios {
   with_galley(() => {
     advice = "give the line a unit, or the recipe a yield in pieces"
