@@ -117,6 +117,86 @@ test "a line doesn't continue across a heading" {
   expect mistake_lines(with_body("      1 c  Milk\n-----TOP-----\n           -warm")) == [7]
 }
 
+type Cell = empty | entry | continued
+data Row { first: Cell, second: Cell }
+type Rows = List<Row> where it.size <= 6
+
+// Each cell's text is its list and its row, such as A0 or B2. A row of empty cells is a blank line.
+fn lay_out(rows: [Row]) -> Text {
+  var text = ""
+  for at, row in rows {
+    for (cell, name) in [(row.first, "A{at}"), (row.second, "B{at}")] {
+      half = match cell {
+        :empty => ""
+        :entry => "      1 kg {name}"
+        :continued => "           -{name}"
+      }
+
+      text.add(half.pad_end(41))
+    }
+
+    text.add("\n")
+  }
+
+  text
+}
+
+// The cook reads down the first list and then down the second, whatever the spacing.
+fn read_down(rows: [Row]) -> List<Text>? {
+  var texts = List<Text>()
+  for list in ["A", "B"] {
+    for at, row in rows {
+      match if list == "A" { row.first } else { row.second } {
+        :empty => {}
+        :entry => texts.push("{list}{at}")
+        :continued => texts.push("{try texts.pop()} {list}{at}")
+      }
+    }
+  }
+
+  texts
+}
+
+// Returns the rows with a continued line that has nothing straight above it.
+fn loose_rows(rows: [Row]) -> List<Int> {
+  List.filled_by(rows.size, at => at).filter(at => {
+    above = rows.get(at - 1) else Row { first: :empty, second: :empty }
+    (rows[at].first is :continued and above.first is :empty)
+      or (rows[at].second is :continued and above.second is :empty)
+  })
+}
+
+test "each ingredient is read with its own continued lines, or the recipe is reported" (
+  rows: Rows,
+) {
+  // The spacing and the lists under other headings don't matter.
+  other = "-----TOP-----\n{"      1 kg C".pad_end(41)}      1 kg D\n\n      1 kg E\n"
+  (before, after) = each(("", other), ("{other}-----TOP-----\n      1 kg F\n-----END-----\n\n", ""))
+  recipe = with_body("{before}{lay_out(rows)}\n{after}")
+  found = recipe.ingredients.filter(entry => entry.section != "TOP").map(entry => entry.text)
+  if recipe.mistakes.is_empty() { expect read_down(rows)?.sorted() == found.sorted() }
+
+  paragraphs = rows.split_where(row => row.first is :empty and row.second is :empty)
+  is_spaced = paragraphs.count(paragraph => not paragraph.is_empty()) > 1
+  if is_spaced and rows.any(row => row.second is not :empty) {
+    advised = recipe.mistakes.filter(problem => problem.message.contains("remove the blank lines"))
+    expect Set.of(advised.filter_map(problem => problem.place.line))
+      == Set.of(loose_rows(rows).map(at => at + 5 + before.count("\n")))
+    expect recipe.mistakes.is_empty() == loose_rows(rows).is_empty()
+  } else {
+    expect recipe.mistakes.is_empty() == (read_down(rows) is not none)
+  }
+}
+
+test "a line that's continued past a rule or a direction doesn't join the other list" {
+  between = each("-----", "\nMMMMM-----\n", "\n  Sift it.\n")
+  is_paired = each(false, true)
+  cod = "      1 kg Cod".pad_end(41) + if is_paired { "      1 kg Flour; sifted" } else { "" }
+  recipe = recipe_of(pie.replace("      1 kg Cod", "{cod}\n{between}\n           -cheeks"))
+  expect recipe.mistakes.is_empty() == not is_paired
+  if not is_paired { expect recipe.ingredients[0].text == "Cod cheeks" }
+}
+
 test "a recipe needs a yield, an ingredient and an end" {
   expect mistake_lines(recipe_of(pie.replace("6 servings", "0"))) == [6, 2]
   expect mistake_lines(with_body("  Boil it.")) == [1]
