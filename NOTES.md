@@ -19,6 +19,7 @@ Does an open boat's food keep any longer if the boat is late? `--late N` is mean
 13. With `--late N`, no meal takes anything from a boat until more than N days after that boat's date.
 14. Without `--late`, or with 0, every plan and every shortage is as it was before there was such an option.
 15. A line whose opening words spell a longer name that I've listed is never ordered as a different, shorter-named food.
+16. However a recipe is laid out, each measured ingredient is read with its own continued lines, or the recipe is reported.
 
 ## Other rules
 Recipes
@@ -38,6 +39,7 @@ Recipes
 - A yield whose word isn't a unit counts pieces, but one that seems to be a size is reported, as "9 inch crust", "2 qts" and "4 large servings" are. So is one with more to add, such as "1 lb and 8 oz".
 - A recipe's yield has to be among the fields at its top, which end at any other line such as "Source: Mum". An empty Yield or Servings line is ignored, unless it's among those fields and under one that isn't empty. Then it's reported. The first ingredient, after which a yield is only a direction, may be one with no quantity.
 - A title with another field under it in the middle of a recipe is reported, since two recipes have run together.
+- Where the ingredients under one heading, or before any, have both a second list and blank lines between them, a continued line needs a line straight above it in its own list. Each heading line starts afresh, even if it repeats a name or has none, as "-----" does. A line can be continued past one of those, but the first list never continues the second.
 - Text between recipes is ignored. But a quantity in the columns after a recipe's end line, and before any other title, is a mistake in that recipe. So is any text there that's followed by a second end line.
 - Every file in recipes/ is read unless its name starts with a dot. A file that isn't UTF-8 is read as Latin-1, though that check knows the extra letters of Windows-1252, such as œ. Tabs stop at every eighth column.
 

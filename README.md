@@ -49,6 +49,7 @@ These kinds of line are reported, where reading them would be a guess:
 | `1 l Chicken, stock` | Chicken Stock is a different food or recipe. Any mark or line break just divides words here and in the next row. | Rewrite it, or list "Chicken, stock" under `also` for the one that you mean. |
 | `1 c Milk, coconut` | Coconut milk is a different food or recipe. | Rewrite it, or list "Milk, coconut" under `also` for the one that you mean. |
 | `Yield: 20-24 servings` | A Yield or Servings line before the first ingredient can't be read, or differs from another. | Give the recipe one yield. |
+| `-thighs` | It has nothing straight above it in its own list, and the ingredients under its heading have both a second list and blank lines between them. | Remove the blank lines. |
 | `6 Rolls` | The number is above 1, and the yield of Rolls doesn't count pieces. | Give the line a unit, or Rolls a yield such as `12 rolls`. |
 | `Scant 2 lb beef.` | It opens a paragraph of directions with its number and unit in the columns, and beef is bought but isn't among that recipe's ingredients. | List the beef as an ingredient. |
 
@@ -117,6 +118,7 @@ Also proved:
 Only tested:
 - Reading the files and `--late`, giving each sent file to its own boat and no other, the sizes in the table of units, and matching each name to the right food or recipe. That includes telling ingredients from notes and directions, which goes by rules of thumb: sample lines are moved through the columns, and have to be read or reported each time (5).
 - That a line is reported just when its note's opening words, put before its name or after it, spell another name. Generated catalogs and lines are compared with a plain model (8, 15).
+- That each ingredient gets its own continued lines, or the recipe is reported. Generated layouts of two lists and blank lines are compared with a plain model (16).
 - That the yields before a recipe's first ingredient have to agree, and that a catalog's case like `6/5 lb` is reported, on generated ones.
 - That a direction which opens by measuring a food that its recipe lacks is reported, and that other directions aren't (5).
 - Amounts per serving (`x`), how many batches a dish or any other nested line comes to, and that a number up to 1 is accepted (2, 3, 9).

@@ -20,8 +20,16 @@ const column_gap = "    "
 // `bare` has no unit, and `per_serving` has the unit x.
 pub type Quantity = unmeasured | bare(Fraction) | per_serving(Fraction) | measured(Measure)
 
-// `section` is the heading that the ingredient is under, or is empty.
-pub data Ingredient { place: Place, section: Text, quantity: Quantity, text: Text }
+// `section` is the heading that the ingredient is under, or is empty. `is_second` says
+// whether it starts in the second list.
+pub data Ingredient {
+  place: Place,
+  section: Text,
+  quantity: Quantity,
+  text: Text,
+  is_second: Bool = false,
+}
+
 pub data Line { place: Place, text: Text }
 
 // One list's share of a line, cut at the column boundaries.
@@ -234,26 +242,43 @@ pub fn is_stray_entry(line: Str, is_in_sentence: Bool) -> Bool {
   is_named or not is_in_sentence
 }
 
+// Says whether the blocks under one heading have both a second list and blank lines between them.
+// Then there's no telling if each list runs on past a blank line, or each block is read by itself.
+pub fn are_spaced_lists(blocks: [[Line]]) -> Bool {
+  blocks.size > 1 and blocks.any(block => block.any(line => not is_blank(split_lists(line.text).1)))
+}
+
+fn is_blank(chars: [Char]) -> Bool { chars.all(char => char.is_space()) }
+
 // Reads lines that have no blank line between them, and adds their ingredients to `found`.
+// `is_spaced` says whether they're part of spaced lists.
 pub fn read_block(
   lines: [Line],
   section: Str,
+  is_spaced: Bool,
   edit found: List<Ingredient>,
   edit mistakes: List<Problem>,
 ) {
   halves = lines.map(line => split_lists(line.text))
   for is_second in [false, true] {
+    var has_line_above = false
     for at, (first, second) in halves {
       chars = if is_second { second } else { first }
-      if chars.all(char => char.is_space()) { continue }
-      add_entry(chars, lines[at].place, section, edit found) catch problem {
-        mistakes.push(problem)
+      if not is_blank(chars) {
+        {
+          entry = checked_entry(chars, lines[at].place, section)
+          add_entry(Ingredient { ..entry, is_second }, has_line_above or not is_spaced, edit found)
+        } catch problem {
+          mistakes.push(problem)
+        }
       }
+
+      has_line_above = not is_blank(chars)
     }
   }
 }
 
-fn add_entry(chars: [Char], place: Place, section: Str, edit found: List<Ingredient>) {
+fn checked_entry(chars: [Char], place: Place, section: Str) -> Ingredient {
   entry = read_entry(chars, place, section) else fail place.problem(
     "can't read \"{between(chars, 0, chars.size)}\": an ingredient has one number in columns "
       + "1-7, a known unit in 9-10 and a name from 12"
@@ -265,9 +290,22 @@ fn add_entry(chars: [Char], place: Place, section: Str, edit found: List<Ingredi
     )
   }
 
+  entry
+}
+
+fn add_entry(take entry: Ingredient, may_continue: Bool, edit found: List<Ingredient>) {
   if entry.quantity is :unmeasured and entry.text.strip_prefix("-") is some(rest) {
-    if found.last()?.section != section {
-      fail place.problem("this continued line has no ingredient before it")
+    if not may_continue {
+      fail entry.place.problem(
+        "can't tell which ingredient this line continues: remove the blank lines between the "
+          + "ingredients"
+      )
+    }
+
+    // The second list may continue the first, but never the other way round.
+    if found.last()?.section != entry.section
+        or (found.last()?.is_second == true and not entry.is_second) {
+      fail entry.place.problem("this continued line has no ingredient before it")
     }
 
     edit previous = found[found.size - 1]

@@ -4,7 +4,7 @@ fn read_lines(texts: [Str]) -> (List<Ingredient>, List<Problem>) {
     lines.push(Line { place: Place { file: "a", line: at + 1 }, text })
   }
 
-  read_block(lines, "", edit found, edit mistakes)
+  read_block(lines, "", false, edit found, edit mistakes)
   (found, mistakes)
 }
 

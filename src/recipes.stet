@@ -239,37 +239,36 @@ fn names_size(text: Str) -> Bool {
 }
 
 fn Recipe.read_body(edit self, lines: [Line]) {
-  var section = "", is_in_directions = false, at = 0
-  while at < lines.size {
-    if heading(lines[at].text) is some(name) {
-      (section, is_in_directions) = (name, false)
-      at += 1
-    } else if lines[at].text.is_empty() {
-      at += 1
-    } else {
-      block = first_block(lines[at..])
-      if is_ingredient_block(block) {
-        ingredients.read_block(block, section, edit @ingredients, edit @mistakes)
-        is_in_directions = false
-      } else {
-        if not @directions.is_empty() { @directions.push("") }
-
-        // A heading over ingredients doesn't cover the directions that come after them.
-        is_headed = not is_in_directions and @ingredients.last()?.section != section
-        if is_headed and not section.is_empty() { @directions.push("{section}:") }
-        for line in block { @directions.push(line.text.trim()) }
-        if words_after_measure(block) is some(words) { @measured_words.push(words) }
-        is_in_directions = true
-      }
-
-      at += block.size
-    }
+  var section = "", start = 0
+  for at, line in lines {
+    name = heading(line.text) else continue
+    @read_section(section, lines[start..at])
+    (section, start) = (name, at + 1)
   }
+
+  @read_section(section, lines[start..])
 }
 
-fn first_block(lines: [Line]) -> [Line] {
-  end = lines.find_where(line => line.text.is_empty() or heading(line.text) is not none)
-  lines[..end else lines.size]
+// Reads the lines under one heading, or before any.
+fn Recipe.read_section(edit self, section: Str, lines: [Line]) {
+  blocks = lines.split_where(line => line.text.is_empty()).filter(block => not block.is_empty())
+  is_spaced = ingredients.are_spaced_lists(blocks.filter(is_ingredient_block))
+  var is_in_directions = false
+  for block in blocks {
+    if is_ingredient_block(block) {
+      ingredients.read_block(block, section, is_spaced, edit @ingredients, edit @mistakes)
+      is_in_directions = false
+    } else {
+      if not @directions.is_empty() { @directions.push("") }
+
+      // A heading over ingredients doesn't cover the directions that come after them.
+      is_headed = not is_in_directions and @ingredients.last()?.section != section
+      if is_headed and not section.is_empty() { @directions.push("{section}:") }
+      for line in block { @directions.push(line.text.trim()) }
+      if words_after_measure(block) is some(words) { @measured_words.push(words) }
+      is_in_directions = true
+    }
+  }
 }
 
 // The format doesn't mark where directions begin. An ingredient that's taken for a direction would
