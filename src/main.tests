@@ -227,6 +227,21 @@ test "a continued line doesn't join the other list's ingredient" with scenarios 
   })
 }
 
+test "an ingredient beside a heading is ordered, though it ends with a dash" with scenarios {
+  with_galley(() => {
+    dish = dish_of([
+      "      1 kg Flour; sifted                       1 kg Sugar",
+      "           -----TOPPING-----                   1 kg Butter; at room-",
+      "      1 kg Milk; cold                               -temperature",
+    ])
+
+    foods = ["Flour", "Sugar", "Butter", "Milk"].map(name => "{name},1 kg,30,").join("\n")
+    expect run_dish(foods, dish) == order_of(4, 40)
+    expect read_file("out/kitchen-2027-03-02.txt")?.contains("10 kg  Butter; at room- temperature")
+      == true
+  })
+}
+
 test "six rolls aren't taken for six batches" with scenarios {
   with_galley(() => {
     advice = "give the line a unit, or the recipe a yield in pieces"
