@@ -197,6 +197,59 @@ test "a line that's continued past a rule or a direction doesn't join the other 
   if not is_paired { expect recipe.ingredients[0].text == "Cod cheeks" }
 }
 
+// Returns the ingredients with the dashes at their ends removed, or none if there's a mistake.
+fn read_between_rows(line: Str) -> List<(Int?, ingredients.Quantity, Text, Text)>? {
+  row = "      1 kg Flour; sifted".pad_end(41) + "      1 kg Sugar"
+  recipe = with_body("{row}\n{line}\n{row}")
+  if not recipe.mistakes.is_empty() { return none }
+  recipe.ingredients.map(entry => {
+    (entry.place.line, entry.quantity, entry.section, Text(entry.text.trim_chars(ascii_set("- "))))
+  })
+}
+
+test "a dash at the end of an entry changes nothing, whatever is beside it and wherever it is" {
+  beside = each(
+    "           -----TOP-----",
+    "           -----",
+    "           -----TOP",
+    "-----TOP-----",
+    "MMMMM-----TOP-----",
+    "           -----------------TOP-----------",
+    "      1 kg Milk; cold",
+  )
+
+  entry = each(
+    "      1 kg Butter; at room",
+    "1 kg butter",
+    "      2    Eggs",
+    "    1-2 zz Eggs",
+    "           Salt",
+    "           -cubes",
+  )
+
+  start = each(30, 40, 41, 42)
+  line = "{beside.pad_end(start - 1)} {entry}"
+  expect read_between_rows(line + each("-", " -", "--")) == read_between_rows(line)
+
+  // Out of its columns, an entry with a whole rule after it can't be told from a heading's name.
+  if start == 41 and beside.size < 41 and entry.starts_with("      ") {
+    expect read_between_rows("{line} -----") == read_between_rows(line)
+  }
+}
+
+test "a heading may have an amount in it or another beside it, wherever its words fall" {
+  name = each("FOR A 2 lb LOAF", "SAUCE  2 c  -- HOT", "TOP-----{" ".repeat(20)}-----SAUCE")
+  line = "{each("MMMMM", "-----")}{"-".repeat(each(0..50))}{name}-----"
+  recipe = with_body("      1 c  Milk\n{line}\n      2    Eggs")
+  expect recipe.mistakes == [] and recipe.ingredients.map(entry => entry.section) == ["", name]
+}
+
+test "a heading may end with one dash" {
+  name = each("TOP", "FOR A 2 lb LOAF", "STIR-FRY - HOT")
+  recipe = with_body("-----{each("{name}-", " {name} -")}\n      2    Eggs")
+  expect recipe.mistakes == [] and recipe.ingredients[0].section == name
+}
+
 test "a recipe needs a yield, an ingredient and an end" {
   expect mistake_lines(recipe_of(pie.replace("6 servings", "0"))) == [6, 2]
   expect mistake_lines(with_body("  Boil it.")) == [1]
