@@ -40,6 +40,7 @@ Recipes
 - A recipe's yield has to be among the fields at its top, which end at any other line such as "Source: Mum". An empty Yield or Servings line is ignored, unless it's among those fields and under one that isn't empty. Then it's reported. The first ingredient, after which a yield is only a direction, may be one with no quantity.
 - A title with another field under it in the middle of a recipe is reported, since two recipes have run together.
 - Where the ingredients under one heading, or before any, have both a second list and blank lines between them, a continued line needs a line straight above it in its own list. Each heading line starts afresh, even if it repeats a name or has none, as "-----" does. A line can be continued past one of those, but the first list never continues the second.
+- A line isn't a heading if it has an entry beside it, whether or not that ends with a dash. Its dashes then make it a continued line of the first list, or it's reported. An entry that's out of the second list's columns is known by a wide gap or three dashes before it, unless the line ends with three dashes.
 - Text between recipes is ignored. But a quantity in the columns after a recipe's end line, and before any other title, is a mistake in that recipe. So is any text there that's followed by a second end line.
 - Every file in recipes/ is read unless its name starts with a dot. A file that isn't UTF-8 is read as Latin-1, though that check knows the extra letters of Windows-1252, such as œ. Tabs stop at every eighth column.
 

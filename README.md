@@ -118,7 +118,7 @@ Also proved:
 Only tested:
 - Reading the files and `--late`, giving each sent file to its own boat and no other, the sizes in the table of units, and matching each name to the right food or recipe. That includes telling ingredients from notes and directions, which goes by rules of thumb: sample lines are moved through the columns, and have to be read or reported each time (5).
 - That a line is reported just when its note's opening words, put before its name or after it, spell another name. Generated catalogs and lines are compared with a plain model (8, 15).
-- That each ingredient gets its own continued lines, or the recipe is reported. Generated layouts of two lists and blank lines are compared with a plain model (16).
+- That each ingredient gets its own continued lines, or the recipe is reported. Generated layouts of two lists and blank lines are compared with a plain model (16). Sample entries beside headings have to be read the same with a dash at the end as without (5).
 - That the yields before a recipe's first ingredient have to agree, and that a catalog's case like `6/5 lb` is reported, on generated ones.
 - That a direction which opens by measuring a food that its recipe lacks is reported, and that other directions aren't (5).
 - Amounts per serving (`x`), how many batches a dish or any other nested line comes to, and that a number up to 1 is accepted (2, 3, 9).

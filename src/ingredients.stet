@@ -126,11 +126,21 @@ pub fn opens_with_number(text: Str) -> Bool {
     or (text.trim_start().chars.first() is some(char) and is_numeral(char))
 }
 
+// Says whether a text has a gap such as comes before an entry.
+fn has_column_gap(text: Str) -> Bool {
+  text.contains(column_gap) or text.split_text("  ")[1..].any(rest => opens_with_number(rest))
+}
+
+// Says the same of a whole line, whose indent doesn't count.
+pub fn has_gap(line: Str) -> Bool {
+  chars = expand_tabs(line)
+  has_column_gap(between(chars, 0, chars.size))
+}
+
 // Says whether a note seems to hold another ingredient, as it does when a second list is out of its
 // columns. Nothing in a note is ordered, so a doubtful one has to be reported.
 pub fn hides_ingredient(note: Str) -> Bool {
-  if note.contains(column_gap) { return true }
-  if note.split_text("  ")[1..].any(rest => opens_with_number(rest)) { return true }
+  if has_column_gap(note) { return true }
 
   // With no gap before it, "1 c  sugar" or "1 ts Salt" is an entry, but "2 tb for the tin" isn't.
   words = note.split(' ').list()
@@ -182,6 +192,16 @@ fn is_unit_word(word: Str) -> Bool {
 pub fn is_measured(line: Str) -> Bool {
   (first, second) = split_lists(line)
   starts_with_quantity(first) or starts_with_quantity(second)
+}
+
+// Returns the text of a line's entry in the second list, if it has one.
+pub fn second_text(line: Str) -> Text? {
+  columns = try cut_columns(split_lists(line).1)
+  if columns.quantity.is_empty() or opens_with_number(columns.quantity) {
+    columns.text
+  } else {
+    none
+  }
 }
 
 // Returns the rest of a line that has a number and a unit in their columns, whatever comes before

@@ -9,6 +9,9 @@ import ./units { Measure, Unit }
 // These aren't units here, but a yield that's given in one of them doesn't count pieces.
 const other_sizes: List<Text> = ["inch", "inches", "cm", "mm", "gm", "gr", "lt", "ltr", "svg"]
 
+// A heading ends with at least this, unless it's been cut short.
+const closing_rule = "---"
+
 pub type Yield = Measure where not it.amount.is_zero()
 
 // A recipe carries its own mistakes, since in an old collection they only matter once the menu
@@ -39,11 +42,20 @@ fn is_end(text: Str, start: Str) -> Bool {
 // Returns the name in a line such as MMMMM-----SAUCE-----.
 fn heading(text: Str) -> Str? {
   line = text.trim()
-  if is_rule(line) and line.ends_with("-") {
-    line.trim_prefix("MMMMM").trim_chars("-").trim()
-  } else {
-    none
+  if not is_rule(line) or not line.ends_with("-") { return none }
+  name = line.trim_prefix("MMMMM").trim_chars("-").trim()
+  if ends_with_entry(text, name) { none } else { name }
+}
+
+// Says whether the dash that ends a line belongs to an entry beside a heading. `name` is all that's
+// between the line's outer dashes.
+fn ends_with_entry(line: Str, name: Str) -> Bool {
+  if ingredients.second_text(line) is some(text) {
+    return not text.trim_prefix("MMMMM").starts_with(closing_rule)
   }
+
+  // An entry that's out of its columns follows a gap, or the heading's own closing rule.
+  not line.ends_with(closing_rule) and (name.contains(closing_rule) or ingredients.has_gap(line))
 }
 
 pub fn read_file(file: Str, text: Str) -> List<Recipe> {
