@@ -1,7 +1,7 @@
 # Notes
 
 ## Open questions
-Does an open boat's food keep any longer if the boat is late? `--late N` is meant to order what moving every boat's date on by N days would. But that also moves each use-by date on, and if the boat then comes on time, a meal may be given expired food, against rule 1. So `keeps` still counts from the date in boats.csv. With `--late 2`, milk that keeps 4 days from the boat of 1 March feeds 4 and 5 March, where moving the dates would also use it on 6 and 7 March. The cases only differ from the moved dates' where those would rely on expired food. Then another boat carries more, or the meal is reported short.
+None.
 
 ## Rules that must always hold
 1. No meal relies on food that arrives after it or expires before it.
@@ -20,6 +20,7 @@ Does an open boat's food keep any longer if the boat is late? `--late N` is mean
 14. Without `--late`, or with 0, every plan and every shortage is as it was before there was such an option.
 15. A line whose opening words spell a longer name that I've listed is never ordered as a different, shorter-named food.
 16. However a recipe is laid out, each measured ingredient is read with its own continued lines, or the recipe is reported.
+17. Food keeps no longer for `--late`, since the boat may be on time. `keeps` always counts from the date in boats.csv.
 
 ## Other rules
 Recipes

@@ -102,7 +102,7 @@ Proved of every plan, by the claims on `Plan` in src/plan.stet:
 - What a meal takes out of each food adds up to exactly the amount that was worked out for it. So there's no plan if a meal would go short (2).
 - The meals take no more than the stores hold, or than is on each boat's order, open or sent. What they take keeps its own use-by date (1, 2, 10).
 - Each row of a sent order brings exactly its cases, on the date of a sent boat (10).
-- An open boat's order is for the catalog's cases, with use-by dates that count from that boat's date. It's what the meals take from that boat, rounded up once to whole cases (3, part of 6).
+- An open boat's order is for the catalog's cases, with use-by dates that count from that boat's date, whatever `--late` is. It's what the meals take from that boat, rounded up once to whole cases (3, 17, part of 6).
 
 Those proofs cover the planner alone. They begin with what it's given: each meal's needs, the stores, the boats, the sent rows, the catalog and the days allowed for late boats. They end before the plan is written as sheets and orders. It's only tested that the planner is given what your files and `--late` say, and that no two boats share a date. No proof says that a plan is made whenever one is possible.
 
