@@ -263,11 +263,15 @@ fn Recipe.read_body(edit self, lines: [Line]) {
 
 // Reads the lines under one heading, or before any.
 fn Recipe.read_section(edit self, section: Str, lines: [Line]) {
-  blocks = lines.split_where(line => line.text.is_empty()).filter(block => not block.is_empty())
-  is_spaced = ingredients.are_spaced_lists(blocks.filter(is_ingredient_block))
+  blocks = lines
+    .split_where(line => line.text.is_empty())
+    .filter(block => not block.is_empty())
+    .map(block => (block, is_ingredient_block(block)))
+  listings = blocks.filter_map(((block, is_listing)) => if is_listing { some(block) } else { none })
+  is_spaced = ingredients.are_spaced_lists(listings)
   var is_in_directions = false
-  for block in blocks {
-    if is_ingredient_block(block) {
+  for (block, is_listing) in blocks {
+    if is_listing {
       ingredients.read_block(block, section, is_spaced, edit @ingredients, edit @mistakes)
       is_in_directions = false
     } else {
