@@ -1,7 +1,9 @@
 # Notes
 
 ## Open questions
-None.
+Should two more layouts be reported? Rule 16 suggests so, but you asked for other continued lines to be read as they were, and in both the line may well mean what it's read as. Either could order Chicken where Chicken thighs was meant.
+- A continued line opens the second list, straight under a heading. It continues the last ingredient of the first list, even if the second list above the heading ended with "Chicken".
+- The first list's text runs to within three blanks of a "-thighs" in the second list's columns. It's all read as one note.
 
 ## Rules that must always hold
 1. No meal relies on food that arrives after it or expires before it.

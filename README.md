@@ -87,6 +87,8 @@ The cases are those that you'd get by moving every boat's date on by N days, exc
 ## Limits
 - Nothing in a note or a direction is ordered. "Salt, pepper" orders only salt, "Butter; plus 2 tb for the tin" leaves out the 2 tb, and "Topping: 2 Eggs" orders no eggs.
 - A Yield or Servings line after the first ingredient is only a direction. It's neither used nor checked.
+- A continued line at the top of the second list continues the end of the first, and never an ingredient above its heading. One that the first list's text runs into may be read as part of that text.
+- A file that isn't wholly UTF-8 is read as Latin-1. So from a DOS or old Mac file, or one that mixes encodings, an accent or a long dash may be misread, and hide a longer name.
 - "1 Roll" is a whole batch unless the yield counts pieces.
 - Only the catalog's `case` refuses `6/5 lb`. Anywhere else, including a sent order's `case`, that's a fraction, and means 1 1/5 lb.
 - Stores are only what's already on board. Galley can't tell if they include the cargo of a boat that's still listed.
