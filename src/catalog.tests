@@ -65,8 +65,11 @@ test "each bad row is reported with its line" {
 
 type Count = Int where 1 <= it <= 48
 
-test "a case is the size that its supplier means, or is reported" (packs: Count, size: Count) {
-  unit = each(Unit.all)
+test "a case is the size that its supplier means, or is reported" (
+  packs: Count,
+  size: Count,
+  unit: Unit,
+) {
   (number, meant) = each(
     ("{packs}/{size}", none),
     ("{packs} / {size}", none),
