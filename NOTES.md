@@ -32,7 +32,7 @@ Recipes
 - Any other line of directions may open with a number, after a step or any marks such as a bullet, only in a sentence that has a full stop, and not before a capitalized name as in "2 Eggs". Otherwise it's reported. An ingredient that's out of its columns and doesn't open with a number, such as "Sugar, one cup", can't be told from a direction.
 - An ingredient's name may be followed by a note, after a comma, a semicolon or a bracket. The longest known name wins, so "Pepper, green" is Pepper with a note unless the catalog has it. If it does, "Pepper, green chopped" is reported, as "Flour sifted" is. Case and spacing don't matter, and nor does which of those marks divides a name, so "Pepper (green)" is the same name.
 - A line with a quantity is reported if its note's opening words, put after its name or before it, spell a known name of a different food or recipe. So "Chicken, stock" is reported if Chicken Stock is known, and "Flour (whole wheat sifted)" if Whole wheat flour is. The other name may be on tap, or be the recipe's own title, as with "Eggs, boiled" in Boiled Eggs. The message names both, and listing the line's wording under `also` for either settles it.
-- In that check, only letters and digits make words, in the line and in the known name alike. Any mark or line break just divides them. Accents count, and ½ is a digit. A name with the same words as the one that's matched isn't longer, so "Pepper (green)" is "Pepper, green" even if "Pepper green" is something else.
+- In that check, only letters and digits make words, in the line and in the known name alike. Any mark or line break just divides them. Accents count, ½ is a digit, and a Windows file's œ is a letter. A name with the same words as the one that's matched isn't longer, so "Pepper (green)" is "Pepper, green" even if "Pepper green" is something else.
 - Nothing in a note is ordered, so one that seems to hold another ingredient is reported. That's a note with four blanks in a row, two blanks before a number, or an entry such as "1 ts Salt" or "1 c  sugar". On a line with a quantity, it's also any amount of a known food or recipe, such as "2 eggs", unless that's on tap or follows "or", "about" or "from". "Butter; plus 2 tb for the tin" is only a note, unless its number and unit fall in the second list's columns.
 - A name that the catalog has a case for, or has on tap, is that food even if a recipe has the same title.
 - Any name in a `made` row of the catalog may be the recipe's title, and any may be used on the menu or in a recipe. Two recipes with titles from one row count as a title that's used twice.
@@ -45,7 +45,7 @@ Recipes
 - Where the ingredients under one heading, or before any, have both a second list and blank lines between them, a continued line needs a line straight above it in its own list. Each heading line starts afresh, even if it repeats a name or has none, as "-----" does. A line can be continued past one of those, but the first list never continues the second.
 - A line isn't a heading if it has an entry beside it, whether or not that ends with a dash. Its dashes then make it a continued line of the first list, or it's reported. An entry that's out of the second list's columns is known by a wide gap or three dashes before it, unless the line ends with three dashes.
 - Text between recipes is ignored. But a quantity in the columns after a recipe's end line, and before any other title, is a mistake in that recipe. So is any text there that's followed by a second end line.
-- Every file in recipes/ is read unless its name starts with a dot. A file that isn't UTF-8 is read as Latin-1, though that check knows the extra letters of Windows-1252, such as œ. Tabs stop at every eighth column.
+- Every file in recipes/ is read unless its name starts with a dot. A file that isn't UTF-8 is read as Latin-1, and tabs stop at every eighth column.
 
 Units
 - A pinch is 1/16 tsp, a dash is 1/8 tsp and a drop is 0.05 ml. An ounce is always a weight.
