@@ -97,42 +97,40 @@ The cases are those that you'd get by moving every boat's date on by N days, exc
 Cargo can be used from the day after its boat, or N days after that with `--late N`, through its last day. A meal orders from the last open boat whose cargo has come by then, and food that expires first is used first: on a tie the stores, then the earlier boat, then the earlier row. Stores and sent cargo are kept back for meals that no open boat can reach, so follow each sheet's "Take out" list. Each open boat in turn carries the fewest cases that will do, counting the stores and all sent cargo, even what comes after it. [NOTES.md](NOTES.md) has the finer rules.
 
 ## What's proved and what's tested
-The numbers are those of the rules in [NOTES.md](NOTES.md).
-
 Proved of every plan, by the claims on `Plan` in src/plan.stet:
-- No meal takes out food that arrives on its day or later, or that expires before it (1). With `--late N`, none takes anything from a boat until more than N days after that boat's date (13).
-- What a meal takes out of each food adds up to exactly the amount that was worked out for it. So there's no plan if a meal would go short (2).
-- The meals take no more than the stores hold, or than is on each boat's order, open or sent. What they take keeps its own use-by date (1, 2, 10).
-- Each row of a sent order brings exactly its cases, on the date of a sent boat (10).
-- An open boat's order is for the catalog's cases, with use-by dates that count from that boat's date, whatever `--late` is. It's what the meals take from that boat, rounded up once to whole cases (3, 17, part of 6).
+- No meal takes out food that arrives on its day or later, or that expires before it. With `--late N`, none takes anything from a boat until more than N days after that boat's date.
+- What a meal takes out of each food adds up to exactly the amount that was worked out for it. So there's no plan if a meal would go short.
+- The meals take no more than the stores hold, or than is on each boat's order, open or sent. What they take keeps its own use-by date.
+- Each row of a sent order brings exactly its cases, on the date of a sent boat.
+- An open boat's order is for the catalog's cases, with use-by dates that count from that boat's date, whatever `--late` is. It's what the meals take from that boat, rounded up once to whole cases.
 
 Those proofs cover the planner alone. They begin with what it's given: each meal's needs, the stores, the boats, the sent rows, the catalog and the days allowed for late boats. They end before the plan is written as sheets and orders. It's only tested that the planner is given what your files and `--late` say, and that no two boats share a date. No proof says that a plan is made whenever one is possible.
 
 Also proved:
-- Adding, multiplying and dividing fractions is exact. That reducing one leaves no remainder is checked on every call (3).
-- A unit conversion gives exactly the same amount of food, by the table of units and that food's density and piece sizes (3). It refuses to go between weight and volume without a density, even by way of a piece, and a food has no density if its cell in the catalog is empty (4).
-- Unless a mistake is reported, each dish has a recipe, and each line that was read as one of its ingredients is kept, in nested recipes too. One with a quantity is matched to a bought food, a recipe or a food on tap (5). That it's the right one is only tested.
-- A bought ingredient's quantity is converted exactly, unless its unit is `x`. So is the size of a sent row's case (3, 4).
-- A number with no unit is exactly that share of a nested recipe's batch, and never more than one batch, unless the recipe's yield was read as pieces (9). Reading the number and the yield is only tested. Most words that aren't units count as pieces, so a yield of `2 pans (24 rolls)` makes "6 Rolls" three batches.
+- Adding, multiplying and dividing fractions is exact. That reducing one leaves no remainder is checked on every call.
+- A unit conversion gives exactly the same amount of food, by the table of units and that food's density and piece sizes. It refuses to go between weight and volume without a density, even by way of a piece, and a food has no density if its cell in the catalog is empty.
+- Unless a mistake is reported, each dish has a recipe, and each line that was read as one of its ingredients is kept, in nested recipes too. One with a quantity is matched to a bought food, a recipe or a food on tap. That it's the right one is only tested.
+- A bought ingredient's quantity is converted exactly, unless its unit is `x`. So is the size of a sent row's case.
+- A number with no unit is exactly that share of a nested recipe's batch, and never more than one batch, unless the recipe's yield was read as pieces. Reading the number and the yield is only tested. Most words that aren't units count as pieces, so a yield of `2 pans (24 rolls)` makes "6 Rolls" three batches.
 - The command only writes to disk by saving a plan that it made. Once it has begun to read the files, it only exits with 0 if that plan was saved.
-- The output folder is only replaced after it was found missing, empty, or holding a summary and only files that are named like a plan's (7).
+- The output folder is only replaced after it was found missing, empty, or holding a summary and only files that are named like a plan's.
 
 Only tested:
-- Reading the files and `--late`, giving each sent file to its own boat and no other, the sizes in the table of units, and matching each name to the right food or recipe. That includes telling ingredients from notes and directions, which goes by rules of thumb: sample lines are moved through the columns, and have to be read or reported each time (5).
-- That a line is reported just when its note's opening words, put before its name or after it, spell another name. Generated catalogs and lines are compared with a plain model (8, 15).
-- That each ingredient gets its own continued lines, or the recipe is reported. Generated layouts of two lists and blank lines are compared with a plain model (16). Sample entries beside headings have to be read the same with a dash at the end as without (5).
+- Reading the files and `--late`, giving each sent file to its own boat and no other, the sizes in the table of units, and matching each name to the right food or recipe. That includes telling ingredients from notes and directions, which goes by rules of thumb: sample lines are moved through the columns, and have to be read or reported each time.
+- That a line is reported just when its note's opening words, put before its name or after it, spell another name. Generated catalogs and lines are compared with a plain model.
+- That each ingredient gets its own continued lines, or the recipe is reported. Generated layouts of two lists and blank lines are compared with a plain model. Sample entries beside headings have to be read the same with a dash at the end as without.
 - That the yields before a recipe's first ingredient have to agree, and that a catalog's case like `6/5 lb` is reported, on generated ones.
-- That a direction which opens by measuring a food that its recipe lacks is reported, and that other directions aren't (5).
-- Amounts per serving (`x`), how many batches a dish or any other nested line comes to, and that a number up to 1 is accepted (2, 3, 9).
-- Expanding nested recipes, and scaling them to the crew. These are compared with plain models (2, 3, 5).
-- That a mistake in any file stops the plan, and that no meal is dropped between the cookbook and the plan (2, 5).
-- That a meal goes short only if it must, and that no open boat could carry a case less if the meals used other food. These are compared with an exhaustive model on small cases, with and without sent cargo and late boats (6).
+- That a direction which opens by measuring a food that its recipe lacks is reported, and that other directions aren't.
+- Amounts per serving (`x`), how many batches a dish or any other nested line comes to, and that a number up to 1 is accepted.
+- Expanding nested recipes, and scaling them to the crew. These are compared with plain models.
+- That a mistake in any file stops the plan, and that no meal is dropped between the cookbook and the plan.
+- That a meal goes short only if it must, and that no open boat could carry a case less if the meals used other food. These are compared with an exhaustive model on small cases, with and without sent cargo and late boats.
 - Which food is used first, and which sent cases are never opened. These are compared with plain models.
-- That marking a plan's own orders as sent leaves the others as they were, on generated galleys and on the year below (11).
-- That `--late` orders what moving the boats would, wherever that relies on no expired food, and that 0 changes nothing (14).
+- That marking a plan's own orders as sent leaves the others as they were, on generated galleys and on the year below.
+- That `--late` orders what moving the boats would, wherever that relies on no expired food, and that 0 changes nothing.
 - The reason that's given for a shortage.
-- That sent/ is refused as the output folder (7).
+- That sent/ is refused as the output folder.
 - Writing the plan as sheets and orders. The saved files of generated galleys are read back, and compared with a model.
-- Which names are a plan's, that a crash or a second run leaves one whole plan, and that a file which is added while the sheets are written is kept (7). One that's added after that, just before the swap, is lost.
+- Which names are a plan's, that a crash or a second run leaves one whole plan, and that a file which is added while the sheets are written is kept. One that's added after that, just before the swap, is lost.
 
 test/year.py plans a year of 2,000 recipes and 600 foods, which takes 6 to 15 seconds and about 360 MB, and checks every order by separate arithmetic. Planning it again with every other boat sent takes about as long, with or without `--late 30`.
