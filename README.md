@@ -66,7 +66,8 @@ These kinds of line are reported, where reading them would be a guess:
        2027-03-05,Sea Tern,
 
 3. Change the head counts or the menu, and run Galley again. For a delay, change the date in boats.csv only. The food keeps no longer for it.
-4. **Once a boat's cargo is counted in stores.csv, take the boat off the list,** or its food is counted twice.
+4. **Leave eaten meals on the menu for as long as their sent boat is listed.** If you take one off, Galley counts its food again, and a later meal can go short with no warning.
+5. **Once a boat's cargo is counted in stores.csv, take the boat off the list,** or its food is counted twice. Take the eaten meals off the menu at the same time.
 
 A sent boat brings exactly its file's rows, which you may edit, or annotate under `note`. A row is `cases` times its own `case`, and can be used from the day after the date in boats.csv through its `use_by`. The file's `date` and `boat` cells are ignored. A food may go by any of its names and have several rows, `cases` may be 0, and a file may have only its header.
 
@@ -85,13 +86,42 @@ Every boat's date is shown as it is in boats.csv, and the summary adds "Allows f
 The cases are those that you'd get by moving every boat's date on by N days, except that **food keeps no longer for it,** since the boat may be on time. Milk that keeps 4 days from the boat of 5 March is only used on 8 and 9 March, and food that keeps N days or less is never ordered.
 
 ## Limits
-- Nothing in a note or a direction is ordered. "Salt, pepper" orders only salt, "Butter; plus 2 tb for the tin" leaves out the 2 tb, and "Topping: 2 Eggs" orders no eggs.
-- A Yield or Servings line after the first ingredient is only a direction. It's neither used nor checked.
-- A continued line at the top of the second list continues the end of the first, and never an ingredient above its heading. One that the first list's text runs into may be read as part of that text.
-- A file that isn't wholly UTF-8 is read as Latin-1. So from a DOS or old Mac file, or one that mixes encodings, an accent or a long dash may be misread, and hide a longer name.
-- "1 Roll" is a whole batch unless the yield counts pieces.
+In each of these cases Galley exits with 0, and the order may be wrong. Check for them when you add a recipe or change a file.
+
+**Dates and replanning**
+- Galley doesn't know today's date. An open boat whose date has passed still gets an order, and the meals rely on it. Mark that boat as sent, or take it off the list.
+- Sent food is counted twice if it's also in stores.csv, or if the meal that ate it is off the menu. [The steps for replanning](#replanning-around-orders-that-are-sent) avoid both.
+- A run replaces any file in the output folder that's named like a plan's, even an order that you've edited. Edit the copy in sent/ instead.
+
+**Numbers, units and CSV files**
+- A ditto mark (`"`) in a CSV file opens a quoted cell, which runs on to the next one. With ditto marks under `note` on two rows of menu.csv, the second meal is never planned.
+- `ct` is a carton and `t` is a teaspoon, in CSV files too. They never mean a count or a tonne, so write `30 ea` or `1000 kg`.
+- `11/2` is 5 1/2, so leave the space in `1 1/2`.
 - Only the catalog's `case` refuses `6/5 lb`. Anywhere else, including a sent order's `case`, that's a fraction, and means 1 1/5 lb.
-- Stores are only what's already on board. Galley can't tell if they include the cargo of a boat that's still listed.
+
+**Notes and directions.** A note is whatever follows an ingredient's name after a comma, a semicolon or a bracket.
+- Nothing in a note or a direction is ordered. "Salt, pepper" orders only salt, "Butter; plus 2 tb for the tin" leaves out the 2 tb, and "Topping: 2 Eggs" orders no eggs.
+- "2 eggs" in a note is reported, but "2 eggs—beaten", "2 beaten eggs" and "2 tbs sugar" aren't.
+- A size in a note is ignored. `1 cn Tomatoes (2.5 kg)` orders a can of the size that the catalog gives.
+- "Per person" is only a note, so `1 Egg, per person` is one egg for the whole recipe. Use the unit `x`.
+- `-OR-` only continues the note above it. Between "Butter; soft" and "Margarine", it orders both.
+- A paragraph whose lines don't open with numbers may be taken for directions. That happens to "Sugar 500 g" and "Sugar, one cup", and to names with no quantity under a line such as "To serve" that has no colon.
+- "Scant 2 l stock." in the directions isn't reported if the stock is a recipe, as it would be for a bought food.
+
+**Names**
+- A longer name is only noticed if the line has just its words. "Onion, green" orders onions though the catalog has Green onions, and "Milk, coconut, canned" orders milk though it has "Coconut milk, canned". List the line's wording under `also`.
+- A file that isn't wholly UTF-8 is read as Latin-1. So from a DOS or old Mac file, or one that mixes encodings, an accent or a long dash may be misread, and hide a longer name.
+
+**Yields**
+- Only a yield's first amount is used. "500 g x 4" is read as 500 g, and "1 lb (plus 8 oz)" and "1 lb eight oz" as 1 lb.
+- Most words that aren't units count pieces. So a yield of "2 pans (24 rolls)", "2 trays of 12 rolls" or "2 dz rolls" is two pieces, and "6 Rolls" then makes three batches. Write "24 rolls".
+- "1 Roll" is a whole batch unless the yield counts pieces.
+- A Yield or Servings line after the first ingredient is only a direction. It's neither used nor checked.
+
+**Layout**
+- If a recipe has lost its end line, and the next its start line, the first may take on the second's ingredients. That's only reported if the second title has a Categories, Yield or Servings line straight under it.
+- A continued line at the top of the second list continues the end of the first, and never an ingredient above its heading.
+- A continued line in the second list may be read as part of the first list's text, if that runs to within three blanks of it. In this layout and the one before, Chicken could be ordered where Chicken thighs was meant.
 
 ## How it orders
 Cargo can be used from the day after its boat, or N days after that with `--late N`, through its last day. A meal orders from the last open boat whose cargo has come by then, and food that expires first is used first: on a tie the stores, then the earlier boat, then the earlier row. Stores and sent cargo are kept back for meals that no open boat can reach, so follow each sheet's "Take out" list. Each open boat in turn carries the fewest cases that will do, counting the stores and all sent cargo, even what comes after it. [NOTES.md](NOTES.md) has the finer rules.
