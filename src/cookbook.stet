@@ -1,6 +1,5 @@
 // Finds the recipes that a menu needs, and links each ingredient to a food or to another recipe.
 import graph { Graph }
-import unicode
 import ./catalog { Catalog, ItemId, name_key, name_marks }
 import ./fraction { Fraction }
 import ./ingredients { Ingredient }
@@ -9,6 +8,7 @@ import ./recipes { Recipe, Yield }
 import ./schedule { Dish }
 import ./spellings { Spellings }
 import ./units { Conversions, Measure }
+import ./wording
 
 pub type FormulaId = index of Cookbook.formulas
 
@@ -300,7 +300,7 @@ fn Linker.link_part(edit self, ingredient: Ingredient, makes: Yield) -> Part? {
       Part { ingredient, measure, need }
     }
     none if ingredient.quantity is :unmeasured => {
-      if ingredients.opens_with_number(ingredient.text) {
+      if wording.opens_with_number(ingredient.text) {
         fail place.problem("the quantity in \"{ingredient.text}\" has to be in columns 1-7")
       }
 
@@ -329,7 +329,7 @@ fn Linker.unlisted_foods(self, recipe: Recipe) -> List<Problem> {
   if recipe.measured_words.is_empty() { return [] }
   listed = recipe.ingredients.filter_map(ingredient => @meaning_of(ingredient.text).0)
   recipe.measured_words.filter_map(line => {
-    text = unicode.split_where(line.text, is_long_dash).join(" - ")
+    text = wording.with_plain_dashes(line.text)
     meanings = ingredients.name_starts(text).filter_map(rest => @longest_name(rest)?.0)
     :food(id) = try meanings.first() else return none
     food = @foods.items[id]
@@ -354,8 +354,6 @@ fn Linker.check_other_names(self, ingredient: Ingredient, note: Str) {
       + "wording under \"also\" in the catalog"
   )
 }
-
-fn is_long_dash(char: Char) -> Bool { char is '–' | '—' }
 
 // Returns how the catalog or a title spells what a name means, which is the same for all its names.
 fn Linker.listed_name(self, name: Str) -> Text? {
@@ -393,20 +391,12 @@ fn Linker.longest_name(self, text: Str) -> (Meaning, Str)? {
 fn Linker.name_ends(self, text: Str) -> List<Size> {
   var ends = List<Size>()
   for end in 1..=text.size {
-    if not ends_word(text, end) { continue }
+    if not wording.can_end_name(text, end) { continue }
     if name_key(text[..end]).size > @longest_key { break }
     ends.push(end)
   }
 
   ends
-}
-
-fn ends_word(text: Str, end: Size) -> Bool {
-  require 1 <= end <= text.size
-
-  if text[end - 1].is_space() or name_marks.has(text[end - 1]) { return false }
-  next = text.get(end) else return true
-  next < 128 and not next.is_letter() and not next.is_digit()
 }
 
 fn Linker.named(self, name: Str) -> Meaning? {

@@ -10,6 +10,7 @@ import unicode
 import ./fraction { Fraction }
 import ./problems { Place, Problem }
 import ./units { Measure, Unit }
+import ./wording { ends_with_digit, is_capitalized, is_numeral, opens_with_number }
 
 const second_list_start = 41
 const tab_width = 8
@@ -112,18 +113,6 @@ fn overruns_second_list(chars: [Char]) -> Bool {
   chars.size > second_list_start
     and cut_columns(chars[second_list_start..]) is some(columns)
     and ends_with_digit(columns.quantity)
-}
-
-fn ends_with_digit(text: Str) -> Bool { text.bytes is [.., '0'..='9'] }
-
-fn is_capitalized(text: Str) -> Bool { text.chars.first() is some(char) and unicode.is_upper(char) }
-
-pub fn is_numeral(char: Char) -> Bool { char is '0'..='9' | '¼'..='¾' | '⅐'..='⅞' }
-
-// A number may be written 2, .5, ,5 or ½.
-pub fn opens_with_number(text: Str) -> Bool {
-  text.trim_start().bytes is ['.' | ',', '0'..='9', ..]
-    or (text.trim_start().chars.first() is some(char) and is_numeral(char))
 }
 
 // Says whether a text has a gap such as comes before an entry.

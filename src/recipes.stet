@@ -5,6 +5,7 @@ import ./fraction
 import ./ingredients { Ingredient, Line }
 import ./problems { Place, Problem }
 import ./units { Measure, Unit }
+import ./wording
 
 // These aren't units here, but a yield that's given in one of them doesn't count pieces.
 const other_sizes: List<Text> = ["inch", "inches", "cm", "mm", "gm", "gr", "lt", "ltr", "svg"]
@@ -224,7 +225,7 @@ fn continues_amount(words: [Str]) -> Bool {
   for at, word in words {
     if at == 0 and word.lower_ascii() is "to" | "or" | "x" { return true }
     next = words.get(at + 1) else break
-    is_number = ingredients.opens_with_number(next)
+    is_number = wording.opens_with_number(next)
     if at == 0 and is_number { return true }
     if word.lower_ascii() is "and" | "&" | "plus" | "+"
         and (is_number or next.lower_ascii() is "a" | "half") {

@@ -1,9 +1,8 @@
 // Finds known names by their words alone, whatever marks divide them. That's too loose to order by,
 // but shows when a line may mean something other than the name that it was matched to.
-import unicode
 import ./catalog { Catalog }
-import ./ingredients
 import ./recipes { Recipe }
+import ./wording { bare_words }
 
 pub type Spellings {
   // For the words of each known name, what they may mean, as the catalog or a title lists it.
@@ -22,7 +21,7 @@ pub fn Spellings.new(foods: Catalog, all: [Recipe]) -> Spellings {
 }
 
 fn Spellings.add(edit self, name: Str, owner: Str) {
-  words = words_of(name)
+  words = bare_words(name)
   @most_words = max(@most_words, words.size)
   @owners.get_or_insert(words.join(" "), []).push(owner)
 }
@@ -30,7 +29,7 @@ fn Spellings.add(edit self, name: Str, owner: Str) {
 // Returns what else, other than `own`, a name spells with its note's opening words before it or
 // after it. The longest such name wins.
 pub fn Spellings.other_than(self, own: Str, name: Str, note: Str) -> Text? {
-  (name_words, note_words) = (words_of(name), words_of(note))
+  (name_words, note_words) = (bare_words(name), bare_words(note))
   plain_name = name_words.join(" ")
   for count in reverse 1..=min(note_words.size, @most_words - name_words.size) {
     opening = note_words[..count].join(" ")
@@ -41,23 +40,4 @@ pub fn Spellings.other_than(self, own: Str, name: Str, note: Str) -> Text? {
   }
 
   none
-}
-
-// Only letters and digits make words, and their case doesn't matter.
-fn words_of(text: Str) -> List<Text> {
-  var plain = ""
-  for char in unicode.nfc(unicode.name_key(text)).chars { plain.push_char(letter_or_blank(char)) }
-  plain.words().map(word => Text(word))
-}
-
-fn letter_or_blank(char: Char) -> Char {
-  match char {
-    // A Windows file is read as Latin-1, which makes control characters of these letters.
-    '\u{8a}' | '\u{9a}' => 'š'
-    '\u{8c}' | '\u{9c}' => 'œ'
-    '\u{8e}' | '\u{9e}' => 'ž'
-    '\u{9f}' => 'ÿ'
-    _ if unicode.is_letter(char) or unicode.is_digit(char) or ingredients.is_numeral(char) => char
-    else => ' '
-  }
 }
