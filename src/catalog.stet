@@ -14,13 +14,18 @@ pub data Case { amount: Positive, unit: Unit, keeps: Days? }
 // or other names.
 pub type Supply = bought(Case) | on_tap | made
 
-pub data Item { place: Place, name: Text, supply: Supply, conversions: Conversions }
+// `names` has `name`, and then those under "also".
+pub data Item {
+  place: Place,
+  name: Text,
+  names: List<Text>,
+  supply: Supply,
+  conversions: Conversions,
+}
+
 pub type ItemId = index of Catalog.items
 
-pub type Catalog {
-  pub readonly items: List<Item> = [],
-  pub readonly ids: Map<Text, ItemId> = Map(),
-}
+pub type Catalog { pub readonly items: List<Item> = [], ids: Map<Text, ItemId> = Map() }
 
 // These divide the parts of a name, and a name from its note.
 pub const name_marks = ascii_set(",;()")
@@ -32,8 +37,6 @@ pub fn name_key(name: Str) -> Text {
 }
 
 pub fn Catalog.find(self, name: Str) -> ItemId? { @ids.get(name_key(name)) }
-
-pub fn Catalog.longest_key(self) -> Size { @ids.map((key, _) => key.size).max() else 0 }
 
 // Converts a measure of the named food, or fails with what the catalog would have to say.
 pub fn convert(
@@ -73,9 +76,10 @@ pub fn read_catalog(source: Source, edit mistakes: List<Problem>) -> Catalog {
 fn Catalog.add(edit self, row: Row) {
   name = row.name("ingredient")
   conversions = Conversions { density: read_density(row), pieces: read_pieces(row) }
-  @items.push(Item { place: row.place, name, supply: read_supply(row), conversions })
+  names = ([name] + entries(row.cell("also"))).map(spelling => Text(spelling))
+  @items.push(Item { place: row.place, name, names, supply: read_supply(row), conversions })
   id = ItemId.at(@items, @items.size - 1)
-  for spelling in [name] + entries(row.cell("also")) {
+  for spelling in names {
     earlier = @ids.get_or_insert(name_key(spelling), id)
     if earlier != id {
       fail row.place.problem("\"{spelling}\" is already listed at {@items[earlier].place.text()}")

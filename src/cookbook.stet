@@ -1,12 +1,12 @@
 // Finds the recipes that a menu needs, and links each ingredient to a food or to another recipe.
 import graph { Graph }
-import ./catalog { Catalog, ItemId, name_key, name_marks }
+import ./catalog { Catalog, ItemId, name_key }
 import ./fraction { Fraction }
 import ./ingredients { Ingredient }
+import ./names { Names }
 import ./problems { Place, Problem }
 import ./recipes { Recipe, Yield }
 import ./schedule { Dish }
-import ./spellings { Spellings }
 import ./units { Conversions, Measure }
 import ./wording
 
@@ -60,12 +60,7 @@ pub spec fn Cookbook.is_complete(self, foods: Catalog) -> Bool {
 }
 
 type Linker {
-  foods: read Catalog,
-  by_title: Map<Text, List<Recipe>>,
-
-  // No food's or recipe's name has a key of more bytes than this.
-  longest_key: Size,
-  spellings: Spellings,
+  names: read Names,
   book: Cookbook = Cookbook {},
 
   // An entry is none once its recipe's mistakes have been reported.
@@ -82,7 +77,7 @@ spec fn Linker.is_candid(self) -> Bool {
 // no mistakes and no parts yet.
 spec fn Linker.grew_from(self, was: Linker) -> Bool {
   (now, before) = (@book.formulas, was.book.formulas)
-  identical(@foods, was.foods)
+  identical(@names, was.names)
     and (if was.is_candid() { @is_candid() } else { true })
     and was.mistakes.size <= @mistakes.size
     and before.size <= now.size
@@ -97,8 +92,6 @@ spec fn Formula.is_complete(self, foods: Catalog) -> Bool {
   @recipe.mistakes.is_empty() and are_parts_of(@parts, @recipe.ingredients, foods)
 }
 
-type Meaning = food(ItemId) | recipe(title: Text)
-
 pub fn link(menu: [Dish], all: [Recipe], foods: Catalog, edit mistakes: List<Problem>) -> Cookbook {
   // No dish or ingredient is left out unless a mistake is reported.
   claim if mistakes.is_empty() {
@@ -108,9 +101,8 @@ pub fn link(menu: [Dish], all: [Recipe], foods: Catalog, edit mistakes: List<Pro
   // Earlier mistakes are kept.
   claim (old mistakes).is_prefix_of(mistakes)
 
-  by_title = all.group_by(recipe => recipe_key(foods, recipe.title))
-  longest_key = max(foods.longest_key(), by_title.map((key, _) => key.size).max() else 0)
-  var linker = Linker { foods, by_title, longest_key, spellings: Spellings(foods, all) }
+  names = Names(foods, all)
+  var linker = Linker { names }
   for at, dish in menu {
     invariant every formula in linker.book.formulas { formula.is_fresh() }
     invariant if linker.mistakes.is_empty() {
@@ -151,32 +143,23 @@ fn Linker.formula_for(edit self, title: Str, used_at: Place) -> FormulaId? {
   claim @grew_from(old self) and @book.courses == old @book.courses
   claim if succeeds and result is none and (old self).is_candid() { not @mistakes.is_empty() }
 
-  key = recipe_key(@foods, title)
+  key = @names.recipe_key(title)
   if @ids.get(key) is some(known) { return known }
-  namesakes = @by_title.get(key) else fail used_at.problem("there's no recipe called \"{title}\"")
-  recipe = namesakes[0]
+  namesakes = @names.recipes_with(key)
+  recipe = namesakes.first() else fail used_at.problem("there's no recipe called \"{title}\"")
   var faults = copy recipe.mistakes
   for other in namesakes[1..] { faults.push(clash(recipe, other)) }
 
   var id: FormulaId? = none
   if faults.is_empty() {
     makes = recipe.makes else panic("a recipe with no mistakes has a yield")
-    @book.formulas.push(Formula { recipe, makes, conversions: @conversions_for(title) })
+    @book.formulas.push(Formula { recipe, makes, conversions: @names.recipe_conversions(title) })
     id = FormulaId.at(@book.formulas, @book.formulas.size - 1)
   }
 
   @mistakes.append(faults)
   @ids[key] = id
   id
-}
-
-// All the names that the catalog gives to what's made have one key.
-fn recipe_key(foods: Catalog, title: Str) -> Text {
-  if foods.find(title) is some(id) and foods.items[id].supply is :made {
-    return name_key(foods.items[id].name)
-  }
-
-  name_key(title)
 }
 
 fn clash(first: Recipe, other: Recipe) -> Problem {
@@ -190,16 +173,10 @@ fn clash(first: Recipe, other: Recipe) -> Problem {
   }
 }
 
-// The density of raw rice doesn't apply to a recipe that's called Rice.
-fn Linker.conversions_for(self, title: Str) -> Conversions {
-  id = @foods.find(title) else return Conversions {}
-  if @foods.items[id].supply is :made { @foods.items[id].conversions } else { Conversions {} }
-}
-
 fn Linker.link_parts(edit self, id: FormulaId) {
   spec before = (old self).book.formulas
   proved require @is_candid() and Int(id) < @book.formulas.size
-  claim identical(@foods, old @foods) and @is_candid() and @book.courses == old @book.courses
+  claim identical(@names, old @names) and @is_candid() and @book.courses == old @book.courses
   claim (old @mistakes).size <= @mistakes.size and before.size <= @book.formulas.size
   claim every at, formula in @book.formulas {
     if at >= before.size {
@@ -209,14 +186,16 @@ fn Linker.link_parts(edit self, id: FormulaId) {
     }
   }
 
-  claim if @mistakes.is_empty() and before[id].is_fresh() { @book.formulas[id].is_complete(@foods) }
+  claim if @mistakes.is_empty() and before[id].is_fresh() {
+    @book.formulas[id].is_complete(@names.foods)
+  }
 
   makes = @book.formulas[id].makes
   for done, ingredient in copy @book.formulas[id].recipe.ingredients {
-    invariant identical(@foods, old @foods) and @is_candid() and @book.courses == old @book.courses
+    invariant identical(@names, old @names) and @is_candid() and @book.courses == old @book.courses
 
     invariant if @mistakes.is_empty() and before[id].is_fresh() {
-      are_parts_of(@book.formulas[id].parts, before[id].recipe.ingredients[..done], @foods)
+      are_parts_of(@book.formulas[id].parts, before[id].recipe.ingredients[..done], @names.foods)
     }
 
     part = @link_part(ingredient, makes) catch problem {
@@ -233,7 +212,7 @@ fn Linker.link_part(edit self, ingredient: Ingredient, makes: Yield) -> Part? {
   claim @grew_from(old self) and @book.courses == old @book.courses
   claim if succeeds {
     if result is some(part) {
-      part.ingredient == ingredient and part.is_exact(@foods)
+      part.ingredient == ingredient and part.is_exact(@names.foods)
     } else {
       not (old self).is_candid() or not @mistakes.is_empty()
     }
@@ -244,8 +223,8 @@ fn Linker.link_part(edit self, ingredient: Ingredient, makes: Yield) -> Part? {
       and result is some(part)
       and part.need is :nothing
       and part.measure is not none {
-    (old self).meaning_of(ingredient.text).0 is some(:food(id))
-      and @foods.items[id].supply is :on_tap
+    @names.meaning_of(ingredient.text).0 is some(:food(id))
+      and @names.foods.items[id].supply is :on_tap
   }
 
   // A number with no unit is that share of one batch at most, unless the yield counts pieces.
@@ -258,7 +237,7 @@ fn Linker.link_part(edit self, ingredient: Ingredient, makes: Yield) -> Part? {
   }
 
   place = ingredient.place
-  (meaning, note) = @meaning_of(ingredient.text)
+  (meaning, note) = @names.meaning_of(ingredient.text)
   if @hides_another(ingredient, note) {
     fail place.problem(
       "\"{ingredient.text}\" seems to hold another ingredient: give each its own line, or start a "
@@ -290,7 +269,7 @@ fn Linker.link_part(edit self, ingredient: Ingredient, makes: Yield) -> Part? {
       Part { ingredient, measure, need: :nested(id, batches) }
     }
     some(:food(id)) => {
-      (item, measure) = (@foods.items[id], measure_of(ingredient, makes, none))
+      (item, measure) = (@names.foods.items[id], measure_of(ingredient, makes, none))
       need: Need = if item.supply is :bought(case) and measure is some(measured) {
         :bought(id, catalog.convert(place, item.name, item.conversions, measured, case.unit))
       } else {
@@ -316,8 +295,8 @@ fn Linker.hides_another(self, ingredient: Ingredient, note: Str) -> Bool {
 
   // The summary shows the whole of a line such as "Juice of 1 lemon".
   if ingredient.quantity is :unmeasured { return false }
-  ingredients.after_amounts(note).any(text => match @longest_name(text) {
-    some((:food(id), _)) => @foods.items[id].supply is not :on_tap
+  ingredients.after_amounts(note).any(text => match @names.longest_in(text) {
+    some((:food(id), _)) => @names.foods.items[id].supply is not :on_tap
     some((:recipe(_), _)) => true
     none => false
   })
@@ -327,12 +306,12 @@ fn Linker.hides_another(self, ingredient: Ingredient, note: Str) -> Bool {
 // unless the recipe lists that food too.
 fn Linker.unlisted_foods(self, recipe: Recipe) -> List<Problem> {
   if recipe.measured_words.is_empty() { return [] }
-  listed = recipe.ingredients.filter_map(ingredient => @meaning_of(ingredient.text).0)
+  listed = recipe.ingredients.filter_map(ingredient => @names.meaning_of(ingredient.text).0)
   recipe.measured_words.filter_map(line => {
     text = wording.with_plain_dashes(line.text)
-    meanings = ingredients.name_starts(text).filter_map(rest => @longest_name(rest)?.0)
+    meanings = ingredients.name_starts(text).filter_map(rest => @names.longest_in(rest)?.0)
     :food(id) = try meanings.first() else return none
-    food = @foods.items[id]
+    food = @names.foods.items[id]
     if food.supply is not :bought(_) or listed.has(:food(id)) { return none }
     line.place.problem(
       "this direction measures \"{food.name}\", which isn't among the recipe's ingredients: list it "
@@ -346,65 +325,11 @@ fn Linker.unlisted_foods(self, recipe: Recipe) -> List<Problem> {
 // ingredient's text.
 fn Linker.check_other_names(self, ingredient: Ingredient, note: Str) {
   if note.is_empty() or ingredient.quantity is :unmeasured { return }
-  written = ingredient.text.trim_suffix(note)
-  own = @listed_name(written) else panic("a note follows a known name")
-  other = @spellings.other_than(own, written, note) else return
+  rivals = @names.rivals(ingredient.text.trim_suffix(note), note) else return
   fail ingredient.place.problem(
-    "\"{ingredient.text}\" could be \"{own}\" or \"{other}\": rewrite the line, or list its "
-      + "wording under \"also\" in the catalog"
+    "\"{ingredient.text}\" could be \"{rivals.own}\" or \"{rivals.other}\": rewrite the line, or "
+      + "list its wording under \"also\" in the catalog"
   )
-}
-
-// Returns how the catalog or a title spells what a name means, which is the same for all its names.
-fn Linker.listed_name(self, name: Str) -> Text? {
-  if @foods.find(name) is some(id) { return @foods.items[id].name }
-  (try @by_title.get(name_key(name)))[0].title
-}
-
-// A note may follow the name after a mark, as in "Pepper, black; ground". Also returns the text
-// that isn't part of the name.
-fn Linker.meaning_of(self, text: Str) -> (Meaning?, Str) {
-  claim if result.0 is some(:food(id)) {
-    Int(id) < @foods.items.size and @foods.items[id].supply is not :made
-  }
-
-  // There's no falling back on a shorter name, or "Pepper, green chopped" would be plain pepper.
-  (meaning, rest) = @longest_name(text) else return (none, text)
-  if rest.is_empty() or name_marks.has(rest[0]) { (meaning, rest) } else { (none, text) }
-}
-
-// Finds the longest known name that the text opens with, and returns the text after it too.
-fn Linker.longest_name(self, text: Str) -> (Meaning, Str)? {
-  claim if result is some((:food(id), _)) {
-    Int(id) < @foods.items.size and @foods.items[id].supply is not :made
-  }
-
-  var longest: (Meaning, Str)? = none
-  for end in @name_ends(text) {
-    if @named(text[..end]) is some(meaning) { longest = (meaning, text[end..].trim_start()) }
-  }
-
-  longest
-}
-
-// Returns where each of the text's opening words ends, for as far as a known name could reach.
-fn Linker.name_ends(self, text: Str) -> List<Size> {
-  var ends = List<Size>()
-  for end in 1..=text.size {
-    if not wording.can_end_name(text, end) { continue }
-    if name_key(text[..end]).size > @longest_key { break }
-    ends.push(end)
-  }
-
-  ends
-}
-
-fn Linker.named(self, name: Str) -> Meaning? {
-  if @foods.find(name) is some(id) {
-    return if @foods.items[id].supply is :made { :recipe(@foods.items[id].name) } else { :food(id) }
-  }
-
-  if @by_title.has(name_key(name)) { :recipe(name) } else { none }
 }
 
 // Returns how much one batch takes. `nested` is the ingredient's own yield, if it's a recipe.

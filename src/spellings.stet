@@ -1,7 +1,5 @@
 // Finds known names by their words alone, whatever marks divide them. That's too loose to order by,
 // but shows when a line may mean something other than the name that it was matched to.
-import ./catalog { Catalog }
-import ./recipes { Recipe }
 import ./wording { bare_words }
 
 pub type Spellings {
@@ -10,17 +8,9 @@ pub type Spellings {
   most_words: Size = 0,
 }
 
-pub fn Spellings.new(foods: Catalog, all: [Recipe]) -> Spellings {
-  var spellings = Spellings {}
-  for key, id in foods.ids { spellings.add(key, foods.items[id].name) }
-  for recipe in all {
-    if foods.find(recipe.title) is none { spellings.add(recipe.title, recipe.title) }
-  }
+pub fn Spellings.new() -> Spellings { Spellings {} }
 
-  spellings
-}
-
-fn Spellings.add(edit self, name: Str, owner: Str) {
+pub fn Spellings.add(edit self, name: Str, owner: Str) {
   words = bare_words(name)
   @most_words = max(@most_words, words.size)
   @owners.get_or_insert(words.join(" "), []).push(owner)
