@@ -1,8 +1,9 @@
 // Reads files of recipes in Meal-Master's format. Text between recipes is ignored, unless it
 // seems to be the rest of the one before.
 import unicode
+import ./columns { Line }
 import ./fraction
-import ./ingredients { Ingredient, Line }
+import ./ingredients { Ingredient }
 import ./problems { Place, Problem }
 import ./units { Measure, Unit }
 import ./wording
@@ -51,12 +52,12 @@ fn heading(text: Str) -> Str? {
 // Says whether the dash that ends a line belongs to an entry beside a heading. `name` is all that's
 // between the line's outer dashes.
 fn ends_with_entry(line: Str, name: Str) -> Bool {
-  if ingredients.second_text(line) is some(text) {
+  if columns.second_text(line) is some(text) {
     return not text.trim_prefix("MMMMM").starts_with(closing_rule)
   }
 
   // An entry that's out of its columns follows a gap, or the heading's own closing rule.
-  not line.ends_with(closing_rule) and (name.contains(closing_rule) or ingredients.has_gap(line))
+  not line.ends_with(closing_rule) and (name.contains(closing_rule) or columns.has_gap(line))
 }
 
 pub fn read_file(file: Str, text: Str) -> List<Recipe> {
@@ -101,7 +102,7 @@ fn read_to_end(lines: [Line]) -> Recipe {
 fn Recipe.check_rest(edit self, after: [Line], start: Str) {
   // A title begins some other recipe, whose start line is missing.
   rest = after[..after.find_where(is_title) else after.size]
-  measured = rest.filter(line => ingredients.is_measured(line.text))
+  measured = rest.filter(line => columns.is_measured(line.text))
   for line in measured {
     @mistakes.push(line.place.problem("this ingredient is after its recipe's end line"))
   }
@@ -294,7 +295,7 @@ fn is_ingredient_block(block: [Line]) -> Bool {
   opening = block[past_labels(block)]
   has_sentence = block.any(line => ends_sentence(line.text) or line.text.contains(". "))
   ingredients.resembles_ingredient(opening.text, has_sentence)
-    or block.any(line => ingredients.is_measured(line.text))
+    or block.any(line => columns.is_measured(line.text))
     or has_stray_entry(block)
 }
 
