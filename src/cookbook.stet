@@ -4,6 +4,7 @@ import ./catalog { Catalog, ItemId, name_key }
 import ./fraction { Fraction }
 import ./ingredients { Ingredient }
 import ./names { Names }
+import ./notes
 import ./problems { Place, Problem }
 import ./recipes { Recipe, Yield }
 import ./schedule { Dish }
@@ -238,14 +239,8 @@ fn Linker.link_part(edit self, ingredient: Ingredient, makes: Yield) -> Part? {
 
   place = ingredient.place
   (meaning, note) = @names.meaning_of(ingredient.text)
-  if @hides_another(ingredient, note) {
-    fail place.problem(
-      "\"{ingredient.text}\" seems to hold another ingredient: give each its own line, or start a "
-        + "second list in column 42"
-    )
-  }
-
-  if meaning is not none { @check_other_names(ingredient, note) }
+  notes.check_for_ingredient(ingredient, note, @names)
+  if meaning is not none { notes.check_for_other_name(ingredient, note, @names) }
   match meaning {
     some(:recipe(title)) => {
       id = try @formula_for(title, place)
@@ -289,19 +284,6 @@ fn Linker.link_part(edit self, ingredient: Ingredient, makes: Yield) -> Part? {
   }
 }
 
-// Says whether a note is laid out like another ingredient, or measures one that has to be ordered.
-fn Linker.hides_another(self, ingredient: Ingredient, note: Str) -> Bool {
-  if ingredients.hides_ingredient(note) { return true }
-
-  // The summary shows the whole of a line such as "Juice of 1 lemon".
-  if ingredient.quantity is :unmeasured { return false }
-  ingredients.after_amounts(note).any(text => match @names.longest_in(text) {
-    some((:food(id), _)) => @names.foods.items[id].supply is not :on_tap
-    some((:recipe(_), _)) => true
-    none => false
-  })
-}
-
 // Nothing in a direction is ordered, so one that opens like an entry of a bought food is a mistake,
 // unless the recipe lists that food too.
 fn Linker.unlisted_foods(self, recipe: Recipe) -> List<Problem> {
@@ -309,7 +291,7 @@ fn Linker.unlisted_foods(self, recipe: Recipe) -> List<Problem> {
   listed = recipe.ingredients.filter_map(ingredient => @names.meaning_of(ingredient.text).0)
   recipe.measured_words.filter_map(line => {
     text = wording.with_plain_dashes(line.text)
-    meanings = ingredients.name_starts(text).filter_map(rest => @names.longest_in(rest)?.0)
+    meanings = wording.name_starts(text).filter_map(rest => @names.longest_in(rest)?.0)
     :food(id) = try meanings.first() else return none
     food = @names.foods.items[id]
     if food.supply is not :bought(_) or listed.has(:food(id)) { return none }
@@ -318,18 +300,6 @@ fn Linker.unlisted_foods(self, recipe: Recipe) -> List<Problem> {
         + "there"
     )
   })
-}
-
-// Fails if the note's opening words, put after the name or before it, spell the name of something
-// else, as in "Chicken, stock" or "Milk, coconut". `note` is what follows a known name in the
-// ingredient's text.
-fn Linker.check_other_names(self, ingredient: Ingredient, note: Str) {
-  if note.is_empty() or ingredient.quantity is :unmeasured { return }
-  rivals = @names.rivals(ingredient.text.trim_suffix(note), note) else return
-  fail ingredient.place.problem(
-    "\"{ingredient.text}\" could be \"{rivals.own}\" or \"{rivals.other}\": rewrite the line, or "
-      + "list its wording under \"also\" in the catalog"
-  )
 }
 
 // Returns how much one batch takes. `nested` is the ingredient's own yield, if it's a recipe.

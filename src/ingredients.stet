@@ -1,8 +1,8 @@
 // Reads the ingredient lines of a Meal-Master recipe.
 import unicode
 import ./columns {
-  Columns, Line, between, cut_columns, expand_tabs, has_column_gap, is_blank, is_blank_at,
-  overruns_second_list, split_lists,
+  Columns, Line, between, cut_columns, expand_tabs, is_blank, is_blank_at, overruns_second_list,
+  split_lists,
 }
 import ./fraction { Fraction }
 import ./problems { Place, Problem }
@@ -42,57 +42,6 @@ fn read_entry(chars: [Char], place: Place, section: Str) -> Ingredient? {
   }
 
   Ingredient { place, section, quantity, text: columns.text }
-}
-
-// Says whether a note seems to hold another ingredient, as it does when a second list is out of its
-// columns. Nothing in a note is ordered, so a doubtful one has to be reported.
-pub fn hides_ingredient(note: Str) -> Bool {
-  if has_column_gap(note) { return true }
-
-  // With no gap before it, "1 c  sugar" or "1 ts Salt" is an entry, but "2 tb for the tin" isn't.
-  words = note.split(' ').list()
-  for at in 2..words.size {
-    (number, unit, name) = (words[at - 2], words[at - 1], words[at])
-    is_code = unit == "x" or (unit.size <= 2 and Unit.named(unit) is not none)
-    if ends_with_digit(number) and is_code and (name.is_empty() or is_capitalized(name)) {
-      return true
-    }
-  }
-
-  false
-}
-
-// Returns the rest of a note from each place where an amount could be followed by a food's name, as
-// in "plus 2 ts of salt". A substitute or a restatement, such as "or 2 eggs", isn't more food.
-pub fn after_amounts(note: Str) -> List<Str> {
-  var found = List<Str>(), rest = note
-  loop {
-    (before, number) = unicode.split_prefix_where(rest, char => not is_numeral(char))
-    if number.is_empty() { return found }
-    rest = unicode.split_prefix_where(
-      number,
-      char => is_numeral(char) or char is ' ' | '.' | '/' | '-',
-    ).1
-    lead = before.split_in(ascii_set(" .,;(")).filter(word => not word.is_empty()).last() else ""
-    if lead.lower_ascii() is "or" | "about" | "from" { continue }
-    found.append(name_starts(rest))
-  }
-}
-
-// Returns the text, and the rest of it after each of the units that it opens with, as in "oz of
-// salt".
-pub fn name_starts(text: Str) -> List<Str> {
-  var found: List<Str> = [text], rest = text
-  while rest.cut(' ') is (word, some(after)) and is_unit_word(word) {
-    rest = after.trim_start()
-    found.push(rest)
-  }
-
-  found
-}
-
-fn is_unit_word(word: Str) -> Bool {
-  word is "of" | "x" or Unit.named(word.trim_suffix(".")) is not none
 }
 
 // Returns the rest of a line that has a number and a unit in their columns, whatever comes before

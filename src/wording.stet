@@ -9,6 +9,7 @@
 //   only leads to a report. Every mark divides words there.
 import unicode
 import ./catalog { name_marks }
+import ./units { Unit }
 
 // Says whether a name may end at this position: after a word, and before an ASCII blank or mark.
 pub fn can_end_name(text: Str, end: Size) -> Bool {
@@ -55,4 +56,20 @@ pub fn ends_with_digit(text: Str) -> Bool { text.bytes is [.., '0'..='9'] }
 
 pub fn is_capitalized(text: Str) -> Bool {
   text.chars.first() is some(char) and unicode.is_upper(char)
+}
+
+// Returns the text, and the rest of it after each of the units that it opens with, as in "oz of
+// salt".
+pub fn name_starts(text: Str) -> List<Str> {
+  var found: List<Str> = [text], rest = text
+  while rest.cut(' ') is (word, some(after)) and is_unit_word(word) {
+    rest = after.trim_start()
+    found.push(rest)
+  }
+
+  found
+}
+
+fn is_unit_word(word: Str) -> Bool {
+  word is "of" | "x" or Unit.named(word.trim_suffix(".")) is not none
 }
