@@ -31,10 +31,15 @@ pub data Cookbook {
   courses: List<Course> = [],
 }
 
+// A part has a measure just when its ingredient has a quantity, and keeps one that's written out.
+spec fn Part.is_as_written(self) -> Bool {
+  (@measure is none) == (@ingredient.quantity is :unmeasured)
+    and if @ingredient.quantity is :measured(written) { @measure == written } else { true }
+}
+
 // A bought amount is exactly the recipe's measure, by that food's own conversions.
 spec fn Part.is_exact(self, foods: Catalog) -> Bool {
-  (@measure is none) == (@ingredient.quantity is :unmeasured)
-    and (if @ingredient.quantity is :measured(written) { @measure == written } else { true })
+  @is_as_written()
     and if @need is :bought(id, amount) {
       foods.items.get(Int(id)) is some(food)
         and food.supply is :bought(case)
@@ -237,51 +242,88 @@ fn Linker.link_part(edit self, ingredient: Ingredient, makes: Yield) -> Part? {
     batches.top() <= batches.bottom() and batches.equals(number.top(), number.bottom())
   }
 
-  place = ingredient.place
   (meaning, note) = @names.meaning_of(ingredient.text)
   notes.check_for_ingredient(ingredient, note, @names)
   if meaning is not none { notes.check_for_other_name(ingredient, note, @names) }
   match meaning {
     some(:recipe(title)) => {
-      id = try @formula_for(title, place)
-      nested = @book.formulas[id]
-      if ingredient.quantity is :bare(number)
-          and nested.makes.unit.dimension is not :count
-          and fraction.of(1).is_less_than(number) {
-        fail place.problem(
-          "can't tell how much of \"{nested.recipe.title}\" this is: give the line a unit, or the "
-            + "recipe a yield in pieces"
-        )
-      }
-
-      measure = measure_of(ingredient, makes, nested.makes)
-        else fail place.problem("\"{title}\" is a recipe, so it needs a quantity")
-      batches = nested.batches_for(measure, place)
-      proof if ingredient.quantity is :bare(number) and nested.makes.unit.dimension is not :count {
-        fraction.cancels(number, nested.makes.amount, measure.amount, batches)
-      }
-
-      Part { ingredient, measure, need: :nested(id, batches) }
+      id = try @formula_for(title, ingredient.place)
+      nested_part(ingredient, makes, title, id, @book.formulas[id])
     }
-    some(:food(id)) => {
-      (item, measure) = (@names.foods.items[id], measure_of(ingredient, makes, none))
-      need: Need = if item.supply is :bought(case) and measure is some(measured) {
-        :bought(id, catalog.convert(place, item.name, item.conversions, measured, case.unit))
-      } else {
-        :nothing
-      }
-
-      Part { ingredient, measure, need }
-    }
-    none if ingredient.quantity is :unmeasured => {
-      if wording.opens_with_number(ingredient.text) {
-        fail place.problem("the quantity in \"{ingredient.text}\" has to be in columns 1-7")
-      }
-
-      Part { ingredient, measure: none, need: :nothing }
-    }
-    none => fail place.problem("\"{ingredient.text}\" isn't in the catalog, and isn't a recipe")
+    some(:food(id)) => food_part(ingredient, makes, id, @names.foods)
+    none => unknown_part(ingredient)
   }
+}
+
+// `nested` is the formula with this id, which the ingredient calls `title`.
+fn nested_part(
+  ingredient: Ingredient,
+  makes: Yield,
+  title: Str,
+  id: FormulaId,
+  nested: Formula,
+) -> Part {
+  claim if succeeds { result.ingredient == ingredient and result.is_as_written() }
+  claim if succeeds {
+    result.need is :nested(inner, batches)
+      and inner == id
+      and if ingredient.quantity is :bare(number) and nested.makes.unit.dimension is not :count {
+        batches.top() <= batches.bottom() and batches.equals(number.top(), number.bottom())
+      } else {
+        true
+      }
+  }
+
+  place = ingredient.place
+  if ingredient.quantity is :bare(number)
+      and nested.makes.unit.dimension is not :count
+      and fraction.of(1).is_less_than(number) {
+    fail place.problem(
+      "can't tell how much of \"{nested.recipe.title}\" this is: give the line a unit, or the "
+        + "recipe a yield in pieces"
+    )
+  }
+
+  measure = measure_of(ingredient, makes, nested.makes)
+    else fail place.problem("\"{title}\" is a recipe, so it needs a quantity")
+  batches = nested.batches_for(measure, place)
+  proof if ingredient.quantity is :bare(number) and nested.makes.unit.dimension is not :count {
+    fraction.cancels(number, nested.makes.amount, measure.amount, batches)
+  }
+
+  Part { ingredient, measure, need: :nested(id, batches) }
+}
+
+fn food_part(ingredient: Ingredient, makes: Yield, id: ItemId, foods: Catalog) -> Part {
+  claim if succeeds { result.ingredient == ingredient and result.is_exact(foods) }
+  claim if succeeds {
+    result.need is :bought(_, _)
+      or (result.need is :nothing
+        and (result.measure is none or foods.items[id].supply is not :bought(_)))
+  }
+
+  (item, measure) = (foods.items[id], measure_of(ingredient, makes, none))
+  need: Need = if item.supply is :bought(case) and measure is some(measured) {
+    :bought(id, catalog.convert(ingredient.place, item.name, item.conversions, measured, case.unit))
+  } else {
+    :nothing
+  }
+
+  Part { ingredient, measure, need }
+}
+
+// A name that isn't known is only allowed on a line with no quantity, such as "Salt to taste".
+fn unknown_part(ingredient: Ingredient) -> Part {
+  (place, text) = (ingredient.place, ingredient.text)
+  if ingredient.quantity is not :unmeasured {
+    fail place.problem("\"{text}\" isn't in the catalog, and isn't a recipe")
+  }
+
+  if wording.opens_with_number(text) {
+    fail place.problem("the quantity in \"{text}\" has to be in columns 1-7")
+  }
+
+  Part { ingredient, measure: none, need: :nothing }
 }
 
 // Nothing in a direction is ordered, so one that opens like an entry of a bought food is a mistake,
