@@ -1,6 +1,7 @@
 // Finds the recipes that a menu needs, and links each ingredient to a food or to another recipe.
 import graph { Graph }
 import ./catalog { Catalog, ItemId, name_key }
+import ./directions
 import ./fraction { Fraction }
 import ./ingredients { Ingredient }
 import ./names { Names }
@@ -129,7 +130,7 @@ pub fn link(menu: [Dish], all: [Recipe], foods: Catalog, edit mistakes: List<Pro
     }
 
     linker.link_parts(FormulaId.at(linker.book.formulas, done))
-    linker.mistakes.append(linker.unlisted_foods(linker.book.formulas[done].recipe))
+    linker.mistakes.append(directions.unlisted_foods(linker.book.formulas[done].recipe, names))
     done += 1
   }
 
@@ -324,24 +325,6 @@ fn unknown_part(ingredient: Ingredient) -> Part {
   }
 
   Part { ingredient, measure: none, need: :nothing }
-}
-
-// Nothing in a direction is ordered, so one that opens like an entry of a bought food is a mistake,
-// unless the recipe lists that food too.
-fn Linker.unlisted_foods(self, recipe: Recipe) -> List<Problem> {
-  if recipe.measured_words.is_empty() { return [] }
-  listed = recipe.ingredients.filter_map(ingredient => @names.meaning_of(ingredient.text).0)
-  recipe.measured_words.filter_map(line => {
-    text = wording.with_plain_dashes(line.text)
-    meanings = wording.name_starts(text).filter_map(rest => @names.longest_in(rest)?.0)
-    :food(id) = try meanings.first() else return none
-    food = @names.foods.items[id]
-    if food.supply is not :bought(_) or listed.has(:food(id)) { return none }
-    line.place.problem(
-      "this direction measures \"{food.name}\", which isn't among the recipe's ingredients: list it "
-        + "there"
-    )
-  })
 }
 
 // Returns how much one batch takes. `nested` is the ingredient's own yield, if it's a recipe.

@@ -1,13 +1,8 @@
 // Reads the ingredient lines of a Meal-Master recipe.
-import unicode
-import ./columns {
-  Columns, Line, between, cut_columns, expand_tabs, is_blank, is_blank_at, overruns_second_list,
-  split_lists,
-}
+import ./columns { Line, between, cut_columns, is_blank, overruns_second_list, split_lists }
 import ./fraction { Fraction }
 import ./problems { Place, Problem }
 import ./units { Measure, Unit }
-import ./wording { ends_with_digit, is_capitalized, is_numeral, opens_with_number }
 
 // `bare` has no unit, and `per_serving` has the unit x.
 pub type Quantity = unmeasured | bare(Fraction) | per_serving(Fraction) | measured(Measure)
@@ -42,64 +37,6 @@ fn read_entry(chars: [Char], place: Place, section: Str) -> Ingredient? {
   }
 
   Ingredient { place, section, quantity, text: columns.text }
-}
-
-// Returns the rest of a line that has a number and a unit in their columns, whatever comes before
-// the number, as in "Scant 2 lb beef".
-pub fn after_measure(line: Str) -> Text? {
-  chars = expand_tabs(line)
-  if not is_numeral(try between(chars, 0, 7).chars.last()) or not is_blank_at(chars, 7) {
-    return none
-  }
-
-  text = between(chars, 8, chars.size)
-  (word, rest) = text.cut(' ')
-  unit = word.trim_suffix(".")
-  is_unit = unit == "x" or Unit.named(unit) is not none
-  if is_unit and between(chars, 8, 10).starts_with(unit) { rest else "" } else { none }
-}
-
-// Removes the number of a step, as in "1. Boil" or "2) Stir".
-fn without_step(line: Str) -> Str {
-  text = unicode.trim(line)
-  rest = text[text.skip(0, ascii_set("0123456789"))..]
-  is_step = rest.size < text.size and rest.bytes is ['.' | ')' | ':', ..]
-  if is_step and not opens_with_number(rest) { rest[1..] } else { text }
-}
-
-// Says whether a paragraph's first line seems meant as an ingredient, even if it isn't a valid one.
-pub fn resembles_ingredient(line: Str, is_in_sentence: Bool) -> Bool {
-  is_step = without_step(line).size < unicode.trim(line).size
-  (opens_with_number(unicode.trim(line)) and not is_step)
-    or (cut_columns(expand_tabs(line)) is some(cut)
-      and not (is_in_sentence and is_instruction(cut)))
-}
-
-// "  Add 2 tb butter" only fits the columns by chance, but "About 2 lb beef" is meant to.
-fn is_instruction(cut: Columns) -> Bool {
-  is_capitalized(cut.quantity)
-    and ends_with_digit(cut.quantity)
-    and not cut.quantity.starts_with("About")
-    and not cut.unit.is_empty()
-    and not is_capitalized(cut.text)
-}
-
-// Says whether a line among directions seems meant as an ingredient. One that opens with a number,
-// after any marks or step, has to be part of a sentence and not name a food, as "2 Eggs" does.
-pub fn is_stray_entry(line: Str, is_in_sentence: Bool) -> Bool {
-  (_, text) = unicode.split_prefix_where(without_step(line), char => {
-    not unicode.is_letter(char) and not is_numeral(char)
-  })
-
-  if not opens_with_number(without_step(text)) { return false }
-  name = unicode.words(text).first_where(word => {
-    not opens_with_number(word) and Unit.named(word.trim_suffix(".")) is none
-  })
-
-  // The F in "350 F" isn't a name.
-  is_named =
-    name is some(word) and is_capitalized(word) and word.trim_chars(ascii_set(".,;")).size > 1
-  is_named or not is_in_sentence
 }
 
 // Says whether the blocks under one heading have both a second list and blank lines between them.

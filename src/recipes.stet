@@ -1,9 +1,9 @@
 // Reads files of recipes in Meal-Master's format. Text between recipes is ignored, unless it
 // seems to be the rest of the one before.
-import unicode
 import ./columns { Line }
 import ./fraction
 import ./ingredients { Ingredient }
+import ./paragraphs { MeasuredDirection }
 import ./problems { Place, Problem }
 import ./units { Measure, Unit }
 import ./wording
@@ -24,9 +24,7 @@ pub data Recipe {
   makes: Yield? = none,
   ingredients: List<Ingredient> = [],
   directions: List<Text> = [],
-
-  // For each paragraph of directions that opens with a measure in the columns, the words after it.
-  measured_words: List<Line> = [],
+  measured_directions: List<MeasuredDirection> = [],
   mistakes: List<Problem> = [],
 }
 
@@ -268,7 +266,7 @@ fn Recipe.read_section(edit self, section: Str, lines: [Line]) {
   blocks = lines
     .split_where(line => line.text.is_empty())
     .filter(block => not block.is_empty())
-    .map(block => (block, is_ingredient_block(block)))
+    .map(block => (block, paragraphs.lists_ingredients(block)))
   listings = blocks.filter_map(((block, is_listing)) => if is_listing { some(block) } else { none })
   is_spaced = ingredients.are_spaced_lists(listings)
   var is_in_directions = false
@@ -283,52 +281,8 @@ fn Recipe.read_section(edit self, section: Str, lines: [Line]) {
       is_headed = not is_in_directions and @ingredients.last()?.section != section
       if is_headed and not section.is_empty() { @directions.push("{section}:") }
       for line in block { @directions.push(line.text.trim()) }
-      if words_after_measure(block) is some(words) { @measured_words.push(words) }
+      if paragraphs.measured_direction(block) is some(found) { @measured_directions.push(found) }
       is_in_directions = true
     }
   }
 }
-
-// The format doesn't mark where directions begin. An ingredient that's taken for a direction would
-// never be ordered, so a doubtful block is read as ingredients, and what doesn't fit is reported.
-fn is_ingredient_block(block: [Line]) -> Bool {
-  opening = block[past_labels(block)]
-  has_sentence = block.any(line => ends_sentence(line.text) or line.text.contains(". "))
-  ingredients.resembles_ingredient(opening.text, has_sentence)
-    or block.any(line => columns.is_measured(line.text))
-    or has_stray_entry(block)
-}
-
-// A label such as "For the sauce:" may come before a paragraph's opening line.
-fn past_labels(block: [Line]) -> Size {
-  block.find_where(line => not line.text.ends_with(":")) else 0
-}
-
-// Returns the rest of a paragraph that opens with a measure, in one line since a name may wrap.
-fn words_after_measure(block: [Line]) -> Line? {
-  for at in [0, past_labels(block)] {
-    first = ingredients.after_measure(block[at].text) else continue
-    later = block[at + 1..].map(line => unicode.trim(line.text).trim_prefix("-"))
-    return Line {
-      place: block[at].place,
-      text: unicode.words("{first} {later.join(" ")}").join(" "),
-    }
-  }
-
-  none
-}
-
-fn has_stray_entry(block: [Line]) -> Bool {
-  last_stop = block.find_last_where(line => ends_sentence(line.text)) else -1
-  for at, line in block {
-    is_wrapped = at > 0
-      and at < last_stop
-      and not ends_sentence(block[at - 1].text)
-      and not block[at - 1].text.ends_with(":")
-    if ingredients.is_stray_entry(line.text, is_wrapped or ends_sentence(line.text)) { return true }
-  }
-
-  false
-}
-
-fn ends_sentence(text: Str) -> Bool { text.trim_suffix(")").bytes is [.., '.' | '!' | '?'] }
