@@ -1,11 +1,11 @@
 fn read_lines(texts: [Str]) -> (List<Ingredient>, List<Problem>) {
-  var lines = List<Line>(), found = List<Ingredient>(), mistakes = List<Problem>()
+  var lines = List<Line>(), reader = Reader(), mistakes = List<Problem>()
   for at, text in texts {
     lines.push(Line { place: Place { file: "a", line: at + 1 }, text })
   }
 
-  read_block(lines, "", false, edit found, edit mistakes)
-  (found, mistakes)
+  reader.read_section("", [lines[..]], edit mistakes)
+  (reader.found, mistakes)
 }
 
 fn entries(texts: [Str]) -> List<(Quantity, Text)> {

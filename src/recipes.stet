@@ -251,38 +251,40 @@ fn names_size(text: Str) -> Bool {
 }
 
 fn Recipe.read_body(edit self, lines: [Line]) {
-  var section = "", start = 0
+  var reader = ingredients.Reader(), section = "", start = 0
   for at, line in lines {
     name = heading(line.text) else continue
-    @read_section(section, lines[start..at])
+    @read_section(section, lines[start..at], edit reader)
     (section, start) = (name, at + 1)
   }
 
-  @read_section(section, lines[start..])
+  @read_section(section, lines[start..], edit reader)
+  @ingredients = reader.found
 }
 
 // Reads the lines under one heading, or before any.
-fn Recipe.read_section(edit self, section: Str, lines: [Line]) {
-  blocks = lines
-    .split_where(line => line.text.is_empty())
-    .filter(block => not block.is_empty())
-    .map(block => (block, paragraphs.lists_ingredients(block)))
-  listings = blocks.filter_map(((block, is_listing)) => if is_listing { some(block) } else { none })
-  is_spaced = ingredients.are_spaced_lists(listings)
-  var is_in_directions = false
-  for (block, is_listing) in blocks {
-    if is_listing {
-      ingredients.read_block(block, section, is_spaced, edit @ingredients, edit @mistakes)
-      is_in_directions = false
-    } else {
-      if not @directions.is_empty() { @directions.push("") }
+fn Recipe.read_section(edit self, section: Str, lines: [Line], edit reader: ingredients.Reader) {
+  var listings = List<[Line]>()
 
-      // A heading over ingredients doesn't cover the directions that come after them.
-      is_headed = not is_in_directions and @ingredients.last()?.section != section
-      if is_headed and not section.is_empty() { @directions.push("{section}:") }
-      for line in block { @directions.push(line.text.trim()) }
-      if paragraphs.measured_direction(block) is some(found) { @measured_directions.push(found) }
-      is_in_directions = true
+  // A heading goes over the directions only if they're the first thing under it.
+  var is_headed = not section.is_empty() and reader.found.last()?.section != section
+  for paragraph in lines.split_where(line => line.text.is_empty()) {
+    if paragraph.is_empty() { continue }
+    if paragraphs.lists_ingredients(paragraph) {
+      listings.push(paragraph)
+    } else {
+      @add_directions(paragraph, if is_headed { section } else { none })
     }
+
+    is_headed = false
   }
+
+  reader.read_section(section, listings, edit @mistakes)
+}
+
+fn Recipe.add_directions(edit self, paragraph: [Line], title: Str?) {
+  if not @directions.is_empty() { @directions.push("") }
+  if title is some(name) { @directions.push("{name}:") }
+  for line in paragraph { @directions.push(line.text.trim()) }
+  if paragraphs.measured_direction(paragraph) is some(found) { @measured_directions.push(found) }
 }
