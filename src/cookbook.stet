@@ -7,10 +7,11 @@ import ./ingredients { Ingredient }
 import ./names { Names }
 import ./notes
 import ./problems { Place, Problem }
-import ./recipes { Recipe, Yield }
+import ./recipes { Recipe }
 import ./schedule { Dish }
 import ./units { Conversions, Measure }
 import ./wording
+import ./yields { Yield }
 
 pub type FormulaId = index of Cookbook.formulas
 

@@ -1,28 +1,29 @@
 // Reads files of recipes in Meal-Master's format. Text between recipes is ignored, unless it
 // seems to be the rest of the one before.
 import ./columns { Line }
-import ./fraction
 import ./ingredients { Ingredient }
 import ./paragraphs { MeasuredDirection }
 import ./problems { Place, Problem }
-import ./units { Measure, Unit }
-import ./wording
-
-// These aren't units here, but a yield that's given in one of them doesn't count pieces.
-const other_sizes: List<Text> = ["inch", "inches", "cm", "mm", "gm", "gr", "lt", "ltr", "svg"]
+import ./yields { Statement, Yield }
 
 // A heading ends with at least this, unless it's been cut short.
 const closing_rule = "---"
-
-pub type Yield = Measure where not it.amount.is_zero()
 
 // A recipe carries its own mistakes, since in an old collection they only matter once the menu
 // calls for it. One that has no yield has a mistake that says so.
 pub data Recipe {
   place: Place,
-  title: Text = "",
-  makes: Yield? = none,
-  ingredients: List<Ingredient> = [],
+  title: Text,
+  makes: Yield?,
+  ingredients: List<Ingredient>,
+  directions: List<Text>,
+  measured_directions: List<MeasuredDirection>,
+  mistakes: List<Problem>,
+}
+
+// What follows a recipe's fields.
+type Body {
+  reader: ingredients.Reader = ingredients.Reader(),
   directions: List<Text> = [],
   measured_directions: List<MeasuredDirection> = [],
   mistakes: List<Problem> = [],
@@ -84,7 +85,7 @@ fn read_to_end(lines: [Line]) -> Recipe {
   require not lines.is_empty()
 
   end = lines.find_where(line => is_end(line.text, lines[0].text))
-  var recipe = read_recipe(lines[..end else lines.size])
+  var recipe = read_recipe(lines[0], lines[1..end else lines.size])
   if end is some(at) {
     recipe.check_rest(lines[at + 1..], lines[0].text)
   } else {
@@ -116,158 +117,92 @@ fn Recipe.check_rest(edit self, after: [Line], start: Str) {
   }
 }
 
-// `lines` has the recipe's start line, but not its end line.
-fn read_recipe(lines: [Line]) -> Recipe {
-  require not lines.is_empty()
-
-  var recipe = Recipe { place: lines[0].place }, at = 1
-  while at < lines.size and (lines[at].text.is_empty() or recipe.read_field(lines[at])) { at += 1 }
-  if recipe.makes is none {
-    recipe.mistakes.push(
-      recipe.place.problem("this recipe needs one yield, such as 8 servings, 2 qt or 12 rolls")
-    )
+// `lines` are those between the recipe's start line and its end line.
+fn read_recipe(start: Line, lines: [Line]) -> Recipe {
+  field_count = lines.find_where(ends_fields) else lines.size
+  (fields, rest) = (lines[..field_count], lines[field_count..])
+  body = read_body(rest)
+  listed = body.reader.found
+  stated = yields.read(start.place, yield_statements(lines, field_count, listed))
+  var mistakes =
+    stated.field_mistakes + joined_recipes(rest) + body.mistakes + stated.later_mistakes
+  if listed.is_empty() {
+    mistakes.push(start.place.problem("this recipe has no ingredients"))
   }
 
-  recipe.check_for_another(lines[at..])
-  recipe.read_body(lines[at..])
-  recipe.check_later_yields(lines[at..])
-  if recipe.ingredients.is_empty() {
-    recipe.mistakes.push(recipe.place.problem("this recipe has no ingredients"))
+  Recipe {
+    place: start.place,
+    title: fields.filter_map(title_in).last() else "",
+    makes: stated.makes,
+    ingredients: listed,
+    directions: body.directions,
+    measured_directions: body.measured_directions,
+    mistakes,
   }
-
-  recipe
 }
 
 // Splits a line such as "Title: Soup".
 fn field_of(line: Line) -> (Field, Str)? {
-  (name, value) = line.text.cut(':')
-  (try Field.from_name(name.trim().lower_ascii()), (try value).trim())
+  (name, some(value)) = line.text.cut(':') else return none
+  (try Field.from_name(name.trim().lower_ascii()), value.trim())
 }
 
-fn is_title(line: Line) -> Bool { field_of(line) is some((:title, _)) }
+fn ends_fields(line: Line) -> Bool { not line.text.is_empty() and field_of(line) is none }
 
-// Returns false if the line isn't a field.
-fn Recipe.read_field(edit self, line: Line) -> Bool {
-  (field, value) = field_of(line) else return false
-  match field {
-    :title => @title = value
-    :yield | :servings => {
-      @check_yield(line.place, value)
-      @makes = parse_yield(value)
-    }
-    :categories => {}
-  }
-
-  true
+fn title_in(line: Line) -> Str? {
+  if field_of(line) is some((:title, title)) { title } else { none }
 }
 
-fn Recipe.check_yield(edit self, place: Place, value: Str) {
-  makes = parse_yield(value)
-  if makes is none and not value.is_empty() {
-    @mistakes.push(
-      place.problem(
-        "can't read the yield \"{value}\": write one amount, such as 8 servings or 2 qt"
-      )
-    )
-  } else if @makes is not none and @makes != makes {
-    @mistakes.push(place.problem("this recipe already has a different yield"))
-  }
-}
+fn is_title(line: Line) -> Bool { title_in(line) is not none }
 
-// A line such as "Source: Mum" ends the fields, but up to the first ingredient a yield still has to
-// agree with theirs. The ingredients have to have been read.
-fn Recipe.check_later_yields(edit self, body: [Line]) {
-  listed_at = Set.of(@ingredients.map(ingredient => ingredient.place.line))
-  for line in body {
-    match field_of(line) {
-      some((:yield | :servings, value)) => if not value.is_empty() {
-        @check_yield(line.place, value)
-      }
-      else => if listed_at.has(line.place.line) { return }
+// Returns the Yield and Servings lines that come before any of the listed ingredients.
+fn yield_statements(lines: [Line], field_count: Size, listed: [Ingredient]) -> List<Statement> {
+  var statements = List<Statement>()
+  listed_at = Set.of(listed.map(ingredient => ingredient.place.line))
+  for at, line in lines {
+    // A yield that's indented like an ingredient is listed as one too.
+    if field_of(line) is some((:yield | :servings, text)) {
+      statements.push(Statement { place: line.place, text, is_among_fields: at < field_count })
+    } else if listed_at.has(line.place.line) {
+      break
     }
   }
+
+  statements
 }
 
 // A title alone may be a book's, but with another field under it, it's a recipe's.
-fn Recipe.check_for_another(edit self, body: [Line]) {
+fn joined_recipes(body: [Line]) -> List<Problem> {
+  var mistakes = List<Problem>()
   for at in 1..body.size {
     if is_title(body[at - 1]) and field_of(body[at]) is not none {
-      @mistakes.push(
+      mistakes.push(
         body[at - 1].place.problem("another recipe begins here, but this one has no end line")
       )
     }
   }
+
+  mistakes
 }
 
-// A number alone is of servings. A word that isn't a unit, as in "12 rolls", counts pieces.
-fn parse_yield(text: Str) -> Yield? {
-  (amount, rest) = try units.split_amount(text)
-  if rest.is_empty() { return Yield.of(Measure { amount, unit: :serving }) }
-
-  // This rules out 4-6, 1,5 and 2½.
-  if not rest[0].is_letter() { return none }
-  words = words_outside_brackets(rest)
-  if continues_amount(words) { return none }
-  unit = Unit.named(words[0]) else :piece
-  if not is_size(unit) and names_size(rest) { return none }
-  Yield.of(Measure { amount, unit })
-}
-
-fn words_outside_brackets(text: Str) -> List<Str> {
-  text.split(')')
-    .list()
-    .flat_map(piece => piece.cut('(').0.words().map(word => word.trim_chars(ascii_set(".,;"))))
-}
-
-// Says whether the first number isn't the whole yield, as in "4 to 6" or "1 lb and 8 oz".
-fn continues_amount(words: [Str]) -> Bool {
-  for at, word in words {
-    if at == 0 and word.lower_ascii() is "to" | "or" | "x" { return true }
-    next = words.get(at + 1) else break
-    is_number = wording.opens_with_number(next)
-    if at == 0 and is_number { return true }
-    if word.lower_ascii() is "and" | "&" | "plus" | "+"
-        and (is_number or next.lower_ascii() is "a" | "half") {
-      return true
-    }
-  }
-
-  false
-}
-
-fn is_size(unit: Unit) -> Bool { unit.dimension is :weight | :volume | :servings }
-
-// Says whether the words after a number make it a size and not a count of pieces, as in
-// "9 inch crust", "2 qts" or "4 large servings". They end at a mark or at the next number.
-fn names_size(text: Str) -> Bool {
-  end = text.bytes.find_in(ascii_set(",;(/0123456789")) else text.size
-  words = text[..end].words().map(word => word.trim_suffix(".").lower_ascii())
-  words.first() == "in" or words.any(word => {
-    singular = word.trim_suffix("s")
-    [word[..], singular].any(name => {
-      other_sizes.has(name) or (Unit.named(name) is some(unit) and is_size(unit))
-    })
-  })
-}
-
-fn Recipe.read_body(edit self, lines: [Line]) {
-  var reader = ingredients.Reader(), section = "", start = 0
+fn read_body(lines: [Line]) -> Body {
+  var body = Body {}, section = "", start = 0
   for at, line in lines {
     name = heading(line.text) else continue
-    @read_section(section, lines[start..at], edit reader)
+    body.read_section(section, lines[start..at])
     (section, start) = (name, at + 1)
   }
 
-  @read_section(section, lines[start..], edit reader)
-  @ingredients = reader.found
+  body.read_section(section, lines[start..])
+  body
 }
 
 // Reads the lines under one heading, or before any.
-fn Recipe.read_section(edit self, section: Str, lines: [Line], edit reader: ingredients.Reader) {
+fn Body.read_section(edit self, section: Str, lines: [Line]) {
   var listings = List<[Line]>()
 
   // A heading goes over the directions only if they're the first thing under it.
-  var is_headed = not section.is_empty() and reader.found.last()?.section != section
+  var is_headed = not section.is_empty() and @reader.found.last()?.section != section
   for paragraph in lines.split_where(line => line.text.is_empty()) {
     if paragraph.is_empty() { continue }
     if paragraphs.lists_ingredients(paragraph) {
@@ -279,10 +214,10 @@ fn Recipe.read_section(edit self, section: Str, lines: [Line], edit reader: ingr
     is_headed = false
   }
 
-  reader.read_section(section, listings, edit @mistakes)
+  @reader.read_section(section, listings, edit @mistakes)
 }
 
-fn Recipe.add_directions(edit self, paragraph: [Line], title: Str?) {
+fn Body.add_directions(edit self, paragraph: [Line], title: Str?) {
   if not @directions.is_empty() { @directions.push("") }
   if title is some(name) { @directions.push("{name}:") }
   for line in paragraph { @directions.push(line.text.trim()) }

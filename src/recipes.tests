@@ -1,3 +1,6 @@
+import ./fraction
+import ./units { Measure }
+
 const pie = """
   Mail headers are ignored.
   MMMMM----- Recipe via Meal-Master (tm) v8.05
@@ -40,16 +43,6 @@ test "reads a recipe, with Unix or DOS line endings" {
   expect recipe.ingredients.map(entry => (entry.section, entry.text))
     == [("", "Cod"), ("TOPPING", "Potatoes; peeled and boiled")]
   expect recipe.directions == ["1. Poach the fish for", "10 minutes.", "", "2. Bake."]
-}
-
-test "reads yields" {
-  expect parse_yield(each("4", " 4 Servings", "4 portions")) == Measure.parse("4 servings")
-  expect parse_yield(each("1 1/2 quarts", "1.5 qt. of stock")) == Measure.parse("3/2 qt")
-  expect parse_yield("12 rolls") == Measure.parse("12 ea")
-  expect parse_yield("2 dozen rolls") == Measure.parse("2 dozen")
-  expect parse_yield(
-    each("", "0", "some", "4-6", "4 to 6 servings", "1,5 l", "2½ cups", "1 lb 8 oz")
-  ) is none
 }
 
 test "ingredients after some directions are still found" {
@@ -284,38 +277,6 @@ test "damaged text is read without a panic" (position: u16, new_byte: u8?) {
   }
 }
 
-test "a yield with a weight, a volume or servings is read as that, or refused" {
-  unit = each(Unit.all.filter(unit => unit.dimension is :weight | :volume | :servings))
-  name = each([unit.label] + unit.other_names.words().list())
-  (plural, size) = (each("", "s", "(s)"), each("", "large ", "very scant ", "imperial "))
-  (tail, is_whole) = each(
-    ("", true),
-    (".", true),
-    (" of salt and pepper sauce", true),
-    (" (enough for 1 pie and 2 tarts)", true),
-    (" and a half", false),
-    (" plus 2 tb", false),
-    (", + 2 tb", false),
-  )
-
-  makes = parse_yield("3 {size}{name}{plural}{tail}")
-  if size == "" and plural == "" and is_whole { expect makes is not none }
-  if makes is some(measure) {
-    expect size == "" and is_whole and measure == Measure { amount: fraction.of(3), unit }
-  }
-}
-
-test "a length or an unknown short unit isn't a piece" {
-  word = each("inch", "Inches", "in.", "cm", "mm", "gm", "gr", "lt", "ltrs", "svgs")
-  expect parse_yield("9 {word}{each("", " crust")}") is none
-}
-
-test "a yield of pieces may say what they're like" {
-  rest = each("rolls of 50 g", "rolls (a cup each)", "rolls, a cup each", "T-bones", "rolls in all")
-  expect parse_yield("12 {rest}") == Measure.parse("12 ea")
-  expect parse_yield("2 large loaves") == Measure.parse("2 lg")
-}
-
 test "a second yield or title isn't passed over" {
   expect mistake_lines(recipe_of(pie.replace("6 servings", "6 servings\nServings: 60"))) == [7]
 
@@ -329,7 +290,7 @@ test "yields that differ are reported, in whatever order they come" {
   between = each("", "\n", "Categories: Soups\n")
   fields = "{each("Yield", "Servings")}: {first}\n{between}{each("Yield", "Servings")}: {second}"
   recipe = recipe_of(pie.replace("Yield: 6 servings", fields))
-  expect recipe.mistakes.is_empty() == (parse_yield(first) == parse_yield(second))
+  expect recipe.mistakes.is_empty() == (yields.parse(first) == yields.parse(second))
 }
 
 table Written   | text: Str      | serves: Int? {
