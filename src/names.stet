@@ -20,7 +20,7 @@ pub type Names {
   spellings: Spellings = Spellings(),
 
   // These are by `recipe_key`.
-  namesakes: Map<Text, List<Recipe>> = Map(),
+  namesakes: Map<Text, List<read Recipe>> = Map(),
 }
 
 pub fn Names.new(foods: Catalog, all: [Recipe]) -> Names {
@@ -32,8 +32,12 @@ pub fn Names.new(foods: Catalog, all: [Recipe]) -> Names {
     for name in item.names { names.add(name, :item(ItemId.at(foods.items, at))) }
   }
 
-  for recipe in all { names.add(recipe.title, :title(recipe.title)) }
-  names.namesakes = all.group_by(recipe => names.recipe_key(recipe.title))
+  for recipe in all {
+    names.add(recipe.title, :title(recipe.title))
+    key = names.recipe_key(recipe.title)
+    names.namesakes.get_or_insert(key, []).push(recipe)
+  }
+
   names
 }
 
@@ -67,7 +71,7 @@ pub fn Names.recipe_key(self, title: Str) -> Text {
 }
 
 // Returns each recipe whose title has this `recipe_key`, in the order that they were read.
-pub fn Names.recipes_with(self, key: Str) -> [Recipe] { @namesakes.get(key) else [] }
+pub fn Names.recipes_with(self, key: Str) -> [read Recipe] { @namesakes.get(key) else [] }
 
 pub fn Names.recipe_conversions(self, title: Str) -> Conversions {
   if @made_item(title) is some(id) { @foods.items[id].conversions } else { Conversions {} }
