@@ -10,16 +10,21 @@ import time { Date }
 import ./fraction
 import ./helpers { day, recipe_text, with_directions }
 
-fn with_galley(scene: fn()) {
-  scenarios.run(main, autostart: false, () => {
-    write_file("in/recipes/a.mmf", recipe_text("Porridge", "4", ["400|g|Oats", "1|l|Milk"]))
-    write_file("in/catalog.csv", "ingredient,case,keeps\nOats,25 kg,forever\nMilk,12 l,3\n")
-    write_file("in/menu.csv", "date,meal,recipe\n2027-03-02,Breakfast,Porridge\n")
-    write_file("in/crew.csv", "date,heads\n2027-03-02,60\n")
-    write_file("in/stores.csv", "ingredient,amount,use_by\nOats,6 kg,forever\n")
-    write_file("in/boats.csv", "date,boat\n2027-03-01,Skua\n")
-    scene()
-  })
+// Runs a scene on an empty machine.
+fn with_machine(scene: fn()) { scenarios.run(main, autostart: false, scene) }
+
+fn write_table(name: Str, header: Str, rows: [Text]) {
+  write_file("in/{name}.csv", "{header}\n{rows.join("\n")}")
+}
+
+// Porridge for 60 on day 2, with the oats in stores and the milk to come on day 1.
+fn write_porridge() {
+  write_file("in/recipes/a.mmf", recipe_text("Porridge", "4", ["400|g|Oats", "1|l|Milk"]))
+  write_file("in/catalog.csv", "ingredient,case,keeps\nOats,25 kg,forever\nMilk,12 l,3\n")
+  write_file("in/menu.csv", "date,meal,recipe\n2027-03-02,Breakfast,Porridge\n")
+  write_file("in/crew.csv", "date,heads\n2027-03-02,60\n")
+  write_file("in/stores.csv", "ingredient,amount,use_by\nOats,6 kg,forever\n")
+  move_boat_to("2027-03-01")
 }
 
 fn move_boat_to(date: Str) { write_file("in/boats.csv", "date,boat\n{date},Skua\n") }
@@ -28,8 +33,32 @@ fn refusal(exit_code: u8, lines: [Str]) -> CommandResult {
   CommandResult { exit_code, stderr: lines.map(line => "galley: {line}\n").join("") }
 }
 
+// A boat's row in the summary.
+data Load { on: Int, boat: Text, foods: Int, cases: Int }
+
+fn load(on: Int, boat: Str, foods: Int, cases: Int) -> Load { Load { on, boat, foods, cases } }
+
+// Returns the result of a run that makes a plan. `late` is as the summary words it.
+fn planned(meals: Int, loads: [Load], late: Str? = none, unopened: [Str] = []) -> CommandResult {
+  var text = "Planned {meals} {if meals == 1 { "meal" } else { "meals" }}.\n"
+  if late is some(days) { text.add("Allows for boats up to {days} late.\n") }
+  width = loads.map(row => row.boat.size).max() else panic("the test has a boat")
+  text.add("\nDate        {"Boat".pad_end(width)}  Foods  Cases\n")
+  for row in loads {
+    counts = "{row.foods}".pad_start(7) + "{row.cases}".pad_start(7)
+    text.add("{day(row.on)}  {row.boat.pad_end(width)}{counts}\n")
+  }
+
+  if not unopened.is_empty() {
+    text.add("\nSent, but never opened:\n{unopened.join("\n")}\n")
+  }
+
+  CommandResult { stdout: text }
+}
+
 test "writes the sheets, the orders and the summary" with scenarios {
-  with_galley(() => {
+  with_machine(() => {
+    write_porridge()
     summary = "Planned 1 meal.\n\nDate        Boat  Foods  Cases\n2027-03-01  Skua      1      2\n"
     expect run_command("in out") == CommandResult { stdout: summary }
     expect read_file("out/galley-summary.txt") == summary
@@ -40,7 +69,8 @@ test "writes the sheets, the orders and the summary" with scenarios {
 }
 
 test "a new plan leaves nothing of the old one" with scenarios {
-  with_galley(() => {
+  with_machine(() => {
+    write_porridge()
     expect run_command("in out").exit_code == 0
     move_boat_to("2027-02-28")
     expect run_command("in out").exit_code == 0
@@ -50,7 +80,8 @@ test "a new plan leaves nothing of the old one" with scenarios {
 }
 
 test "a shortage writes nothing" with scenarios {
-  with_galley(() => {
+  with_machine(() => {
+    write_porridge()
     move_boat_to("2027-03-02")
     expect run_command("in out") == refusal(1, [
       "2027-03-02 Breakfast is short of Milk by 15 l: no boat comes before that day",
@@ -61,7 +92,8 @@ test "a shortage writes nothing" with scenarios {
 }
 
 test "mistakes are reported together, with their places" with scenarios {
-  with_galley(() => {
+  with_machine(() => {
+    write_porridge()
     write_file("in/recipes/a.mmf", recipe_text("Porridge", "4", ["1|c|Oats", "1|l|Mi\u{1b}lk"]))
     expect run_command("in out") == refusal(2, [
       "recipes/a.mmf:6: can't convert \"Oats\" from cup to kg without a density in the catalog",
@@ -74,12 +106,13 @@ test "mistakes are reported together, with their places" with scenarios {
 }
 
 // Plans one lunch of the recipe called Dish, for 100 heads and with nothing in stores.
-fn run_dish(foods: Str, recipe_file: Str) -> CommandResult {
+fn run_dish(foods: Str, recipe_file: [u8]) -> CommandResult {
   write_file("in/recipes/a.mmf", recipe_file)
   write_table("catalog", "ingredient,case,keeps,also", [foods])
   write_table("menu", "date,meal,recipe", ["2027-03-02,Lunch,Dish"])
   write_table("crew", "date,heads", ["2027-03-02,100"])
   write_table("stores", "ingredient,amount,use_by", [])
+  write_table("boats", "date,boat", ["2027-03-01,Skua"])
   run = run_command("in out")
   expect (read_file("out/galley-summary.txt") is none) == (run.exit_code != 0)
   run
@@ -89,36 +122,28 @@ fn mistake_at(line: Int, message: Str) -> CommandResult {
   refusal(2, ["recipes/a.mmf:{line}: {message}", "nothing was written"])
 }
 
-fn order_of(foods: Int, cases: Int) -> CommandResult {
-  row = "2027-03-01  Skua{"{foods}".pad_start(7)}{"{cases}".pad_start(7)}"
-  CommandResult { stdout: "Planned 1 meal.\n\nDate        Boat  Foods  Cases\n{row}\n" }
-}
-
-test "milk isn't ordered for a line that may mean coconut milk" with scenarios {
-  with_galley(() => {
-    advice = "rewrite the line, or list its wording under \"also\" in the catalog"
-    expect run_dish("Milk,1 l,7,\nCoconut milk,1 l,forever,", recipe_text("Dish", "1 servings", [
-      "1|c|Milk, coconut",
-    ])) == mistake_at(6, "\"Milk, coconut\" could be \"Milk\" or \"Coconut milk\": {advice}")
-
-    expect run_dish(
-      "Flour,1 kg,forever,\nWhole wheat flour,1 kg,forever,",
-      recipe_text("Dish", "4 servings", ["500|g|FLOUR (whole", "||-wheat sifted)"]),
-    )
-      == mistake_at(
-        6,
-        "\"FLOUR (whole wheat sifted)\" could be \"Flour\" or \"Whole wheat flour\": {advice}",
-      )
-  })
-}
-
 fn could_be(line: Str, own: Str, other: Str) -> CommandResult {
   advice = "rewrite the line, or list its wording under \"also\" in the catalog"
   mistake_at(6, "\"{line}\" could be \"{own}\" or \"{other}\": {advice}")
 }
 
+fn latin1(text: Str) -> List<u8> { text.char_list().map(char => u8(Int(char))) }
+
+test "milk isn't ordered for a line that may mean coconut milk" with scenarios {
+  with_machine(() => {
+    expect run_dish("Milk,1 l,7,\nCoconut milk,1 l,forever,", recipe_text("Dish", "1 servings", [
+      "1|c|Milk, coconut",
+    ])) == could_be("Milk, coconut", "Milk", "Coconut milk")
+
+    expect run_dish(
+      "Flour,1 kg,forever,\nWhole wheat flour,1 kg,forever,",
+      recipe_text("Dish", "4 servings", ["500|g|FLOUR (whole", "||-wheat sifted)"]),
+    ) == could_be("FLOUR (whole wheat sifted)", "Flour", "Whole wheat flour")
+  })
+}
+
 test "a shorter name isn't ordered for a line that spells a longer one" with scenarios {
-  with_galley(() => {
+  with_machine(() => {
     foods = """
       Chicken,1 kg,30,
       Bones,1 kg,30,
@@ -140,16 +165,16 @@ test "a shorter name isn't ordered for a line that spells a longer one" with sce
 }
 
 test "a dash in a Windows file doesn't hide coconut milk" with scenarios {
-  with_galley(() => {
+  with_machine(() => {
     dish = recipe_text("Dish", "10 servings", ["1|l|Milk, coconut\u{97}canned"])
-    _ = run_dish("Milk,1 l,7,\nCoconut milk,1 l,forever,", dish)
-    write_file("in/recipes/a.mmf", dish.char_list().map(char => u8(Int(char))))
-    expect run_command("in out") == could_be("Milk, coconut\u{fffd}canned", "Milk", "Coconut milk")
+    bytes = each(latin1(dish), copy dish.bytes)
+    expect run_dish("Milk,1 l,7,\nCoconut milk,1 l,forever,", bytes)
+      == could_be("Milk, coconut\u{fffd}canned", "Milk", "Coconut milk")
   })
 }
 
 test "listing a line's wording under either food settles it" with scenarios {
-  with_galley(() => {
+  with_machine(() => {
     foods = """
       Milk,1 l,7,
       Coconut milk,2 l,forever,"Milk, coconut"
@@ -157,12 +182,13 @@ test "listing a line's wording under either food settles it" with scenarios {
       Chopped tomatoes,1 kg,forever,
       """
     entries = ["1|l|Milk (coconut)", "500|ml|Milk; warm", "2|kg|Tomatoes; chopped"]
-    expect run_dish(foods, recipe_text("Dish", "10 servings", entries)) == order_of(3, 14)
+    expect run_dish(foods, recipe_text("Dish", "10 servings", entries))
+      == planned(1, [load(1, "Skua", foods: 3, cases: 14)])
   })
 }
 
 test "listing a line's wording settles a longer name too, for either food" with scenarios {
-  with_galley(() => {
+  with_machine(() => {
     (line, also) = each(
       ("Chicken, stock", "Chicken, stock"),
       ("Chicken (stock); hot", "Chicken, stock"),
@@ -177,24 +203,25 @@ test "listing a line's wording settles a longer name too, for either food" with 
 
     dish = recipe_text("Dish", "10 servings", "1|kg|{line}".lines())
     stock = recipe_text("Chicken Stock", "2 kg", ["1|kg|Bones"])
-    expect run_dish("{foods}\nBones,1 kg,30,", dish + stock) == order_of(1, cases)
+    expect run_dish("{foods}\nBones,1 kg,30,", dish + stock)
+      == planned(1, [load(1, "Skua", foods: 1, cases: cases)])
   })
 }
 
 test "a supplier's six 5 lb bags aren't taken for 1 1/5 lb" with scenarios {
-  with_galley(() => {
+  with_machine(() => {
     dish = recipe_text("Dish", "10 servings", ["3|lb|Chicken"])
     expect run_dish("Chicken,6/5 lb,30,", dish) == refusal(2, [
       "catalog.csv:2: case should be the case's whole size, such as 30 lb or 0.5 gal, but is "
         + "\"6/5 lb\"",
       "nothing was written",
     ])
-    expect run_dish("Chicken,30 lb,30,", dish) == order_of(1, 1)
+    expect run_dish("Chicken,30 lb,30,", dish) == planned(1, [load(1, "Skua", foods: 1, cases: 1)])
   })
 }
 
 test "a yield isn't passed over because it's a range, or is under another line" with scenarios {
-  with_galley(() => {
+  with_machine(() => {
     (makes, line, message) = each(
       (
         "20-24 servings\nServings: 1",
@@ -215,7 +242,7 @@ fn dish_of(body: [Str]) -> Text {
 }
 
 test "a continued line doesn't join the other list's ingredient" with scenarios {
-  with_galley(() => {
+  with_machine(() => {
     foods = "Chicken,1 kg,30,\nChicken thighs,5 kg,30,\nFlour,1 kg,30,"
     both = "      1 kg Chicken                             1 kg Flour; sifted"
     expect run_dish(foods, dish_of([both, "", "           -thighs"])) == mistake_at(
@@ -223,12 +250,13 @@ test "a continued line doesn't join the other list's ingredient" with scenarios 
       "can't tell which ingredient this line continues: remove the blank lines between the "
         + "ingredients",
     )
-    expect run_dish(foods, dish_of([both, "           -thighs"])) == order_of(2, 12)
+    expect run_dish(foods, dish_of([both, "           -thighs"]))
+      == planned(1, [load(1, "Skua", foods: 2, cases: 12)])
   })
 }
 
 test "an ingredient beside a heading is ordered, though it ends with a dash" with scenarios {
-  with_galley(() => {
+  with_machine(() => {
     dish = dish_of([
       "      1 kg Flour; sifted                       1 kg Sugar",
       "           -----TOPPING-----                   1 kg Butter; at room-",
@@ -236,14 +264,14 @@ test "an ingredient beside a heading is ordered, though it ends with a dash" wit
     ])
 
     foods = ["Flour", "Sugar", "Butter", "Milk"].map(name => "{name},1 kg,30,").join("\n")
-    expect run_dish(foods, dish) == order_of(4, 40)
+    expect run_dish(foods, dish) == planned(1, [load(1, "Skua", foods: 4, cases: 40)])
     expect read_file("out/kitchen-2027-03-02.txt")?.contains("10 kg  Butter; at room- temperature")
       == true
   })
 }
 
 test "six rolls aren't taken for six batches" with scenarios {
-  with_galley(() => {
+  with_machine(() => {
     advice = "give the line a unit, or the recipe a yield in pieces"
     rolls = recipe_text("Dish", "6 servings", ["6||Rolls"])
       + recipe_text("Rolls", "12 servings", ["1|kg|Flour"])
@@ -258,19 +286,20 @@ test "six rolls aren't taken for six batches" with scenarios {
 }
 
 test "a number with no unit may be of pieces, or a share of one batch" with scenarios {
-  with_galley(() => {
+  with_machine(() => {
     texts = [
       recipe_text("Dish", "10 servings", ["6||Rolls", "1||Pie crust", "1/2||Gravy"]),
       recipe_text("Rolls", "12 rolls", ["1|kg|Flour"]),
       recipe_text("Pie crust", "8 servings", ["200|g|Flour"]),
       recipe_text("Gravy", "2 l", ["300|g|Butter"]),
     ]
-    expect run_dish("Flour,1 kg,forever,\nButter,1 kg,60,", texts.join("")) == order_of(2, 9)
+    expect run_dish("Flour,1 kg,forever,\nButter,1 kg,60,", texts.join(""))
+      == planned(1, [load(1, "Skua", foods: 2, cases: 9)])
   })
 }
 
 test "beef that's measured in a direction isn't left off the order" with scenarios {
-  with_galley(() => {
+  with_machine(() => {
     dish = with_directions(recipe_text("Dish", "10 servings", ["500|g|Flour"]), "Scant 2 lb beef.")
     expect run_dish("Flour,1 kg,forever,\nbeef,5 kg,30,", dish) == mistake_at(
       8,
@@ -280,10 +309,11 @@ test "beef that's measured in a direction isn't left off the order" with scenari
 }
 
 test "a direction may measure one of its recipe's ingredients" with scenarios {
-  with_galley(() => {
+  with_machine(() => {
     dish = recipe_text("Dish", "10 servings", ["500|g|Flour", "250|g|Butter; soft"])
     foods = "Flour,1 kg,forever,\nButter,1 kg,60,"
-    expect run_dish(foods, with_directions(dish, "  Add 2 tb butter.")) == order_of(2, 8)
+    expect run_dish(foods, with_directions(dish, "  Add 2 tb butter."))
+      == planned(1, [load(1, "Skua", foods: 2, cases: 8)])
   })
 }
 
@@ -314,23 +344,20 @@ fn write_sent(name: Str, rows: [Str]) {
   write_table("sent/{name}", header, rows.map(row => "2027-03-01,Skua,{row}"))
 }
 
-fn printed(lines: [Str]) -> CommandResult { CommandResult { stdout: lines.join("\n") + "\n" } }
-
 test "a sent boat brings what its file lists, and gets no order" with scenarios {
-  with_galley(() => {
-    expect run_command("in out").exit_code == 0
+  with_machine(() => {
     write_lunches(
       [(2, 100, "Bread Custard"), (6, 250, "Bread Custard")],
-      ["2027-03-01,Skua,a.csv", "2027-03-05,Tern,"],
+      ["2027-03-01,Skua,", "2027-03-05,Tern,"],
     )
+    expect run_command("in out").exit_code == 0
+    write_table("boats", "date,boat,sent", ["2027-03-01,Skua,a.csv", "2027-03-05,Tern,"])
     write_sent("a", ["Flour,2,10 kg,forever", "Milk,2,12 l,2027-03-08"])
     write_file("in/sent/old.csv", "not an order\n")
     write_file("in/sent/older/a.csv", "nor this\n")
-    expect run_command("in out") == printed([
-      "Planned 2 meals.\n",
-      "Date        Boat         Foods  Cases",
-      "2027-03-01  Skua (sent)      2      4",
-      "2027-03-05  Tern             2      6",
+    expect run_command("in out") == planned(2, [
+      load(1, "Skua (sent)", foods: 2, cases: 4),
+      load(5, "Tern", foods: 2, cases: 6),
     ])
     expect read_file("out/order-2027-03-01.csv") is none
     expect read_file("out/order-2027-03-05.csv") is not none
@@ -341,77 +368,71 @@ test "a sent boat brings what its file lists, and gets no order" with scenarios 
 }
 
 test "fractions are read in recipes, the stores and sent orders" with scenarios {
-  with_galley(() => {
+  with_machine(() => {
     write_lunches([(2, 100, "Dish")], ["2027-02-27,Tern,a.csv", "2027-03-01,Skua,"])
     write_file("in/recipes/a.mmf", recipe_text("Dish", "10", ["1/2|ga|Milk", "1|kg|Flour"]))
     write_table("catalog", "ingredient,case,keeps", ["Milk,0.5 gal,30", "Flour,1 1/2 kg,30"])
     write_table("stores", "ingredient,amount,use_by", ["Flour,1/2 kg,forever"])
     write_sent("a", ["Milk,4,1/2 gal,2027-03-29"])
-    expect run_command("in out") == printed([
-      "Planned 1 meal.\n",
-      "Date        Boat         Foods  Cases",
-      "2027-02-27  Tern (sent)      1      4",
-      "2027-03-01  Skua             2     13",
+    expect run_command("in out") == planned(1, [
+      load(-1, "Tern (sent)", foods: 1, cases: 4),
+      load(1, "Skua", foods: 2, cases: 13),
     ])
   })
 }
 
 test "an open boat counts the sent cargo that comes after it" with scenarios {
-  with_galley(() => {
+  with_machine(() => {
     write_lunches(
       [(2, 100, "Bread"), (6, 450, "Bread")],
       ["2027-03-01,Skua,", "2027-03-03,Gannet,empty.csv", "2027-03-05,Tern,a.csv"],
     )
     write_sent("empty", [])
     write_sent("a", ["Flour,3,10 kg,forever"])
-    expect run_command("in out") == printed([
-      "Planned 2 meals.\n",
-      "Date        Boat           Foods  Cases",
-      "2027-03-01  Skua               1      3",
-      "2027-03-03  Gannet (sent)      0      0",
-      "2027-03-05  Tern (sent)        1      3",
+    expect run_command("in out") == planned(2, [
+      load(1, "Skua", foods: 1, cases: 3),
+      load(3, "Gannet (sent)", foods: 0, cases: 0),
+      load(5, "Tern (sent)", foods: 1, cases: 3),
     ])
   })
 }
 
 test "sent milk is kept for the meal that the open boat's won't reach" with scenarios {
-  with_galley(() => {
+  with_machine(() => {
     write_lunches(
       [(4, 150, "Custard"), (10, 100, "Custard")],
       ["2027-03-01,Skua,a.csv", "2027-03-03,Tern,"],
       milk_keeps: 2,
     )
     write_sent("a", ["Milk,2,12 l,2027-03-20"])
-    expect run_command("in out") == printed([
-      "Planned 2 meals.\n",
-      "Date        Boat         Foods  Cases",
-      "2027-03-01  Skua (sent)      1      2",
-      "2027-03-03  Tern             1      3",
+    expect run_command("in out") == planned(2, [
+      load(1, "Skua (sent)", foods: 1, cases: 2),
+      load(3, "Tern", foods: 1, cases: 3),
     ])
   })
 }
 
 test "a delayed boat's food keeps no longer, and what's never opened is listed" with scenarios {
-  with_galley(() => {
+  with_machine(() => {
     write_lunches(
       [(7, 100, "Custard"), (8, 100, "Custard"), (9, 100, "Custard")],
       ["2027-03-07,Skua,a.csv", "2027-03-05,Tern,"],
     )
     write_sent("a", ["Milk,4,12 l,2027-03-08", "Flour,1,25 kg,forever"])
-    expect run_command("in out") == printed([
-      "Planned 3 meals.\n",
-      "Date        Boat         Foods  Cases",
-      "2027-03-05  Tern             1      4",
-      "2027-03-07  Skua (sent)      2      5\n",
-      "Sent, but never opened:",
-      "2027-03-07 Skua: 2 x 12 l Milk, use by 2027-03-08",
-      "2027-03-07 Skua: 1 x 25 kg Flour",
-    ])
+    expect run_command("in out")
+      == planned(
+        3,
+        [load(5, "Tern", foods: 1, cases: 4), load(7, "Skua (sent)", foods: 2, cases: 5)],
+        unopened: [
+          "2027-03-07 Skua: 2 x 12 l Milk, use by 2027-03-08",
+          "2027-03-07 Skua: 1 x 25 kg Flour",
+        ],
+      )
   })
 }
 
 test "on a tie the stores are used first, and then the earlier row" with scenarios {
-  with_galley(() => {
+  with_machine(() => {
     write_lunches([(2, 300, "Bread")], ["2027-03-01,Skua,a.csv"])
     write_table("stores", "ingredient,amount,use_by", ["Flour,5 kg,forever"])
     write_sent("a", [
@@ -419,19 +440,16 @@ test "on a tie the stores are used first, and then the earlier row" with scenari
       "Milk,0,12 l,2027-03-08",
       "Plain flour,6,5 kg,forever",
     ])
-    expect run_command("in out") == printed([
-      "Planned 1 meal.\n",
-      "Date        Boat         Foods  Cases",
-      "2027-03-01  Skua (sent)      1      7\n",
-      "Sent, but never opened:",
-      "2027-03-01 Skua: 5 x 5 kg Flour",
-    ])
+    expect run_command("in out")
+      == planned(1, [load(1, "Skua (sent)", foods: 1, cases: 7)], unopened: [
+        "2027-03-01 Skua: 5 x 5 kg Flour",
+      ])
   })
 }
 
 test "unopened cases go by date, in their own units, and before what has no quantity"
     with scenarios {
-  with_galley(() => {
+  with_machine(() => {
     write_lunches(
       [(6, 100, "Bread")],
       ["2027-03-04,Te\u{1b}rn,a.csv", "2027-03-02,Skua,", "2027-03-03,Auk,b.csv"],
@@ -453,7 +471,7 @@ test "unopened cases go by date, in their own units, and before what has no quan
 }
 
 test "a shortage says so if the last boat before the meal is sent" with scenarios {
-  with_galley(() => {
+  with_machine(() => {
     write_lunches(
       [(1, 5, "Custard"), (2, 121, "Custard"), (5, 5, "Custard"), (13, 5, "Custard")],
       ["2027-03-01,Skua,a.csv", "2027-03-05,Tern,"],
@@ -471,7 +489,7 @@ test "a shortage says so if the last boat before the meal is sent" with scenario
 }
 
 test "a mistake in a sent order is reported, even for food that no meal needs" with scenarios {
-  with_galley(() => {
+  with_machine(() => {
     write_lunches([(2, 100, "Bread")], ["2027-03-01,Skua,a.csv"])
     write_sent("a", ["Flour,1,10 kg,forever", "Milk,2,12 kg,2027-03-08"])
     expect run_command("in out") == refusal(2, [
@@ -482,7 +500,7 @@ test "a mistake in a sent order is reported, even for food that no meal needs" w
 }
 
 test "each sent boat has to name a file of its own in sent/" with scenarios {
-  with_galley(() => {
+  with_machine(() => {
     (name, message) = each(
       ("a.csv", "sent/a.csv is also the order of the boat at boats.csv:2"),
       ("link.csv", "sent/link.csv is also the order of the boat at boats.csv:2"),
@@ -513,37 +531,36 @@ fn write_bread_days(days: [Int], tern_sent: Str = "") {
   ])
 }
 
-// The summary of four meals, whose boats each carry one food or none.
-fn late_summary(allowance: Str?, skua: Int, tern: Int) -> CommandResult {
-  second = if allowance is some(days) { "Allows for boats up to {days} late.\n" } else { "" }
-  printed([
-    "Planned 4 meals.\n{second}",
-    "Date        Boat  Foods  Cases",
-    "2027-03-01  Skua      {min(skua, 1)}      {skua}",
-    "2027-03-05  Tern      {min(tern, 1)}      {tern}",
-  ])
-}
-
 test "with --late, an earlier boat carries for the days that the next may miss" with scenarios {
-  with_galley(() => {
+  with_machine(() => {
     write_bread_days([4, 6, 7, 8])
-    expect run_command("in out") == late_summary(none, 1, 3)
-    expect run_command("--late 0 in out") == late_summary(none, 1, 3)
-    expect run_command("--late 1 in out") == late_summary("1 day", 2, 2)
-    expect run_command("--late 2 in out") == late_summary("2 days", 3, 1)
-    expect read_file("out/galley-summary.txt") == late_summary("2 days", 3, 1).stdout
+    for (option, late, skua, tern) in [
+      ("", none, 1, 3),
+      ("--late 0 ", none, 1, 3),
+      ("--late 1 ", some("1 day"), 2, 2),
+      ("--late 2 ", some("2 days"), 3, 1),
+    ] {
+      loads = [load(1, "Skua", foods: 1, cases: skua), load(5, "Tern", foods: 1, cases: tern)]
+      expected = planned(4, loads, late)
+      expect run_command("{option}in out") == expected
+      expect read_file("out/galley-summary.txt") == expected.stdout
+    }
   })
 }
 
 test "with --late, the orders and the sheets keep the dates in boats.csv" with scenarios {
-  with_galley(() => {
+  with_machine(() => {
     write_lunches(
       [3, 4, 7, 8].map(on => (on, 100, "Custard")),
       ["2027-03-01,Skua,", "2027-03-05,Tern,"],
       milk_keeps: 10,
     )
     write_table("stores", "ingredient,amount,use_by", ["Milk,25 l,2027-03-04"])
-    expect run_command("--late 2 in out") == late_summary("2 days", 3, 2)
+    expect run_command("--late 2 in out") == planned(
+      4,
+      [load(1, "Skua", foods: 1, cases: 3), load(5, "Tern", foods: 1, cases: 2)],
+      late: "2 days",
+    )
     expect read_order(5)?.ends_with("\n2027-03-05,Tern,Milk,2,12 l,2027-03-15\r\n") == true
     expect read_order(7) is none
     expect read_file("out/kitchen-2027-03-08.txt")
@@ -553,23 +570,21 @@ test "with --late, the orders and the sheets keep the dates in boats.csv" with s
 }
 
 test "a sent boat may be late too" with scenarios {
-  with_galley(() => {
+  with_machine(() => {
     write_bread_days([4, 6, 7, 8], tern_sent: "a.csv")
     write_sent("a", ["Flour,3,10 kg,forever"])
-    expect run_command("--late 2 in out") == printed([
-      "Planned 4 meals.",
-      "Allows for boats up to 2 days late.\n",
-      "Date        Boat         Foods  Cases",
-      "2027-03-01  Skua             1      3",
-      "2027-03-05  Tern (sent)      1      3\n",
-      "Sent, but never opened:",
-      "2027-03-05 Tern: 2 x 10 kg Flour",
-    ])
+    expect run_command("--late 2 in out")
+      == planned(
+        4,
+        [load(1, "Skua", foods: 1, cases: 3), load(5, "Tern (sent)", foods: 1, cases: 3)],
+        late: "2 days",
+        unopened: ["2027-03-05 Tern: 2 x 10 kg Flour"],
+      )
   })
 }
 
 test "a shortage says so if a boat may be late, whether it's open or sent" with scenarios {
-  with_galley(() => {
+  with_machine(() => {
     write_bread_days([3, 4, 6, 7, 8])
     write_table("boats", "date,boat,sent", [
       "2027-03-01,Skua,{each("", "a.csv")}",
@@ -585,7 +600,7 @@ test "a shortage says so if a boat may be late, whether it's open or sent" with 
 }
 
 test "--late takes a whole number from 0 to 30" with scenarios {
-  with_galley(() => {
+  with_machine(() => {
     write_bread_days([4, 6, 7, 8])
     write_table("stores", "ingredient,amount,use_by", ["Flour,40 kg,forever"])
     for days in ["31", "-1", "1.5", "two", "2d", "99999999999999999999", ""] {
@@ -594,16 +609,21 @@ test "--late takes a whole number from 0 to 30" with scenarios {
       expect read_file("out/galley-summary.txt") is none
     }
 
-    expect run_command("--late 30 in out") == late_summary("30 days", 0, 0)
+    expect run_command("--late 30 in out") == planned(
+      4,
+      [load(1, "Skua", foods: 0, cases: 0), load(5, "Tern", foods: 0, cases: 0)],
+      late: "30 days",
+    )
     expect run_command("--help").stdout.contains("--late N")
   })
 }
 
 test "reads Latin-1, and UTF-8 with a byte-order mark" with scenarios {
-  with_galley(() => {
+  with_machine(() => {
+    write_porridge()
     text = recipe_text("Porridge", "4", ["1|l|Crème"])
     write_file("in/catalog.csv", "ingredient,case,keeps\nOats,1 kg,9\nCrème,1 l,9\n")
-    for bytes in [text.char_list().map(char => u8(Int(char))), concat(["\u{feff}", text])] {
+    for bytes in [latin1(text), concat(["\u{feff}", text])] {
       write_file("in/recipes/a.mmf", bytes)
       expect run_command("in out").stdout.ends_with(" 15\n")
     }
@@ -611,7 +631,8 @@ test "reads Latin-1, and UTF-8 with a byte-order mark" with scenarios {
 }
 
 test "every file in recipes/ is read, unless its name starts with a dot" with scenarios {
-  with_galley(() => {
+  with_machine(() => {
+    write_porridge()
     namesake = recipe_text("Porridge", "4", ["1|l|Milk"])
     write_file("in/recipes/.a.mmf.swp", namesake)
     expect run_command("in out").exit_code == 0
@@ -621,7 +642,8 @@ test "every file in recipes/ is read, unless its name starts with a dot" with sc
 }
 
 test "a folder with the cook's own files isn't replaced" with scenarios {
-  with_galley(() => {
+  with_machine(() => {
+    write_porridge()
     expect run_command("in in")
       == refusal(3, ["can't save the plan in in: it holds boats.csv, which isn't part of a plan"])
 
@@ -645,7 +667,8 @@ test "a folder with the cook's own files isn't replaced" with scenarios {
 }
 
 test "sent/ is never the output folder, whatever it holds" with scenarios {
-  with_galley(() => {
+  with_machine(() => {
+    write_porridge()
     out = each("in/sent", "in/sent/", "./in/recipes/../sent")
     refused = refusal(3, [
       "can't save the plan in {out}: that folder is for the orders that are already sent",
@@ -664,9 +687,10 @@ test "sent/ is never the output folder, whatever it holds" with scenarios {
   })
 }
 
-// The last check follows the last sheet. A file that's added after it is lost, as NOTES.md says.
+// The last check follows the last sheet. A file that's added after it is lost, as README.md says.
 test "a file that the cook adds while the plan is being written is kept" with scenarios {
-  with_galley(() => {
+  with_machine(() => {
+    write_porridge()
     expect run_command("in out").exit_code == 0
     for operation in 1..=200 {
       (run, is_at_last_sheet) = sim.pause_at_file_operation(
@@ -694,7 +718,8 @@ test "a file that the cook adds while the plan is being written is kept" with sc
 }
 
 test "whatever fails, the folder holds the old plan or the new one" with scenarios {
-  with_galley(() => {
+  with_machine(() => {
+    write_porridge()
     expect run_command("in out").exit_code == 0
     move_boat_to("2027-02-28")
     check_all_or_nothing("in out")
@@ -702,7 +727,10 @@ test "whatever fails, the folder holds the old plan or the new one" with scenari
 }
 
 test "two runs at once act as if one ran after the other" with scenarios {
-  with_galley(() => check_concurrent("in out", "in out", busy: ["it's busy"]))
+  with_machine(() => {
+    write_porridge()
+    check_concurrent("in out", "in out", busy: ["it's busy"])
+  })
 }
 
 // A small galley whose foods are counted in pieces. Each recipe serves two, so the model counts in
@@ -760,10 +788,6 @@ fn Galley.write(self) {
   write_table("boats", "date,boat", @boat_days().map(on => "{day(on)},Boat {on}"))
 }
 
-fn write_table(name: Str, header: Str, rows: [Text]) {
-  write_file("in/{name}.csv", "{header}\n{rows.join("\n")}")
-}
-
 fn Galley.per_batch(self, dish: Int, food: Int) -> Int {
   var count = Int(@dishes[dish].foods[food])
   for inner in dish + 1..3 {
@@ -815,7 +839,7 @@ fn run_late(late: Int) -> CommandResult {
 
 // This covers what the claims on a Plan don't: reading, scaling and the files that are written.
 test "the saved sheets and orders feed the menu" (galley: Galley) with scenarios {
-  scenarios.run(main, autostart: false, () => {
+  with_machine(() => {
     galley.write()
     late = each(0, 1)
     exit_code = run_late(late).exit_code
@@ -896,7 +920,7 @@ test "marking a plan's own orders as sent leaves the others as they were" (
   galley: Galley,
   is_sent: [Bool; 7],
 ) with scenarios {
-  scenarios.run(main, autostart: false, () => {
+  with_machine(() => {
     galley.write()
     late = each(0, 1)
     if run_late(late).exit_code != 0 { return }
@@ -914,7 +938,7 @@ test "after a delay and new head counts, the sheets keep to what was sent, and t
   delay: Pick,
   heads: [Some; 7],
 ) with scenarios {
-  scenarios.run(main, autostart: false, () => {
+  with_machine(() => {
     galley.write()
     if run_command("in out").exit_code != 0 { return }
     sent_boats = galley.boat_days().filter(on => is_sent[on]).sorted()
