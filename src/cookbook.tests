@@ -10,12 +10,16 @@ const foods_text = """
   Broth,made,,1 g/ml,,Stock
   """
 
-// Links a menu whose one dish is called Dish.
-fn link_texts(texts: [Text], per_head: Str = "") -> (Cookbook, List<Text>) {
+// Links a menu of one dish, and returns its mistakes too. `foods` are the catalog's rows.
+fn link_texts(
+  texts: [Text],
+  foods: Str = foods_text,
+  dish: Str = "dish",
+  per_head: Str = "",
+) -> (Cookbook, List<Text>) {
   var mistakes = List<Problem>()
   all = recipes.read_file("r", texts.join(""))
-  menu = menu_of("2027-03-01,Lunch,dish,{per_head}")
-  book = link(menu, all, catalog_of(foods_text), edit mistakes)
+  book = link(menu_of("2027-03-01,Lunch,{dish},{per_head}"), all, catalog_of(foods), edit mistakes)
   (book, mistakes.map(problem => problem.text()))
 }
 
@@ -81,7 +85,7 @@ test "a recipe can't contain itself" {
 test "a dish whose yield isn't in servings needs an amount per head" {
   pies = [recipe_text("Dish", "2 pies", ["1||Egg"])]
   expect link_texts(pies).1[0].starts_with("menu:2: can't convert \"Dish\" from serving to ea")
-  expect link_texts(pies, "1/8 ea").0.courses[0].batches_per_head == fraction.of(1, 16)
+  expect link_texts(pies, per_head: "1/8 ea").0.courses[0].batches_per_head == fraction.of(1, 16)
 }
 
 test "a note can't hide another ingredient" {
@@ -109,10 +113,9 @@ test "a note may have numbers, and a name may have gaps" {
 }
 
 test "a food's density isn't lent to a recipe that has its name" {
-  var mistakes = List<Problem>()
-  all = recipes.read_file("r", recipe_text("Rice", "1 l", ["1|c|Rice"]))
-  _ = link(menu_of("2027-03-01,Lunch,Rice,200 g"), all, catalog_of(foods_text), edit mistakes)
-  expect mistakes.size == 1 and mistakes[0].message.contains("from g to l without a density")
+  rice = recipe_text("Rice", "1 l", ["1|c|Rice"])
+  (_, mistakes) = link_texts([rice], dish: "Rice", per_head: "200 g")
+  expect mistakes.size == 1 and mistakes[0].contains("from g to l without a density")
 }
 
 test "a name isn't cut short at a blank" {
@@ -150,8 +153,7 @@ fn Spelling.of(self, first: Str, second: Str) -> Text {
 }
 
 test "a food is never taken for one whose name starts its own" (listed: Spelling, used: Spelling) {
-  foods =
-    catalog_of("Water,{each("tap", "1 l")},9,,,\n\"{listed.of("Water", "sparkling")}\",1 l,9,,,")
+  foods = "Water,{each("tap", "1 l")},9,,,\n\"{listed.of("Water", "sparkling")}\",1 l,9,,,"
 
   (tail, is_note) = each(
     ("", true),
@@ -164,9 +166,8 @@ test "a food is never taken for one whose name starts its own" (listed: Spelling
     (".", false),
   )
 
-  var mistakes = List<Problem>()
   text = recipe_text("Dish", "4", ["1|l|{used.of("Water", "sparkling")}{tail}"])
-  book = link(menu_of("2027-03-01,Lunch,Dish,"), recipes.read_file("r", text), foods, edit mistakes)
+  (book, mistakes) = link_texts([text], foods)
   if is_note { expect mistakes == [] }
   if mistakes.is_empty() {
     expect book.formulas[0].parts[0].need is :bought(id, _) and Int(id) == 1
@@ -185,13 +186,9 @@ test "each name of a recipe means the same on the menu and in a recipe" {
   (used, is_nested) = (each(names), each(false, true))
   texts = titles.map(title => recipe_text(title, "2 l", ["1|l|Water"]))
     + [recipe_text("Dish", "1", ["500|g|{used}"])]
-  var mistakes = List<Problem>()
-  book = link(
-    menu_of("2027-03-01,Lunch,{if is_nested { "Dish," } else { "{used},500 g" }}"),
-    recipes.read_file("r", texts.join("")),
-    catalog_of("Water,tap,,,,\nBroth,made,,1 g/ml,,Stock; Bouillon"),
-    edit mistakes,
-  )
+  foods = "Water,tap,,,,\nBroth,made,,1 g/ml,,Stock; Bouillon"
+  (dish, per_head) = if is_nested { ("Dish", "") } else { (used, "500 g") }
+  (book, mistakes) = link_texts(texts, foods, dish, per_head)
 
   // There has to be just one recipe that it could mean.
   expect mistakes.is_empty() == (titles.size == 1)
@@ -227,30 +224,30 @@ type Words = List<Word> where 1 <= it.size <= 3
 type Kind = bought | on_tap | titled | made
 type Known = as_itself(Kind) | as_other_name(Kind) | as_rice
 
-// Each key of `fronts` makes a known name with "rice", which comes last unless `is_rice_first`.
-data Pantry { rice: Kind, fronts: Map<Words, Known>, is_rice_first: Bool, is_hyphenated: Bool }
+// Each key of `varieties` makes a known name with "rice", which comes last unless `is_rice_first`.
+data Pantry { rice: Kind, varieties: Map<Words, Known>, is_rice_first: Bool, is_hyphenated: Bool }
 
 fn phrase(words: [Word], gap: Str = " ") -> Text { words.map(word => word.name).join(gap) }
 
-fn Pantry.name(self, front: Words) -> Text {
-  words = phrase(front, if @is_hyphenated { "-" } else { " " })
+fn Pantry.name(self, variety: Words) -> Text {
+  words = phrase(variety, if @is_hyphenated { "-" } else { " " })
   if @is_rice_first { "RiCe {words}" } else { "{words} RiCe" }
 }
 
 // Returns how the catalog or a title spells what that name means.
-fn Pantry.owner(self, front: Words) -> Text? {
-  match try @fronts.get(front) {
-    :as_itself(_) => @name(front)
-    :as_other_name(_) => "Grain {phrase(front, "-")}"
+fn Pantry.owner(self, variety: Words) -> Text? {
+  match try @varieties.get(variety) {
+    :as_itself(_) => @name(variety)
+    :as_other_name(_) => "Grain {phrase(variety, "-")}"
     :as_rice => "Rice"
   }
 }
 
 // Links a dish with these entries, and returns the names of what it needs, and the mistakes.
-fn Pantry.link(self, entries: [Str]) -> (List<Text>, List<Problem>) {
+fn Pantry.link(self, entries: [Str]) -> (List<Text>, List<Text>) {
   var listed: List<(Kind, Text, Text)> = [(@rice, "Rice", "")]
-  for front, known in @fronts {
-    (owner, name) = (@owner(front) else panic("it's known"), @name(front))
+  for variety, known in @varieties {
+    (owner, name) = (@owner(variety) else panic("it's known"), @name(variety))
     match known {
       :as_itself(kind) => listed.push((kind, owner, ""))
       :as_other_name(kind) => listed.push((kind, owner, name))
@@ -258,7 +255,7 @@ fn Pantry.link(self, entries: [Str]) -> (List<Text>, List<Problem>) {
     }
   }
 
-  var rows = "", text = recipe_text("Dish", "4", entries), mistakes = List<Problem>()
+  var rows = "", text = recipe_text("Dish", "4", entries)
   for (kind, name, also) in listed {
     if kind is :titled | :made { text.add(recipe_text(name, "1 kg", ["||Salt"])) }
     match kind {
@@ -270,7 +267,7 @@ fn Pantry.link(self, entries: [Str]) -> (List<Text>, List<Problem>) {
   }
 
   foods = catalog_of(rows)
-  book = link(menu_of("2027-03-01,Lunch,Dish,"), recipes.read_file("r", text), foods, edit mistakes)
+  (book, mistakes) = link_texts([text], rows)
   needs: List<Text> = book.formulas[0].parts.filter_map(part => match part.need {
     :bought(id, _) => some(foods.items[id].name)
     :nested(id, _) => some(book.formulas[id].recipe.title)
@@ -294,8 +291,8 @@ test "a line is reported just when its note may make it something else" (
     .filter_map(owner => owner)
     .filter(owner => owner != "Rice")
   if rivals.last() is some(rival) {
-    expect mistakes.map(problem => problem.place.line) == [6]
-    expect mistakes[0].message.contains("\"Rice\" or \"{rival}\"")
+    expect mistakes.size == 1 and mistakes[0].starts_with("r:6: ")
+    expect mistakes[0].contains("\"Rice\" or \"{rival}\"")
   } else {
     expect mistakes == []
     expect needs == if pantry.rice is :on_tap { [] } else { ["Rice"] }
@@ -340,14 +337,21 @@ test "letters and digits make words, however they're encoded" {
   expect need_of(line, pilaf_called("{before}wild{after}")) == "2/5 of Rice"
 }
 
-test "only a longer name is reported, and only on a line with a quantity that the menu needs" {
-  pilaf = pilaf_called("Rice pilaf")
-  expect need_of("2|{each("", "x", "c")}|Rice, pilaf", pilaf).contains("\"Rice\" or \"Rice pilaf\"")
-  expect need_of("{each("", "0")}||Rice, pilaf", pilaf) == "nothing"
-  expect need_of("2|c|Rice, for pilaf", pilaf + [recipe_text("Sauce", "1 l", ["1|c|Rice, pilaf"])])
-    == "2/5 of Rice"
+test "only whole opening words spell a name, on a line with a quantity that the menu needs" {
+  (word, title) = each(("pilaf", "Rice pilaf"), ("wild", "Wild rice"))
+  pilaf = pilaf_called(title)
+  expect need_of("2|{each("", "x", "c")}|Rice, {word}", pilaf).contains("\"Rice\" or \"{title}\"")
+  expect need_of("{each("", "0")}||Rice, {word}", pilaf) == "nothing"
 
-  // The name that's matched has the same words as this title.
+  // Nothing on the menu needs this sauce.
+  unused = recipe_text("Sauce", "1 l", ["1|c|Rice, {word}"])
+  for note in ["", ", for {word}", ", not {word}", ", {word}ly stirred"] {
+    expect need_of("2|c|Rice{note}", pilaf) == "2/5 of Rice"
+    expect need_of("2|c|Rice{note}", pilaf + [unused]) == "2/5 of Rice"
+  }
+}
+
+test "a title with the same words as the name that's matched isn't another name" {
   expect need_of("1||Pepper (green), cut", pilaf_called("Pepper green")) == "1/5 of Pepper, green"
 }
 
@@ -361,22 +365,9 @@ test "a name with marks or signs in it can be turned round too" {
     ("Milk (dried), ÉCRÉMÉ", "Écrémé milk, dried"),
   )
 
-  var mistakes = List<Problem>()
-  foods = catalog_of("Milk,1 l,9,,,\"Milk, dried\"\n\"{other.replace("\"", "\"\"")}\",1 l,9,,,")
-  all = recipes.read_file("r", recipe_text("Dish", "4", ["1|l|{entry}"]))
-  _ = link(menu_of("2027-03-01,Lunch,Dish,"), all, foods, edit mistakes)
-  expect mistakes.size == 1 and mistakes[0].message.contains("\"Milk\" or \"{other}\"")
-}
-
-test "only whole words are turned round, and only on a line with any kind of quantity" {
-  pilaf = pilaf_called("Wild rice")
-  expect need_of("2|c|Rice, {each("wildly stirred", "not wild")}", pilaf) == "2/5 of Rice"
-  expect need_of("{each("", "0")}||Rice, wild", pilaf) == "nothing"
-  expect need_of("2|{each("", "x", "c")}|Rice, wild", pilaf).contains("\"Rice\" or \"Wild rice\"")
-
-  // Nothing on the menu needs this sauce.
-  expect need_of("2|c|Rice", pilaf + [recipe_text("Sauce", "1 l", ["1|c|Rice, wild"])])
-    == "2/5 of Rice"
+  foods = "Milk,1 l,9,,,\"Milk, dried\"\n\"{other.replace("\"", "\"\"")}\",1 l,9,,,"
+  (_, mistakes) = link_texts([recipe_text("Dish", "4", ["1|l|{entry}"])], foods)
+  expect mistakes.size == 1 and mistakes[0].contains("\"Milk\" or \"{other}\"")
 }
 
 test "a number with no unit is pieces, a share of one batch, or reported, whatever the yield" {
