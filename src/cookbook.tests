@@ -1,4 +1,4 @@
-import ./helpers { catalog_of, measure, menu_of, recipe_text, with_directions }
+import ./helpers { catalog_of, marks, menu_of, recipe_text, with_directions }
 import ./units { Unit }
 
 const foods_text = """
@@ -301,15 +301,8 @@ test "a line is reported just when its note may make it something else" (
 
 fn pilaf_called(title: Str) -> List<Text> { [recipe_text(title, "1 kg", ["1|c|Rice"])] }
 
-// These are ASCII's, those of a Windows file as it's read, Latin-1's, and Unicode's punctuation.
-fn is_mark(char: Char) -> Bool {
-  char is '!'..='/' | ':'..='@' | '['..='`' | '\u{7b}'..='~' | '\u{82}' | '\u{84}'..='\u{89}'
-    | '\u{8b}' | '\u{91}'..='\u{99}' | '\u{9b}' | '¡'..='©' | '«'..='´' | '¶'..='¹' | '»' | '×'
-    | '\u{200b}'..='‧' | '™' | '−' | '、'
-}
-
 test "any mark divides words, in a line and in a known name" {
-  mark = each(List.filled_by(0x3002, code => Char.of(u32(code)) else ' ').filter(is_mark))
+  mark = each(marks())
   for (line, title) in [
     ("Rice, {mark}very{mark}wild{mark}cut", "Rice very wild"),
     ("Rice, {mark}very{mark}wild{mark}cut", "Very wild rice"),

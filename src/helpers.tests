@@ -15,6 +15,16 @@ pub fn measure(text: Str) -> Measure {
   Measure.parse(text) else panic("the test's measure is valid")
 }
 
+// These are ASCII's, those of a Windows file as it's read, Latin-1's, Unicode's punctuation, and
+// some arrows, shapes and dingbats.
+pub fn marks() -> List<Char> {
+  List.filled_by(0x3002, code => Char.of(u32(code)) else ' ').filter(char => {
+    char is '!'..='/' | ':'..='@' | '['..='`' | '{'..='~' | '\u{82}' | '\u{84}'..='\u{89}'
+      | '\u{8b}' | '\u{91}'..='\u{99}' | '\u{9b}' | '¡'..='©' | '«'..='´' | '¶'..='¹' | '»' | '×'
+      | '\u{200b}'..='‧' | '™' | '←'..='↓' | '−' | '■'..='●' | '✓'..='✘' | '、'
+  })
+}
+
 pub fn catalog_of(rows: Str) -> Catalog {
   var mistakes = List<Problem>()
   text = "ingredient,case,keeps,density,pieces,also\n{rows}"

@@ -1,3 +1,5 @@
+import ./helpers { measure }
+
 fn read_lines(texts: [Str]) -> (List<Ingredient>, List<Problem>) {
   var lines = List<Line>(), reader = Reader(), mistakes = List<Problem>()
   for at, text in texts {
@@ -14,12 +16,10 @@ fn entries(texts: [Str]) -> List<(Quantity, Text)> {
   found.map(entry => (entry.quantity, entry.text))
 }
 
-fn measured(text: Str) -> Quantity { :measured(Measure.parse(text) else panic("it's a measure")) }
-
 test "reads each kind of quantity" {
-  expect entries(["  1 1/2 lb Onions"]) == [(measured("1.5 lb"), "Onions")]
-  expect entries(["0.25    T  Crème"]) == [(measured("1/4 tb"), "Crème")]
-  expect entries(["2\tc  Milk"]) == [(measured("2 c"), "Milk")]
+  expect entries(["  1 1/2 lb Onions"]) == [(:measured(measure("1.5 lb")), "Onions")]
+  expect entries(["0.25    T  Crème"]) == [(:measured(measure("1/4 tb")), "Crème")]
+  expect entries(["2\tc  Milk"]) == [(:measured(measure("2 c")), "Milk")]
   expect entries(["      3    Eggs"]) == [(:bare(fraction.of(3)), "Eggs")]
   expect entries(["      2 x  Rolls"]) == [(:per_serving(fraction.of(2)), "Rolls")]
   expect entries([each("           Salt", "        pn Salt", "      0    Salt")])
@@ -28,7 +28,7 @@ test "reads each kind of quantity" {
 
 test "a dash continues the ingredient before it" {
   expect entries(["      1 c  Strong white", "           -flour;", "           - sifted"])
-    == [(measured("1 c"), "Strong white flour; sifted")]
+    == [(:measured(measure("1 c")), "Strong white flour; sifted")]
   expect read_lines(["           -flour"]).1.map(problem => problem.text())
     == ["a:1: this continued line has no ingredient before it"]
 }
@@ -45,7 +45,7 @@ test "the second list follows the first, and may continue it" {
 
 test "a long text isn't taken for a second list, and doesn't hide one" {
   expect entries(["      1 kg Beef; trimmed and cut across 2 inch strips"])
-    == [(measured("1 kg"), "Beef; trimmed and cut across 2 inch strips")]
+    == [(:measured(measure("1 kg")), "Beef; trimmed and cut across 2 inch strips")]
   expect entries(["      1 kg Beef; trimmed and cut up fine       1 ts Salt"]).size == 2
   expect entries(["      1 kg Beef; trimmed and cut up fine            Salt"]).size == 2
 }

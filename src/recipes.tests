@@ -1,4 +1,5 @@
 import ./fraction
+import ./helpers { marks }
 import ./units { Measure }
 
 const pie = """
@@ -377,15 +378,9 @@ test "an entry after a colon or a long dash isn't taken for a direction" {
 }
 
 test "an entry is reported after any mark at all" {
-  mark = each(List.filled_by(0x2800, code => Char.of(u32(code)) else ' ').filter(is_mark))
+  mark = each(marks())
   entry = each("2 Eggs", " ½ c sugar")
   expect mistake_lines(with_body("      1 c  Milk\n\n{mark}{entry}")) == [7]
-}
-
-// These are ASCII's, Latin-1's, the general punctuation, and some arrows, shapes and dingbats.
-fn is_mark(char: Char) -> Bool {
-  char is '!'..='/' | ':'..='@' | '['..='`' | '{'..='~' | '¡'..='©' | '«' | '»' | '·' | '‐'..='‧'
-    | '←'..='↓' | '■'..='●' | '✓'..='✘'
 }
 
 test "five dashes in a recipe don't hide what follows them" {
