@@ -104,16 +104,17 @@ pub fn Lot.is_good_on(self, date: Date, late: Lateness) -> Bool {
   true
 }
 
-pub fn Ledger.new(needs: [Need], stores: [Lot], late: Lateness = 0) -> Ledger {
-  claim result.needs == needs and result.lots == stores and result.late == late
+// The stocks are the stores and the sent cargo. Open boats' cargo is received later.
+pub fn Ledger.new(needs: [Need], stocks: [Lot], late: Lateness) -> Ledger {
+  claim result.needs == needs and result.lots == stocks and result.late == late
 
   Ledger {
     late,
     needs: copy needs,
-    lots: copy stores,
+    lots: copy stocks,
     draws: [],
     unmet: needs.map(need => need.amount),
-    left: stores.map(lot => lot.amount),
+    left: stocks.map(lot => lot.amount),
   }
 }
 

@@ -36,13 +36,13 @@ test "on a tie it's the stores, then the earlier boat, then the earlier lot" {
 
 test "feeding can stop where a boat's cargo would have its turn" {
   lots = [lot(none, 9, 1), lot(3, 8, 1), lot(1, 8, 1), lot(4, 7, 1)]
-  var ledger = Ledger([Need { date: day(5), amount: Nat.from_u64(9) }], lots)
+  var ledger = Ledger([Need { date: day(5), amount: Nat.from_u64(9) }], lots, late: 0)
   ledger.feed(0, ahead_of: (day(2), day(8)))
   expect ledger.draws.map(draw => draw.lot) == [3, 2]
 }
 
 test "a trial leaves the food that arrives first for the earlier meals" {
-  var trial = Ledger([], [lot(4, 9, 3), lot(none, 6, 3)]).trial(day(1))
+  var trial = Ledger([], [lot(4, 9, 3), lot(none, 6, 3)], late: 0).trial(day(1))
   expect trial.set_aside(day(5), Nat.from_u64(4)).is_zero()
   expect trial.set_aside(day(2), Nat.from_u64(3)) == Nat.from_u64(1)
 }

@@ -9,7 +9,8 @@ fn sample() -> Plan {
       "2027-03-02,50",
       "",
       "2027-03-01,=Skua\n2027-03-05,Tern",
-    )
+    ),
+    late: 0,
   )
 }
 
@@ -33,7 +34,8 @@ test "an order gives a case's size exactly" {
       "2027-03-02,50",
       "",
       "2027-03-01,Skua",
-    )
+    ),
+    late: 0,
   )
 
   expect csv.rows(order_form(made, made.orders[0]), ',')[1][4] == size
@@ -63,7 +65,8 @@ test "the summary lists what has no quantity in nested recipes too" {
       "2027-03-02,50",
       "",
       "",
-    )
+    ),
+    late: 0,
   )
 
   expect summary(made).ends_with("Salt      in Soup, Stock\nBay leaf  in Stock\n")

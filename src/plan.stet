@@ -58,7 +58,7 @@ pub type Plan {
 
   // No meal takes out food that arrives on its day or after, or that expires before it, whether its
   // boat is on time or up to `late` days late.
-  claim are_in_date(@services, 0) and are_in_date(@services, @late)
+  claim are_in_date(@services, @late)
 
   // What a meal takes out of each food adds up to exactly what it needs, so nothing is unmet.
   claim every item: ItemId { is_fed(@services, item) }
@@ -97,7 +97,7 @@ pub data Shortage { meal: Size, food: Text, missing: Measure }
 
 pub type Refusal = mistakes(List<Problem>) | shortages(List<Text>)
 
-pub fn make(sources: Sources, late: Lateness = 0) -> Plan {
+pub fn make(sources: Sources, late: Lateness) -> Plan {
   claim if succeeds { result.late == late }
 
   var mistakes = List<Problem>()

@@ -14,7 +14,7 @@ fn porridge(days: [Int], stores: Str, boats: [Int], milk: Str = "Milk,12 l,3,") 
 }
 
 test "orders and pulls follow the boats" {
-  plan = make(porridge([5, 2, 3], "Milk,8 l,2027-03-02", [4, 1, 8]))
+  plan = make(porridge([5, 2, 3], "Milk,8 l,2027-03-02", [4, 1, 8]), late: 0)
   expect plan.orders.map(order => {
     order.lines.map(line => "{line.cases} {plan.foods.items[line.item].name}").join(", ")
   }) == ["1 Milk, 1 Oats", "1 Milk", ""]
@@ -27,9 +27,10 @@ test "orders and pulls follow the boats" {
 }
 
 test "every shortage is explained, and there's no plan" {
-  expect make(porridge([6, 2, 5], "Oats,1 kg,forever\nMilk,99 l,2027-03-01", [
-    2,
-  ])) fails Refusal.shortages([
+  expect make(
+    porridge([6, 2, 5], "Oats,1 kg,forever\nMilk,99 l,2027-03-01", [2]),
+    late: 0,
+  ) fails Refusal.shortages([
     "2027-03-02 Breakfast is short of Milk by 10 l: no boat comes before that day",
     "2027-03-02 Breakfast is short of Oats by 3 kg: no boat comes before that day",
     "2027-03-06 Breakfast is short of Milk by 10 l: it won't keep from the boat of 2027-03-02",
@@ -69,13 +70,13 @@ test "a boat may be late past the calendar's end" {
 }
 
 test "milk that's bought by weight needs a density" {
-  expect make(porridge([2], "", [1], milk: "Milk,10 kg,3,")) fails :mistakes([_])
-  expect "{make(porridge([2], "", [1], milk: "Milk,10 kg,3,1.03 g/ml")).orders[0].lines[0].cases}"
+  expect make(porridge([2], "", [1], milk: "Milk,10 kg,3,"), late: 0) fails :mistakes([_])
+  expect "{make(porridge([2], "", [1], milk: "Milk,10 kg,3,1.03 g/ml"), late: 0).orders[0].lines[0].cases}"
     == "2"
 }
 
 test "a shelf life that outlasts the calendar is forever" {
-  plan = make(porridge([9], "", [1], milk: "Milk,1 l,9223372036854775807,"))
+  plan = make(porridge([9], "", [1], milk: "Milk,1 l,9223372036854775807,"), late: 0)
   expect plan.orders[0].lines[0].use_by is none
 }
 
@@ -140,7 +141,7 @@ fn accounted_for(lines: Str) -> List<Text>? {
     "{day(1)},Skua",
   )
 
-  plan = make(sources) catch refusal {
+  plan = make(sources, late: 0) catch refusal {
     expect refusal is :mistakes([_, ..])
     return none
   }
@@ -205,7 +206,7 @@ test "a mistake in any one file means no plan" {
     else => sources.menu.text += "\n{day(10)},Lunch,Porridge"
   }
 
-  expect make(sources) fails :mistakes([problem]) and problem.place.text() == place
+  expect make(sources, late: 0) fails :mistakes([problem]) and problem.place.text() == place
 }
 
 test "a measured food isn't lost in a note, or passed as having no quantity" {

@@ -58,7 +58,7 @@ pub fn provide(
   stocks: [Stock],
   boats: [Date],
   case: Case,
-  late: Lateness = 0,
+  late: Lateness,
 ) -> Provision {
   proved require wants.map(want => want.date).is_sorted() and boats.is_sorted()
   claim result.has_needs(wants)

@@ -3,7 +3,7 @@ import ./helpers { day }
 fn cases_for(amounts: [Fraction]) -> Text {
   wants = amounts.map(amount => Want { meal: 0, date: day(2), amount })
   case = Case { amount: fraction.of(3, 10), unit: :kilogram, keeps: 5 }
-  provision = provide(wants, [], [day(1)], case)
+  provision = provide(wants, [], [day(1)], case, late: 0)
   expect provision.supply.ledger.draws.map(draw => provision.in_units(draw.amount)) == amounts
   "{provision.supply.cases[0]}"
 }

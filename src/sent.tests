@@ -55,7 +55,7 @@ fn expect_read_back(name: Str, case: Str) {
   )
   pieces = if unit.dimension is :count { "" } else { "ea = 3 {unit.label}" }
   sources.catalog.text = "ingredient,case,keeps,pieces,also\n\"{name}\",{case},5,{pieces},Food"
-  made = plan.make(sources)
+  made = plan.make(sources, late: 0)
   var mistakes = List<Problem>()
   form = Source { name: "s", text: orders.order_form(made, made.orders[0]) }
   rows = read_order(form, day(3), made.foods, edit mistakes)

@@ -25,7 +25,8 @@ fn sheet_for(heads: Int) -> Text {
       "2027-03-02,{heads}",
       "Flour,1 kg,forever",
       "2027-03-01,Skua",
-    )
+    ),
+    late: 0,
   )
 
   kitchen_sheet(made, made.services)
@@ -69,7 +70,8 @@ test "a recipe that's served and also used is measured out for both" {
       "2027-03-02,4",
       "Flour,1 kg,2027-03-09",
       "",
-    )
+    ),
+    late: 0,
   )
 
   expect kitchen_sheet(made, made.services).contains("""

@@ -19,7 +19,7 @@ pub data Request {
   boats: List<Date>,
   case: Nat,
   keeps: Days?,
-  late: Lateness = 0,
+  late: Lateness,
 } where not case.is_zero()
 
 // `cases` has a count for each boat. The ledger's lots are the stocks, and then one for each boat.
