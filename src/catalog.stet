@@ -12,14 +12,14 @@ pub data Case { amount: Positive, unit: Unit, keeps: Days? }
 
 // What's on tap is never ordered. What's made has a recipe, and is only listed for its conversions
 // or other names.
-pub type Supply = bought(Case) | on_tap | made
+pub type Sourcing = bought(Case) | on_tap | made
 
 // `names` has `name`, and then those under "also".
 pub data Item {
   place: Place,
   name: Text,
   names: List<Text>,
-  supply: Supply,
+  sourcing: Sourcing,
   conversions: Conversions,
 }
 
@@ -77,7 +77,7 @@ fn Catalog.add(edit self, row: Row) {
   name = row.name("ingredient")
   conversions = Conversions { density: read_density(row), pieces: read_pieces(row) }
   names = ([name] + entries(row.cell("also"))).map(spelling => Text(spelling))
-  @items.push(Item { place: row.place, name, names, supply: read_supply(row), conversions })
+  @items.push(Item { place: row.place, name, names, sourcing: read_sourcing(row), conversions })
   id = ItemId.at(@items, @items.size - 1)
   for spelling in names {
     earlier = @ids.get_or_insert(name_key(spelling), id)
@@ -91,7 +91,7 @@ fn entries(cell: Str) -> List<Str> {
   cell.split(';').map(entry => entry.trim()).filter(entry => not entry.is_empty())
 }
 
-fn read_supply(row: Row) -> Supply {
+fn read_sourcing(row: Row) -> Sourcing {
   match row.cell("case").lower_ascii() {
     "tap" => :on_tap
     "made" => :made

@@ -14,7 +14,7 @@ test "reads cases, shelf lives and conversions" {
   )
 
   expect mistakes == []
-  expect catalog.items.map(item => item.supply) == [
+  expect catalog.items.map(item => item.sourcing) == [
     :bought(Case { amount: fraction.of(25), unit: :kilogram, keeps: 90 }),
     :bought(Case { amount: fraction.of(24), unit: :can, keeps: none }),
     :on_tap,
@@ -82,7 +82,7 @@ test "a case is the size that its supplier means, or is reported" (
 
   (catalog, mistakes) = read_text("{header}A,{number}{each(" ", "")}{unit.label},5,,,")
   if meant is some(amount) {
-    expect mistakes == [] and catalog.items[0].supply == :bought(Case { amount, unit, keeps: 5 })
+    expect mistakes == [] and catalog.items[0].sourcing == :bought(Case { amount, unit, keeps: 5 })
   } else {
     expect mistakes.size == 1
     expect mistakes[0].starts_with("c:2: case should be the case's whole size, such as 30 lb or")

@@ -16,11 +16,11 @@ import ./yields { Yield }
 pub type FormulaId = index of Cookbook.formulas
 
 // What one batch takes. A bought amount is in the unit of the item's case.
-pub type Need = bought(ItemId, amount: Fraction) | nested(FormulaId, batches: Fraction) | nothing
+pub type Usage = bought(ItemId, amount: Fraction) | nested(FormulaId, batches: Fraction) | nothing
 
 // `measure` is for one batch, in the recipe's own unit, and is none if the recipe gives no
 // quantity.
-pub data Part { ingredient: Ingredient, measure: Measure?, need: Need }
+pub data Part { ingredient: Ingredient, measure: Measure?, usage: Usage }
 
 // A recipe that has no mistakes, with its ingredients linked.
 pub data Formula { recipe: Recipe, makes: Yield, conversions: Conversions, parts: List<Part> = [] }
@@ -42,9 +42,9 @@ spec fn Part.is_as_written(self) -> Bool {
 // A bought amount is exactly the recipe's measure, by that food's own conversions.
 spec fn Part.is_exact(self, foods: Catalog) -> Bool {
   @is_as_written()
-    and if @need is :bought(id, amount) {
+    and if @usage is :bought(id, amount) {
       foods.items.get(Int(id)) is some(food)
-        and food.supply is :bought(case)
+        and food.sourcing is :bought(case)
         and @measure is some(measure)
         and (if @ingredient.quantity is :bare(count) {
           measure == Measure { amount: count, unit: :piece }
@@ -229,17 +229,17 @@ fn Linker.link_part(edit self, ingredient: Ingredient, makes: Yield) -> Part? {
   // What has a quantity is only left unordered if it names a food that's on tap.
   claim if succeeds
       and result is some(part)
-      and part.need is :nothing
+      and part.usage is :nothing
       and part.measure is not none {
     @names.meaning_of(ingredient.text).0 is some(:food(id))
-      and @names.foods.items[id].supply is :on_tap
+      and @names.foods.items[id].sourcing is :on_tap
   }
 
   // A number with no unit is that share of one batch at most, unless the yield counts pieces.
   claim if succeeds
       and ingredient.quantity is :bare(number)
       and result is some(part)
-      and part.need is :nested(id, batches)
+      and part.usage is :nested(id, batches)
       and @book.formulas.get(Int(id))?.makes.unit.dimension != :count {
     batches.top() <= batches.bottom() and batches.equals(number.top(), number.bottom())
   }
@@ -267,7 +267,7 @@ fn nested_part(
 ) -> Part {
   claim if succeeds { result.ingredient == ingredient and result.is_as_written() }
   claim if succeeds {
-    result.need is :nested(inner, batches)
+    result.usage is :nested(inner, batches)
       and inner == id
       and if ingredient.quantity is :bare(number) and nested.makes.unit.dimension is not :count {
         batches.top() <= batches.bottom() and batches.equals(number.top(), number.bottom())
@@ -293,25 +293,25 @@ fn nested_part(
     fraction.cancels(number, nested.makes.amount, measure.amount, batches)
   }
 
-  Part { ingredient, measure, need: :nested(id, batches) }
+  Part { ingredient, measure, usage: :nested(id, batches) }
 }
 
 fn food_part(ingredient: Ingredient, makes: Yield, id: ItemId, foods: Catalog) -> Part {
   claim if succeeds { result.ingredient == ingredient and result.is_exact(foods) }
   claim if succeeds {
-    result.need is :bought(_, _)
-      or (result.need is :nothing
-        and (result.measure is none or foods.items[id].supply is not :bought(_)))
+    result.usage is :bought(_, _)
+      or (result.usage is :nothing
+        and (result.measure is none or foods.items[id].sourcing is not :bought(_)))
   }
 
   (item, measure) = (foods.items[id], measure_of(ingredient, makes, none))
-  need: Need = if item.supply is :bought(case) and measure is some(measured) {
+  usage: Usage = if item.sourcing is :bought(case) and measure is some(measured) {
     :bought(id, catalog.convert(ingredient.place, item.name, item.conversions, measured, case.unit))
   } else {
     :nothing
   }
 
-  Part { ingredient, measure, need }
+  Part { ingredient, measure, usage }
 }
 
 // A name that isn't known is only allowed on a line with no quantity, such as "Salt to taste".
@@ -325,7 +325,7 @@ fn unknown_part(ingredient: Ingredient) -> Part {
     fail place.problem("the quantity in \"{text}\" has to be in columns 1-7")
   }
 
-  Part { ingredient, measure: none, need: :nothing }
+  Part { ingredient, measure: none, usage: :nothing }
 }
 
 // Returns how much one batch takes. `nested` is the ingredient's own yield, if it's a recipe.
@@ -368,7 +368,7 @@ fn Formula.batches_for(self, measure: Measure, place: Place) -> Fraction {
 fn Cookbook.put_in_order(edit self) {
   links = Graph.of(@formulas, (edit edges, formula) => {
     for part in formula.parts {
-      if part.need is :nested(id, _) { edges.add(Int(id)) }
+      if part.usage is :nested(id, _) { edges.add(Int(id)) }
     }
   })
 

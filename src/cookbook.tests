@@ -27,7 +27,7 @@ pub fn link_texts(
 pub fn need_of(entry: Str, others: [Text] = []) -> Text {
   (book, mistakes) = link_texts([recipe_text("Dish", "4", [entry])] + others)
   if not mistakes.is_empty() { return mistakes.join("\n") }
-  match book.formulas[0].parts[0].need {
+  match book.formulas[0].parts[0].usage {
     :bought(id, amount) => {
       "{amount.numerator}/{amount.denominator} of {catalog_of(foods_text).items[id].name}"
     }

@@ -13,7 +13,7 @@ pub fn unlisted_foods(recipe: Recipe, names: Names) -> List<Problem> {
   recipe.measured_directions.filter_map(direction => {
     :food(id) = try what_is_measured(direction, names) else return none
     food = names.foods.items[id]
-    if food.supply is not :bought(_) or listed.has(:food(id)) { return none }
+    if food.sourcing is not :bought(_) or listed.has(:food(id)) { return none }
     direction.place.problem(
       "this direction measures \"{food.name}\", which isn't among the recipe's ingredients: list it "
         + "there"

@@ -57,7 +57,7 @@ fn expand(book: Cookbook, courses: [Course], heads: u64) -> Meal {
     })
 
     for part in book.formulas[formula].parts {
-      match part.need {
+      match part.usage {
         :bought(item, amount) => add(edit needs, item, amount.times(batches))
         :nested(inner, share) => add(edit totals, inner, share.times(batches))
         :nothing => {}

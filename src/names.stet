@@ -62,7 +62,7 @@ fn Names.listed_name(self, owner: Owner) -> Text {
 
 // Returns the catalog's row for a recipe. A row for raw rice isn't one for a recipe called Rice.
 fn Names.made_item(self, title: Str) -> ItemId? {
-  if @owner_of(title) is some(:item(id)) and @foods.items[id].supply is :made { id } else { none }
+  if @owner_of(title) is some(:item(id)) and @foods.items[id].sourcing is :made { id } else { none }
 }
 
 // All the names that the catalog gives to what's made have one key.
@@ -81,7 +81,7 @@ pub fn Names.recipe_conversions(self, title: Str) -> Conversions {
 // "Pepper, black; ground", and is the whole text if the name isn't known.
 pub fn Names.meaning_of(self, text: Str) -> (Meaning?, Str) {
   claim if result.0 is some(:food(id)) {
-    Int(id) < @foods.items.size and @foods.items[id].supply is not :made
+    Int(id) < @foods.items.size and @foods.items[id].sourcing is not :made
   }
 
   // There's no falling back on a shorter name, or "Pepper, green chopped" would be plain pepper.
@@ -92,7 +92,7 @@ pub fn Names.meaning_of(self, text: Str) -> (Meaning?, Str) {
 // Finds the longest known name that the text opens with, and returns the text after it too.
 pub fn Names.longest_in(self, text: Str) -> (Meaning, Str)? {
   claim if result is some((:food(id), _)) {
-    Int(id) < @foods.items.size and @foods.items[id].supply is not :made
+    Int(id) < @foods.items.size and @foods.items[id].sourcing is not :made
   }
 
   var longest: (Meaning, Str)? = none
@@ -110,7 +110,7 @@ pub fn Names.longest_in(self, text: Str) -> (Meaning, Str)? {
 // A title that the catalog doesn't list is kept as it's written, for messages about that line.
 fn Names.meaning(self, owner: Owner, written: Str) -> Meaning {
   match owner {
-    :item(id) if @foods.items[id].supply is :made => :recipe(@foods.items[id].name)
+    :item(id) if @foods.items[id].sourcing is :made => :recipe(@foods.items[id].name)
     :item(id) => :food(id)
     :title(_) => :recipe(written)
   }

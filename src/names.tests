@@ -60,7 +60,7 @@ test "a food is never taken for one whose name starts its own" (listed: Spelling
   (book, mistakes) = link_texts([text], foods)
   if is_note { expect mistakes == [] }
   if mistakes.is_empty() {
-    expect book.formulas[0].parts[0].need is :bought(id, _) and Int(id) == 1
+    expect book.formulas[0].parts[0].usage is :bought(id, _) and Int(id) == 1
   }
 }
 
@@ -84,7 +84,7 @@ test "each name of a recipe means the same on the menu and in a recipe" {
   expect mistakes.is_empty() == (titles.size == 1)
   if not mistakes.is_empty() { return }
   course = book.courses[0]
-  (id, batches) = match book.formulas[course.formula].parts[0].need {
+  (id, batches) = match book.formulas[course.formula].parts[0].usage {
     :nested(inner, share) => (inner, share)
     else => (course.formula, course.batches_per_head)
   }

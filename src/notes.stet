@@ -50,7 +50,7 @@ fn looks_like_entry(note: Str) -> Bool {
 // Says whether a note gives an amount of a bought food or of a recipe.
 fn measures_food(note: Str, names: Names) -> Bool {
   after_amounts(note).any(text => match names.longest_in(text) {
-    some((:food(id), _)) => names.foods.items[id].supply is not :on_tap
+    some((:food(id), _)) => names.foods.items[id].sourcing is not :on_tap
     some((:recipe(_), _)) => true
     none => false
   })

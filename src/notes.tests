@@ -85,7 +85,7 @@ fn Pantry.link(self, entries: [Str]) -> (List<Text>, List<Text>) {
 
   foods = catalog_of(rows)
   (book, mistakes) = link_texts([text], rows)
-  needs: List<Text> = book.formulas[0].parts.filter_map(part => match part.need {
+  needs: List<Text> = book.formulas[0].parts.filter_map(part => match part.usage {
     :bought(id, _) => some(foods.items[id].name)
     :nested(id, _) => some(book.formulas[id].recipe.title)
     :nothing => none

@@ -272,7 +272,7 @@ fn Draft.provide(edit self, item: ItemId, foods: Catalog, wants: [Want], stocks:
   claim if are_in_date(old @services, @late) { are_in_date(@services, @late) }
   claim if follow_catalog(old @orders, foods) { follow_catalog(@orders, foods) }
 
-  :bought(case) = foods.items[item].supply else panic("a meal only needs what's bought")
+  :bought(case) = foods.items[item].sourcing else panic("a meal only needs what's bought")
   boat_dates = @orders.map(order => order.boat.date)
   provision =
     provisions.provide(wants, stocks.filter(stock => stock.item == item), boat_dates, case, @late)

@@ -25,7 +25,7 @@ pub spec fn are_in_case_units(services: [Service], foods: Catalog) -> Bool {
   every service in services {
     every pull in service.pulls {
       foods.items.get(Int(pull.item)) is some(food)
-        and food.supply is :bought(case)
+        and food.sourcing is :bought(case)
         and pull.measure.unit == case.unit
     }
   }
@@ -35,7 +35,7 @@ pub spec fn follow_catalog(orders: [Order], foods: Catalog) -> Bool {
   every order in orders {
     every line in order.lines {
       foods.items.get(Int(line.item)) is some(food)
-        and food.supply == :bought(line.case)
+        and food.sourcing == :bought(line.case)
         and line.use_by
           == (if line.case.keeps is some(days) { order.boat.date.plus_days(days) } else { none })
     }

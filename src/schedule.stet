@@ -94,7 +94,7 @@ fn read_stock(row: Row, foods: Catalog) -> Stock {
   name = row.name("ingredient")
   id = foods.find(name) else fail row.place.problem("\"{name}\" isn't in the catalog")
   item = foods.items[id]
-  :bought(case) = item.supply
+  :bought(case) = item.sourcing
     else fail row.place.problem("\"{name}\" has no case in the catalog, so it isn't kept in stores")
   amount = catalog.convert(row.place, item.name, item.conversions, row.measure("amount"), case.unit)
   Stock { item: id, amount, arrives: none, use_by: read_use_by(row) }

@@ -91,7 +91,7 @@ fn read_row(row: Row, boat: Date, foods: Catalog) -> Cargo {
   claim if succeeds {
     result.stock.arrives == boat
       and foods.items.get(Int(result.stock.item)) is some(food)
-      and food.supply is :bought(usual)
+      and food.sourcing is :bought(usual)
       and food.conversions.is_same_amount(result.case, result.per_case, usual.unit)
   }
 
@@ -100,7 +100,7 @@ fn read_row(row: Row, boat: Date, foods: Catalog) -> Cargo {
   id = foods.find(csv.unescape_formula(name))
     else fail row.place.problem("\"{name}\" isn't in the catalog")
   item = foods.items[id]
-  :bought(usual) = item.supply
+  :bought(usual) = item.sourcing
     else fail row.place.problem("\"{name}\" has no case in the catalog, so no boat carries it")
   cases = Nat.parse_decimal(row.cell("cases")) else fail row.invalid("cases", "a whole number")
   case = row.measure("case")

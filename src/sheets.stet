@@ -88,5 +88,5 @@ fn scaled_recipe(formula: Formula, preparation: Preparation) -> Text {
 
 fn part_row(part: Part, batches: Fraction) -> List<Text> {
   amount = if part.measure is some(measure) { scaled(measure, batches) } else { "as needed" }
-  [amount, part.ingredient.text + if part.need is :nested(_, _) { " (made above)" } else { "" }]
+  [amount, part.ingredient.text + if part.usage is :nested(_, _) { " (made above)" } else { "" }]
 }
