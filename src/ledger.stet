@@ -13,7 +13,7 @@ pub data Need { date: Date, amount: Nat }
 pub data Lot { arrives: Date?, use_by: Date?, amount: Nat }
 
 // A lot's arrival and use-by dates, which are all that a sheet says of it.
-pub type Label = (Date?, Date?)
+pub data Label { arrives: Date?, use_by: Date? }
 
 // `need` and `lot` are positions in the ledger's lists.
 pub data Draw { need: Size, lot: Size, amount: Nat }
@@ -60,7 +60,7 @@ pub spec fn drawn_from(draws: [Draw], lot: Int) -> Int {
   draws.sum(draw => if draw.lot == lot { draw.amount.value() } else { 0 })
 }
 
-pub fn Lot.label(self) -> Label { (@arrives, @use_by) }
+pub fn Lot.label(self) -> Label { Label { arrives: @arrives, use_by: @use_by } }
 
 pub spec fn held_as(lots: [Lot], label: Label) -> Int {
   lots.sum(lot => if lot.label() == label { lot.amount.value() } else { 0 })
@@ -165,9 +165,9 @@ fn Ledger.first_to_expire(self, date: Date) -> Size? {
 
 // Food that expires first is used first. On a tie it's the stores, and then the earlier boat.
 fn is_used_before(one: Label, other: Label) -> Bool {
-  if one.1 == other.1 { return arrives_before(one.0, other.0) }
-  own = one.1 else return false
-  theirs = other.1 else return true
+  if one.use_by == other.use_by { return arrives_before(one.arrives, other.arrives) }
+  own = one.use_by else return false
+  theirs = other.use_by else return true
   own < theirs
 }
 

@@ -37,7 +37,7 @@ test "on a tie it's the stores, then the earlier boat, then the earlier lot" {
 test "feeding can stop where a boat's cargo would have its turn" {
   lots = [lot(none, 9, 1), lot(3, 8, 1), lot(1, 8, 1), lot(4, 7, 1)]
   var ledger = Ledger([Need { date: day(5), amount: Nat.from_u64(9) }], lots, late: 0)
-  ledger.feed(0, ahead_of: (day(2), day(8)))
+  ledger.feed(0, ahead_of: Label { arrives: day(2), use_by: day(8) })
   expect ledger.draws.map(draw => draw.lot) == [3, 2]
 }
 

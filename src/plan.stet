@@ -38,6 +38,8 @@ pub data OrderLine { item: ItemId, cases: Nat, case: Case, use_by: Date? }
 pub data Order { boat: Boat, lines: List<OrderLine> = [] }
 pub data Service { meal: Meal, pulls: List<Pull> = [] }
 
+pub spec fn Pull.label(self) -> Label { Label { arrives: @arrives, use_by: @use_by } }
+
 // Services and orders are by date, and their pulls and lines are by the food's name. The orders
 // are those of the open boats. The cargo is that of the sent ones, by date and then by row.
 pub type Plan {

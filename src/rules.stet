@@ -81,7 +81,7 @@ pub spec fn is_fed(services: [Service], item: ItemId) -> Bool {
 }
 
 pub spec fn taken_by(service: Service, item: ItemId, label: Label, per_unit: Int) -> Int {
-  service.pulls.sum(pull => if pull.item == item and (pull.arrives, pull.use_by) == label {
+  service.pulls.sum(pull => if pull.item == item and pull.label() == label {
     grains(pull.measure.amount, per_unit)
   } else {
     0
@@ -94,16 +94,22 @@ pub spec fn taken(services: [Service], item: ItemId, label: Label, per_unit: Int
 }
 
 pub spec fn stocked(stocks: [Stock], item: ItemId, label: Label, per_unit: Int) -> Int {
-  stocks.sum(stock => if stock.item == item and (stock.arrives, stock.use_by) == label {
-    grains(stock.amount, per_unit)
-  } else {
-    0
-  })
+  stocks.sum(
+    stock => if stock.item == item
+        and stock.arrives == label.arrives
+        and stock.use_by == label.use_by {
+      grains(stock.amount, per_unit)
+    } else {
+      0
+    }
+  )
 }
 
 pub spec fn carried(order: Order, item: ItemId, label: Label, per_unit: Int) -> Int {
   order.lines.sum(
-    line => if line.item == item and label.0 == order.boat.date and label.1 == line.use_by {
+    line => if line.item == item
+        and label.arrives == order.boat.date
+        and label.use_by == line.use_by {
       line.cases.value() * grains(line.case.amount, per_unit)
     } else {
       0
@@ -148,7 +154,7 @@ pub spec fn leaves_no_case(
   is_whole(services, item, per_unit) and every order in orders {
     every line in order.lines {
       if line.item == item {
-        label: Label = (order.boat.date, line.use_by)
+        label = Label { arrives: order.boat.date, use_by: line.use_by }
         case = grains(line.case.amount, per_unit)
         line.case.amount.equals(case, per_unit)
           and carried(order, item, label, per_unit) - taken(services, item, label, per_unit) < case

@@ -9,7 +9,7 @@
 import big { Nat }
 import time { Date }
 import ./catalog { Days }
-import ./ledger { Lateness, Ledger, Lot, Need, has_come }
+import ./ledger { Label, Lateness, Ledger, Lot, Need, has_come }
 
 // The amounts are all in one unit. The needs and the boats are in order of date. `stocks` are the
 // stores and the sent cargo, and `boats` are the open ones.
@@ -146,7 +146,7 @@ fn deliver(
   claim ledger.left[last].value() < case.value()
 
   // The cargo can only be for what's still lacking when its turn comes.
-  for need in needs { ledger.feed(need, ahead_of: (boat, use_by)) }
+  for need in needs { ledger.feed(need, ahead_of: Label { arrives: boat, use_by }) }
   count = cases_for(shortfall(ledger, boat, needs, stranded), case)
   ledger.receive(Lot { arrives: boat, use_by, amount: count.mul(case) })
   spec full = ledger

@@ -248,7 +248,7 @@ proof fn one_more_draw(
 
   require gained_draws(before, was, pull.item, wants, provision, books.draws[..done])
   require pull.measure.amount.equals(draw.amount.value(), per_unit),
-    (pull.arrives, pull.use_by) == books.lots[draw.lot].label()
+    pull.label() == books.lots[draw.lot].label()
   require have_same_meals(now, before), now[meal].pulls == before[meal].pulls + [pull]
   require every at in 0..now.size { at == meal or now[at].pulls == before[at].pulls }
 
@@ -264,8 +264,7 @@ proof fn one_more_draw(
 
   prove every label: Label {
     taken(now, pull.item, label, per_unit)
-      == taken(before, pull.item, label, per_unit)
-        + if (pull.arrives, pull.use_by) == label { amount } else { 0 }
+      == taken(before, pull.item, label, per_unit) + if pull.label() == label { amount } else { 0 }
   } by {
     sum_differs_at(
       range_list(0, now.size),
