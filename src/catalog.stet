@@ -60,6 +60,33 @@ pub fn convert(
   }
 }
 
+// A food that has a case, as a row of the stores or of a sent order has to name.
+pub data BoughtFood { id: ItemId, item: read Item, case: Case }
+
+// Looks up `name`, which is the row's ingredient. `why_not` ends the message for a food that isn't
+// bought.
+pub fn Catalog.bought_food(self, row: Row, name: Str, why_not: Str) -> BoughtFood {
+  claim if succeeds {
+    @items.get(Int(result.id)) is some(food)
+      and identical(food, result.item)
+      and food.sourcing == :bought(result.case)
+  }
+
+  written = row.cell("ingredient")
+  id = @find(name) else fail row.place.problem("\"{written}\" isn't in the catalog")
+  :bought(case) = @items[id].sourcing
+    else fail row.place.problem("\"{written}\" has no case in the catalog, so {why_not}")
+  BoughtFood { id, item: @items[id], case }
+}
+
+pub fn BoughtFood.in_case_unit(self, measure: Measure, place: Place) -> Fraction {
+  claim if succeeds {
+    @item.conversions.is_same_amount(measure, result, @case.unit)
+  }
+
+  convert(place, @item.name, @item.conversions, measure, @case.unit)
+}
+
 pub fn read_catalog(source: Source, edit mistakes: List<Problem>) -> Catalog {
   var catalog = Catalog {}
   tables.each_row(

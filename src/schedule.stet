@@ -91,13 +91,9 @@ pub fn read_stores(source: Source, foods: Catalog, edit mistakes: List<Problem>)
 }
 
 fn read_stock(row: Row, foods: Catalog) -> Stock {
-  name = row.name("ingredient")
-  id = foods.find(name) else fail row.place.problem("\"{name}\" isn't in the catalog")
-  item = foods.items[id]
-  :bought(case) = item.sourcing
-    else fail row.place.problem("\"{name}\" has no case in the catalog, so it isn't kept in stores")
-  amount = catalog.convert(row.place, item.name, item.conversions, row.measure("amount"), case.unit)
-  Stock { item: id, amount, arrives: none, use_by: read_use_by(row) }
+  food = foods.bought_food(row, row.name("ingredient"), why_not: "it isn't kept in stores")
+  amount = food.in_case_unit(row.measure("amount"), row.place)
+  Stock { item: food.id, amount, arrives: none, use_by: read_use_by(row) }
 }
 
 // An empty cell is refused, so that forgetting a date can't make food keep forever.

@@ -90,23 +90,19 @@ fn read_row(row: Row, boat: Date, foods: Catalog) -> Cargo {
   // The cargo comes with its boat, and each case is just as much as the row says.
   claim if succeeds {
     result.stock.arrives == boat
-      and foods.items.get(Int(result.stock.item)) is some(food)
-      and food.sourcing is :bought(usual)
-      and food.conversions.is_same_amount(result.case, result.per_case, usual.unit)
+      and foods.items.get(Int(result.stock.item)) is some(item)
+      and item.sourcing is :bought(usual)
+      and item.conversions.is_same_amount(result.case, result.per_case, usual.unit)
   }
 
   // An order marks a name that a spreadsheet would take for a formula.
-  name = row.name("ingredient")
-  id = foods.find(csv.unescape_formula(name))
-    else fail row.place.problem("\"{name}\" isn't in the catalog")
-  item = foods.items[id]
-  :bought(usual) = item.sourcing
-    else fail row.place.problem("\"{name}\" has no case in the catalog, so no boat carries it")
+  name = csv.unescape_formula(row.name("ingredient"))
+  food = foods.bought_food(row, name, why_not: "no boat carries it")
   cases = Nat.parse_decimal(row.cell("cases")) else fail row.invalid("cases", "a whole number")
   case = row.measure("case")
-  per_case = Positive.of(catalog.convert(row.place, item.name, item.conversions, case, usual.unit))
-    else fail row.invalid("case", "more than zero")
+  per_case =
+    Positive.of(food.in_case_unit(case, row.place)) else fail row.invalid("case", "more than zero")
   amount = fraction.whole(cases).times(per_case)
-  stock = Stock { item: id, amount, arrives: boat, use_by: schedule.read_use_by(row) }
+  stock = Stock { item: food.id, amount, arrives: boat, use_by: schedule.read_use_by(row) }
   Cargo { cases, case, per_case, stock }
 }
