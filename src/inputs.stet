@@ -25,7 +25,7 @@ pub fn read(folder: Path) -> Sources {
   // Only the files that boats name are read. Making the plan reports the mistakes in boats.csv.
   var mistakes = List<Problem>()
   for boat in schedule.read_boats(sources.boats, edit mistakes) {
-    if boat.sent is some(file) { sources.sent[file.name] = read_sent(folder, file.name) }
+    if boat.sent is some(file) { sources.sent[file.name] = read_sent_file(folder, file.name) }
   }
 
   sources
@@ -44,7 +44,7 @@ pub fn is_sent_folder(path: Path, folder: Path) -> Bool {
   }
 }
 
-fn read_sent(folder: Path, name: Str) -> sent.File {
+fn read_sent_file(folder: Path, name: Str) -> sent.File {
   path: Path = "{folder}/sent/{name}"
   {
     source = Source { name: "sent/{name}", text: read_text(path) }

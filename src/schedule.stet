@@ -63,13 +63,13 @@ pub fn read_boats(source: Source, edit mistakes: List<Problem>) -> List<Boat> {
       fail row.place.problem("{date} already has a boat: list only the one that carries food")
     }
 
-    boats.push(Boat { date, name: row.name("boat"), sent: read_sent(row) })
+    boats.push(Boat { date, name: row.name("boat"), sent: read_sent_cell(row) })
   })
 
   boats.sorted_by(boat => boat.date)
 }
 
-fn read_sent(row: Row) -> SentFile? {
+fn read_sent_cell(row: Row) -> SentFile? {
   name = row.cell("sent")
   if name.is_empty() { return none }
   if name.has('/') {

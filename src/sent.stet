@@ -79,9 +79,12 @@ fn read_order(
 
   var rows = List<Cargo>()
   columns: [Str; 6] = ["date", "boat", "ingredient", "cases", "case", "use_by"]
-  tables.each_row(source, columns, [], edit mistakes, row => {
+  tables.each_row_or_fail(source, columns, [], edit mistakes, row => {
     rows.push(read_row(row, boat, foods))
-  }, cites_header: true)
+  }) catch header {
+    // The cook asked for every mistake in a sent order to give its line, even one in the columns.
+    mistakes.append(header.mistakes_at(Place { file: source.name, line: header.line }))
+  }
 
   rows
 }

@@ -8,49 +8,61 @@ import ./units { Measure }
 pub data Source { name: Text, text: Text }
 pub type Row { pub readonly place: Place, cells: Map<Text, Text> }
 
-// Passes each row to `handle`, and collects what it fails with. An unknown column is a mistake,
-// since it may be a misspelling of an optional one. With `cites_header`, a mistake in the columns
-// gives the header's line as well as the file.
+// What's wrong with the columns that a file's header names.
+pub data BadHeader { line: Int, messages: List<Text> }
+
+pub fn BadHeader.mistakes_at(self, place: Place) -> List<Problem> {
+  @messages.map(message => place.problem(message))
+}
+
+// Passes each row to `handle`, and collects what it fails with. A mistake in the columns is given
+// as the whole file's.
 pub fn each_row(
   source: Source,
   required: [Str],
   optional: [Str],
   edit mistakes: List<Problem>,
   handle: fn(Row) fails Problem,
-  cites_header: Bool = false,
+) {
+  each_row_or_fail(source, required, optional, edit mistakes, handle) catch header {
+    mistakes.append(header.mistakes_at(Place { file: source.name }))
+  }
+}
+
+// Does the same, but fails with a BadHeader for the caller to report.
+pub fn each_row_or_fail(
+  source: Source,
+  required: [Str],
+  optional: [Str],
+  edit mistakes: List<Problem>,
+  handle: fn(Row) fails Problem,
 ) {
   {
     var reader = csv.named_reader(source.text, ',')
     reader.rename_columns(name => name.trim().lower_ascii())
-    header = Place { file: source.name, line: if cites_header { reader.line } else { none } }
-    wrong = header_mistakes(header, reader.names, required, optional)
-    if not wrong.is_empty() {
-      mistakes.append(wrong)
-      return
-    }
-
+    messages = wrong_columns(reader.names, required, optional)
+    if not messages.is_empty() { fail BadHeader { line: reader.line, messages } }
     while reader.next() {
       var row = Row { place: Place { file: source.name, line: reader.line }, cells: Map() }
       for at, cell in reader.row { row.cells[reader.names[at]] = unicode.trim(cell) }
       if row.cells.all((_, cell) => cell.is_empty()) { continue }
       handle(row) catch problem { mistakes.push(problem) }
     }
-  } catch e {
+  } catch csv.ParseError(e) {
     mistakes.push(Place { file: source.name, line: e.line }.problem("{e.kind.message()}"))
   }
 }
 
-fn header_mistakes(place: Place, names: [Text], required: [Str], optional: [Str]) -> List<Problem> {
-  var wrong = List<Problem>()
+// An unknown column is a mistake, since it may be a misspelling of an optional one.
+fn wrong_columns(names: [Text], required: [Str], optional: [Str]) -> List<Text> {
+  var wrong = List<Text>()
   for name in required {
-    if not names.has(name) {
-      wrong.push(place.problem("the column \"{name}\" is missing"))
-    }
+    if not names.has(name) { wrong.push("the column \"{name}\" is missing") }
   }
 
   for name in names {
     if not required.has(name) and not optional.has(name) and name != "note" {
-      wrong.push(place.problem("the column \"{name}\" isn't known"))
+      wrong.push("the column \"{name}\" isn't known")
     }
   }
 
