@@ -1,3 +1,3 @@
 date,boat
-2027-03-01,Northern Skua
+2027-02-27,Northern Skua
 2027-03-05,Sea Tern

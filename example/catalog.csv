@@ -1,7 +1,7 @@
 ingredient,case,keeps,density,pieces,also
 Butter,10 kg,60,227 g/cup,,
 Carrots,10 kg,14,,ea = 80 g,
-Chicken thighs,10 kg,4,,,Boneless chicken thighs
+Chicken thighs,10 kg,7,,,Boneless chicken thighs
 Chicken wings,5 kg,90,,,
 Eggs,15 dozen,21,,,Egg
 Flour,16 kg,180,125 g/cup,,
