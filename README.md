@@ -1,16 +1,69 @@
 # Galley
 
-Galley scales a menu to an offshore crew, expanding nested recipes such as stock and pastry. It writes a kitchen sheet for each day, and an order in whole cases for each supply boat.
+Galley is a command for the cook on an offshore platform. You give it your recipes, a menu, each day's head count, the stores on hand and the dates of the supply boats. It scales every dish to the crew, along with the stocks and pastries that go into it. Then it writes a kitchen sheet for each day, and an order in whole cases for each boat, so that no meal relies on food that hasn't come or has expired.
 
-    stet build -o tmp/galley
-    tmp/galley example tmp/plan
+## Making a plan
+Build Galley once, from this folder.
 
-That prints a summary, and fills tmp/plan with `kitchen-DATE.txt`, `order-DATE.csv` and `galley-summary.txt`. A later run replaces the whole folder, but refuses to if other files are in it.
+```sh
+stet build -o tmp/galley
+```
 
-The exit code is 1 if a meal would go short, 2 for mistakes in the input, and 3 if the plan couldn't be saved. Shortages and mistakes are listed, and nothing is written.
+Then give it the folder that holds your files, and a folder for the plan. [example/](example) has a week's menu to try it on.
+
+```console
+$ tmp/galley example tmp/plan
+Planned 9 meals.
+
+Date        Boat           Foods  Cases
+2027-02-27  Northern Skua      9     16
+2027-03-05  Sea Tern           5      9
+
+These have no quantity, so nothing was ordered for them. Check them by hand.
+Salt  in Porridge, Chicken Pie
+```
+
+That summary is saved in tmp/plan as `galley-summary.txt`. Beside it is an order for each boat, whose `use_by` tells the supplier how long the food has to keep.
+
+```console
+$ cat tmp/plan/order-2027-03-05.csv
+date,boat,ingredient,cases,case,use_by
+2027-03-05,Sea Tern,Chicken thighs,1,10 kg,2027-03-12
+2027-03-05,Sea Tern,Chicken wings,2,5 kg,2027-06-03
+2027-03-05,Sea Tern,Milk,2,12 l,2027-03-12
+2027-03-05,Sea Tern,Onions,1,10 kg,2027-04-04
+2027-03-05,Sea Tern,Tomatoes,3,6 kg,forever
+```
+
+Each day's kitchen sheet says what to take out, and gives the recipes at full size.
+
+```console
+$ cat tmp/plan/kitchen-2027-03-01.txt
+Kitchen sheet for Monday 2027-03-01, 84 on board
+
+
+Breakfast
+=========
+
+Take out
+   10.5 l  Milk         from stores, use by 2027-03-02
+  1.89 kg  Rolled oats  from stores, use by 2027-06-30
+
+Porridge: make 42 servings (recipe x 10 1/2)
+   5 1/4 qt  Rolled oats
+     10.5 l  Milk
+  as needed  Salt
+
+  Directions, as written for 4 servings:
+  Simmer for ten minutes, stirring.
+```
+
+A later run replaces the whole folder, but refuses to if other files are in it.
+
+If a meal would go short, or your files have mistakes, Galley lists them and writes nothing. The exit code is 1 for a shortage, 2 for mistakes, and 3 if the plan couldn't be saved. Some mistakes can't be caught, so read the [limits](#limits) before you send an order.
 
 ## The input folder
-[example/](example) has one of everything but a sent order. Each CSV file has a header row, and may have a `note` column. Dates are written 2027-03-01, and numbers as 2, 0.5 or 1 1/2.
+The folder holds your recipes in recipes/, and five CSV files. Each CSV file has a header row, and may have a `note` column. Dates are written 2027-03-01, and numbers as 2, 0.5 or 1 1/2.
 
 | File | Columns, with the optional ones in italics |
 |-|-|
@@ -55,19 +108,29 @@ These kinds of line are reported, where reading them would be a guess:
 
 ## Replanning around orders that are sent
 1. When an order goes ashore, copy it into a folder sent/ in the input folder.
-
-       mkdir -p example/sent
-       cp tmp/plan/order-2027-03-01.csv example/sent/
-
-2. Put the file's name in that boat's `sent` cell. Files that no boat names are ignored.
-
-       date,boat,sent
-       2027-03-01,Northern Skua,order-2027-03-01.csv
-       2027-03-05,Sea Tern,
-
+2. Put the file's name in that boat's `sent` cell in boats.csv. Files that no boat names are ignored.
 3. Change the head counts or the menu, and run Galley again. For a delay, change the date in boats.csv only. The food keeps no longer for it.
 4. **Leave eaten meals on the menu for as long as their sent boat is listed.** If you take one off, Galley counts its food again, and a later meal can go short with no warning.
 5. **Once a boat's cargo is counted in stores.csv, take the boat off the list,** or its food is counted twice. Take the eaten meals off the menu at the same time.
+
+This marks the first order from above as sent, in a copy of the example, and plans for 150 on board on 8 March.
+
+```console
+$ mkdir -p tmp/week/sent
+$ cp -R example/. tmp/week
+$ cp tmp/plan/order-2027-02-27.csv tmp/week/sent/
+$ printf '%s\n' date,boat,sent '2027-02-27,Northern Skua,order-2027-02-27.csv' '2027-03-05,Sea Tern,' > tmp/week/boats.csv
+$ sed 's/03-08,91/03-08,150/' example/crew.csv > tmp/week/crew.csv
+$ tmp/galley tmp/week tmp/new-plan
+Planned 9 meals.
+
+Date        Boat                  Foods  Cases
+2027-02-27  Northern Skua (sent)      9     16
+2027-03-05  Sea Tern                  5     12
+
+These have no quantity, so nothing was ordered for them. Check them by hand.
+Salt  in Porridge, Chicken Pie
+```
 
 A sent boat brings exactly its file's rows, which you may edit, or annotate under `note`. A row is `cases` times its own `case`, and can be used from the day after the date in boats.csv through its `use_by`. The file's `date` and `boat` cells are ignored. A food may go by any of its names and have several rows, `cases` may be 0, and a file may have only its header.
 
@@ -77,11 +140,22 @@ A sent boat gets no order file, and sent/ can't be the output folder. The summar
     2027-03-03 Skua: 2 x 12 l Milk, use by 2027-03-08
 
 ## Allowing for late boats
-    galley --late 2 FOLDER OUT
-
 `--late N` plans for every boat, open or sent, to come on its date or up to N days after it. N is a whole number from 0 to 30, and anything else is refused with exit code 2. With `--late 2`, cargo from the boat of 5 March is first used on 8 March, and the meals of 6 and 7 March are fed from the stores or an earlier boat. If they can't be, the shortage says "the boat of 2027-03-05 may be late".
 
-Every boat's date is shown as it is in boats.csv, and the summary adds "Allows for boats up to 2 days late."
+In the example, that moves three cases to the first boat. Every boat's date is still shown as it is in boats.csv.
+
+```console
+$ tmp/galley --late 2 example tmp/late-plan
+Planned 9 meals.
+Allows for boats up to 2 days late.
+
+Date        Boat           Foods  Cases
+2027-02-27  Northern Skua      9     19
+2027-03-05  Sea Tern           4      6
+
+These have no quantity, so nothing was ordered for them. Check them by hand.
+Salt  in Porridge, Chicken Pie
+```
 
 The cases are those that you'd get by moving every boat's date on by N days, except that **food keeps no longer for it,** since the boat may be on time. Milk that keeps 4 days from the boat of 5 March is only used on 8 and 9 March, and food that keeps N days or less is never ordered.
 
@@ -127,40 +201,32 @@ In each of these cases Galley exits with 0, and the order may be wrong. Check fo
 Cargo can be used from the day after its boat, or N days after that with `--late N`, through its last day. A meal orders from the last open boat whose cargo has come by then, and food that expires first is used first: on a tie the stores, then the earlier boat, then the earlier row. Stores and sent cargo are kept back for meals that no open boat can reach, so follow each sheet's "Take out" list. Each open boat in turn carries the fewest cases that will do, counting the stores and all sent cargo, even what comes after it. [NOTES.md](NOTES.md) has the finer rules.
 
 ## What's proved and what's tested
-Proved of every plan, by the claims on `Plan` in src/plan.stet:
-- No meal takes out food that arrives on its day or later, or that expires before it. With `--late N`, none takes anything from a boat until more than N days after that boat's date.
-- What a meal takes out of each food adds up to exactly the amount that was worked out for it. So there's no plan if a meal would go short.
-- The meals take no more than the stores hold, or than is on each boat's order, open or sent. What they take keeps its own use-by date.
+What's proved has been checked by the compiler for every possible input. What's only tested has been tried on samples, and could still be wrong for others. In short, the arithmetic and the sharing out of food are proved, and reading your files and writing the sheets are only tested.
+
+### Proved
+These hold for every plan, given the amounts, dates and foods that Galley has read and worked out for each meal. Programmers will find them on `Plan` in src/plan.stet.
+- No meal uses food that arrives on its day or later, or that has expired. With `--late N`, no meal uses a boat's cargo until more than N days after that boat's date.
+- Each meal takes out exactly the amount that was worked out for it, so there's no plan in which one goes short.
+- The meals take no more than the stores hold, or than is on each boat's order, and what they take keeps its own use-by date.
 - Each row of a sent order brings exactly its cases, on the date of a sent boat.
-- An open boat's order is for the catalog's cases, with use-by dates that count from that boat's date, whatever `--late` is. It's what the meals take from that boat, rounded up once to whole cases.
+- An open boat's order is what the meals take from that boat, rounded up once to the catalog's whole cases. Its use-by dates count from the boat's date, whatever `--late` is.
 
-Those proofs cover the planner alone. They begin with what it's given: each meal's needs, the stores, the boats, the sent rows, the catalog and the days allowed for late boats. They end before the plan is written as sheets and orders. It's only tested that the planner is given what your files and `--late` say, and that no two boats share a date. No proof says that a plan is made whenever one is possible.
+These are proved too:
+- Fractions are added, multiplied and divided exactly. That reducing one leaves no remainder is checked on every call.
+- Changing units never changes the amount of food, going by Galley's table of units and your densities and piece sizes. That covers a sent row's case, and a bought ingredient's quantity unless its unit is `x`.
+- Weight and volume are never converted without a density, even by way of a can or a piece, and a food has no density if you left that cell empty.
+- Unless a mistake is reported, each dish has a recipe, and every line that was read as one of its ingredients is kept, in nested recipes too. A line with a quantity is matched to a bought food, a recipe or a food on tap.
+- A number with no unit is that share of a nested recipe's batch, and never more than one batch, unless that recipe's yield was read as pieces.
+- Galley only writes to disk to save a plan that it has made. Once it has begun to read your files, it only exits with 0 if that plan was saved.
+- The output folder is only replaced after it was found to be missing, to be empty, or to hold a summary and only files that are named like a plan's.
 
-Also proved:
-- Adding, multiplying and dividing fractions is exact. That reducing one leaves no remainder is checked on every call.
-- A unit conversion gives exactly the same amount of food, by the table of units and that food's density and piece sizes. It refuses to go between weight and volume without a density, even by way of a piece, and a food has no density if its cell in the catalog is empty.
-- Unless a mistake is reported, each dish has a recipe, and each line that was read as one of its ingredients is kept, in nested recipes too. One with a quantity is matched to a bought food, a recipe or a food on tap. That it's the right one is only tested.
-- A bought ingredient's quantity is converted exactly, unless its unit is `x`. So is the size of a sent row's case.
-- A number with no unit is exactly that share of a nested recipe's batch, and never more than one batch, unless the recipe's yield was read as pieces. Reading the number and the yield is only tested. Most words that aren't units count as pieces, so a yield of `2 pans (24 rolls)` makes "6 Rolls" three batches.
-- The command only writes to disk by saving a plan that it made. Once it has begun to read the files, it only exits with 0 if that plan was saved.
-- The output folder is only replaced after it was found missing, empty, or holding a summary and only files that are named like a plan's.
+### Only tested
+**Reading your files and `--late` is only tested.** That includes the sizes of the units, matching a name to the right food or recipe, joining continued lines, reading yields, and telling ingredients from notes and directions. It also includes giving each sent file to its own boat, refusing two boats on one date, and stopping for a mistake in any file. The tests move sample lines through the columns, and compare generated layouts, names and yields with simple models.
 
-Only tested:
-- Reading the files and `--late`, giving each sent file to its own boat and no other, the sizes in the table of units, and matching each name to the right food or recipe. That includes telling ingredients from notes and directions, which goes by rules of thumb: sample lines are moved through the columns, and have to be read or reported each time.
-- That a line is reported just when its note's opening words, put before its name or after it, spell another name. Generated catalogs and lines are compared with a plain model.
-- That each ingredient gets its own continued lines, or the recipe is reported. Generated layouts of two lists and blank lines are compared with a plain model. Sample entries beside headings have to be read the same with a dash at the end as without.
-- That the yields before a recipe's first ingredient have to agree, and that a catalog's case like `6/5 lb` is reported, on generated ones.
-- That a direction which opens by measuring a food that its recipe lacks is reported, and that other directions aren't.
-- Amounts per serving (`x`), how many batches a dish or any other nested line comes to, and that a number up to 1 is accepted.
-- Expanding nested recipes, and scaling them to the crew. These are compared with plain models.
-- That a mistake in any file stops the plan, and that no meal is dropped between the cookbook and the plan.
-- That a meal goes short only if it must, and that no open boat could carry a case less if the meals used other food. These are compared with an exhaustive model on small cases, with and without sent cargo and late boats.
-- Which food is used first, and which sent cases are never opened. These are compared with plain models.
-- That marking a plan's own orders as sent leaves the others as they were, on generated galleys and on the year below.
-- That `--late` orders what moving the boats would, wherever that relies on no expired food, and that 0 changes nothing.
-- The reason that's given for a shortage.
-- That sent/ is refused as the output folder.
-- Writing the plan as sheets and orders. The saved files of generated galleys are read back, and compared with a model.
-- Which names are a plan's, that a crash or a second run leaves one whole plan, and that a file which is added while the sheets are written is kept. One that's added after that, just before the swap, is lost.
+**Working out what each meal needs is only tested.** Scaling to the crew and expanding nested recipes are compared with a simple model. Amounts per serving, the number of batches that other lines and dishes come to, and that no meal is dropped on the way to the plan are tested on samples and generated menus.
 
-test/year.py plans a year of 2,000 recipes and 600 foods, which takes 6 to 15 seconds and about 360 MB, and checks every order by separate arithmetic. Planning it again with every other boat sent takes about as long, with or without `--late 30`.
+**That the plan is the best one is only tested.** On small cases, with and without sent cargo and late boats, the tests try every way of sharing out the food. They check that a meal only goes short if it must, and that no boat could carry a case less. Other tests check which food is used first, which sent cases are never opened, and the reason that's given for a shortage. They also check that marking an order as sent leaves the others alone, and that `--late` orders what moving the boats would, where that relies on no expired food.
+
+**Writing the sheets and orders is only tested.** The tests read the saved files back and compare them with a model. They check which names count as a plan's, that sent/ is refused as the output folder, and that a crash or a second run leaves one whole plan. A file that you add to the output folder while the sheets are being written is kept. One that's added after that, in the moment before the folder is replaced, is lost.
+
+To run the proofs and the tests, use `stet prove --thorough` and then `stet test --thorough --scripts`. Among the scripts, test/readme.py runs the examples on this page. test/year.py plans a year of 2,000 recipes and 600 foods, which takes 6 to 15 seconds and about 360 MB, and checks every order by separate arithmetic.
