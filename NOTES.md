@@ -21,9 +21,9 @@ Recipes
 - A paragraph is ingredients if a line of it has a quantity in the columns, or if it opens like an ingredient. So a direction can't open with a number, unless it's a step such as "1." or "2)". A sentence such as "Add 2 tb butter." is a direction, even if its unit falls in the unit's columns.
 - In the check for a direction such as "Scant 2 lb beef.", the paragraph may open with a label, and the name may follow "of" or more units, or wrap to the next line. The longest known name wins, and the message names the food. An ingredient counts under any of its names, even with no quantity, but "Salt to taste" isn't Salt as "Salt, to taste" is.
 - Any other line of directions may open with a number, after a step or any marks such as a bullet, only in a sentence that has a full stop, and not before a capitalized name as in "2 Eggs". Otherwise it's reported.
-- An ingredient's name may be followed by a note, after a comma, a semicolon or a bracket. The longest known name wins, so "Pepper, green" is Pepper with a note unless the catalog has it. If it does, "Pepper, green chopped" is reported, as "Flour sifted" is. Case and spacing don't matter, and nor does which of those marks divides a name, so "Pepper (green)" is the same name.
+- On an ingredient's line the longest known name wins, so "Pepper, green" is Pepper with a note unless the catalog has it. If it does, "Pepper, green chopped" is reported, as "Flour sifted" is. Case and spacing don't matter, and nor does whether a comma, a semicolon or a bracket divides a name, so "Pepper (green)" is the same name.
 - In rule 7, the other name may be on tap, or be the recipe's own title, as with "Eggs, boiled" in Boiled Eggs, and the message names both. Only letters and digits make words there, in the line and in the known name alike. Accents count, ½ is a digit, and a Windows file's œ is a letter. A name with the same words as the one that's matched isn't another, so "Pepper (green)" is "Pepper, green" even if "Pepper green" is something else.
-- A note that seems to hold another ingredient is reported. That's a note with four blanks in a row, two blanks before a number, or an entry such as "1 ts Salt" or "1 c  sugar". On a line with a quantity, it's also a number, any units and then a known food or recipe, such as "2 eggs", unless that's on tap or follows "or", "about" or "from". "Butter; plus 2 tb for the tin" is only reported if its number and unit fall in the second list's columns.
+- A note that seems to hold another ingredient is reported. That's a note with four blanks in a row, two blanks before a number, or an entry such as "1 ts Salt" or "1 c  sugar". On a line with a quantity, it's also a number, any units and then a known food or recipe, such as "2 eggs", unless that's on tap, follows "or", "about" or "from", or runs straight into a mark that isn't ASCII. "Butter; plus 2 tb for the tin" is only reported if its number and unit fall in the second list's columns.
 - A name that the catalog has a case for, or has on tap, is that food even if a recipe has the same title.
 - Any name in a `made` row of the catalog may be the recipe's title, and any may be used on the menu or in a recipe. Two recipes with titles from one row count as a title that's used twice.
 - An ingredient with no quantity, or with 0, is "as needed". It isn't ordered, and the summary lists it. But an unknown name that opens with a number is reported. A nested recipe has to have a quantity, and a range such as 1-2 is refused.
