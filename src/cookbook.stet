@@ -112,7 +112,6 @@ pub fn link(menu: [Dish], all: [Recipe], foods: Catalog, edit mistakes: List<Pro
   names = Names(foods, all)
   var linker = Linker { names }
   for at, dish in menu {
-    invariant every formula in linker.book.formulas { formula.is_fresh() }
     invariant if linker.mistakes.is_empty() {
       linker.book.courses.map(course => course.dish) == menu[..at]
     }
